@@ -1,0 +1,93 @@
+// One kanban card, and every move that it can make. A bin has no record of its own: its parts are
+// a field of the card that it was filled for.
+import ./product { Part }
+import ./scan { Place }
+
+pub type Card {
+  pub readonly part: Part,
+  pub readonly place: Place,
+  pub readonly since: Int,
+  // How many parts are in its bin.
+  pub readonly units: Int = 0,
+  pub readonly is_retiring: Bool = false,
+  pub readonly bins_filled: Int = 0,
+  pub readonly units_used: Int = 0,
+}
+  // Parts only travel in a bin that has its card, and a card has at most one bin.
+  claim if @place.has_bin() { 1 <= @units <= @part.bin_size } else { @units == 0 }
+  // Every part that was picked for it is still in its bin, or went into a bike. So it was never
+  // refilled, and never retired, before its last bin was used up.
+  claim @bins_filled * @part.bin_size == @units + @units_used
+  // It leaves only if someone retired it.
+  claim if @place == :retired { @is_retiring }
+
+// A new card is printed at the supermarket, where it's good for one bin.
+pub fn Card.new(part: Part, now: Int) -> Card { Card { part, place: :store, since: now } }
+
+// Whether somebody's hands can move it on. A card at a station moves when its bin runs out.
+pub fn Card.can_move(self) -> Bool { @place is :post | :pouch | :store | :dock | :train }
+
+// Moves it to the next place on the loop. A retiring card that has no bin is taken out instead.
+pub fn Card.move_on(edit self, now: Int) {
+  require @can_move()
+
+  // A bin is filled only for a card that's waiting at the supermarket, and isn't retiring.
+  spec is_refill = old @place == :store and not old @is_retiring
+  claim @bins_filled == old @bins_filled + (if is_refill { 1 } else { 0 })
+  claim (@place == :retired) == (old @is_retiring and old @units == 0)
+  claim @place != :lost and @units_used == old @units_used
+
+  @since = now
+  if @is_retiring and @place.is_loose() {
+    @place = :retired
+    return
+  }
+
+  match @place {
+    :post => @place = :pouch
+    :pouch => @place = :store
+    :store => {
+      @place = :dock
+      @units = @part.bin_size
+      @bins_filled += 1
+    }
+    :dock => @place = :train
+    else => @place = :rack
+  }
+}
+
+// Takes one part out of its bin. The last one releases the card, or lets a retiring one leave.
+pub fn Card.use_part(edit self, now: Int) {
+  require @place == :rack
+  claim @units == old @units - 1 and @bins_filled == old @bins_filled
+  claim @place == (if @units > 0 { Place.rack } else if @is_retiring { :retired } else { :post })
+
+  @units -= 1
+  @units_used += 1
+  if @units == 0 {
+    @place = if @is_retiring { :retired } else { :post }
+    @since = now
+  }
+}
+
+// This only marks the card, which carries on until it's next handled without a bin.
+pub fn Card.retire(edit self) {
+  claim identical(self, Card { ..old self, is_retiring: true })
+
+  @is_retiring = true
+}
+
+pub fn Card.lose(edit self, now: Int) {
+  require @place.is_loose()
+
+  @place = :lost
+  @since = now
+}
+
+// Whoever finds a card hands it in at the supermarket.
+pub fn Card.hand_in(edit self, now: Int) {
+  require @place == :lost
+
+  @place = if @is_retiring { :retired } else { :store }
+  @since = now
+}

@@ -1,0 +1,99 @@
+// Every card that has been issued. Only this file moves them, and it scans each one as it does.
+import ./card { Card }
+import ./product { Part }
+import ./scan { CardId, Place, Scan }
+
+// A card's id is its position, and its place is one of its fields, so it can't be in two places
+// or in none. Cards that are lost or retired stay in the list.
+pub type Deck { pub readonly cards: List<Card>, scans: List<Scan> = [] }
+
+pub fn Deck.new(take cards: List<Card> = []) -> Deck { Deck { cards } }
+
+// Whether these are the cards that there were, with none added, dropped or changed to another part.
+pub spec fn same_cards(now: Deck, was: Deck) -> Bool {
+  now.cards.size == was.cards.size
+    and every id in 0..was.cards.size { now.cards[id].part == was.cards[id].part }
+}
+
+// The cards in a place, starting with the one that has been there longest.
+pub fn Deck.queue(self, place: Place) -> List<CardId> {
+  var ids = List<CardId>()
+  for id, card in @cards {
+    if card.place == place { ids.push(id) }
+  }
+
+  ids.sort_by(id => @cards[id].since)
+  ids
+}
+
+pub fn Deck.queue_of(self, part: Part, place: Place) -> List<CardId> {
+  @queue(place).filter(id => @cards[id].part == part)
+}
+
+pub fn Deck.units_at_station(self, part: Part) -> Int {
+  @cards.sum(card => if card.part == part and card.place == :rack { card.units } else { 0 })
+}
+
+// The stock on the floor: bins that have left the supermarket's shelves and aren't empty yet.
+pub fn Deck.bins_on_floor(self) -> Int { @cards.count(card => card.units > 0) }
+
+pub fn Deck.issue(edit self, part: Part, now: Int) -> CardId {
+  claim result == old @cards.size and @cards == old @cards + [Card(part, now)]
+
+  @cards.push(Card(part, now))
+  @scan(@cards.size - 1)
+  @cards.size - 1
+}
+
+pub fn Deck.move_on(edit self, id: CardId, now: Int) {
+  claim same_cards(self, old self)
+  claim every other in 0..@cards.size { other == id or @cards[other] == old @cards[other] }
+
+  @cards[id].move_on(now)
+  @scan(id)
+}
+
+// Takes one part from the oldest bin at its station.
+pub fn Deck.use_part(edit self, part: Part, now: Int) {
+  claim same_cards(self, old self)
+
+  id = @queue_of(part, :rack).first() else panic("the line checks its racks before it starts")
+  @cards[id].use_part(now)
+  if @cards[id].place != :rack { @scan(id) }
+}
+
+pub fn Deck.retire(edit self, id: CardId) {
+  claim same_cards(self, old self)
+
+  @cards[id].retire()
+}
+
+// Drops one of a part's loose cards, and returns false if there's none to drop.
+pub fn Deck.lose(edit self, part: Part, now: Int) -> Bool {
+  claim same_cards(self, old self)
+
+  // Nothing tells the console.
+  claim @scans == old @scans
+
+  id = @cards.find_where(card => card.part == part and card.place.is_loose()) else return false
+  @cards[id].lose(now)
+  true
+}
+
+// Finds every card that has been dropped.
+pub fn Deck.sweep(edit self, now: Int) {
+  claim same_cards(self, old self)
+
+  for id in @queue(:lost) {
+    @cards[id].hand_in(now)
+    @scan(id)
+  }
+}
+
+// The scans that have been made since this was last called.
+pub fn Deck.take_scans(edit self) -> List<Scan> { replace(edit @scans, []) }
+
+fn Deck.scan(edit self, id: CardId) {
+  card = @cards[id]
+  @scans.push(Scan { card: id, part: card.part, place: card.place, time: card.since })
+}
