@@ -53,13 +53,20 @@ pub fn Deck.move_on(edit self, id: CardId, now: Int) {
   @scan(id)
 }
 
-// Takes one part from the oldest bin at its station.
-pub fn Deck.use_part(edit self, part: Part, now: Int) {
+pub fn Deck.move_all(edit self, ids: [CardId], now: Int) {
   claim same_cards(self, old self)
 
-  id = @queue_of(part, :rack).first() else panic("the line checks its racks before it starts")
+  for id in ids { @move_on(id, now) }
+}
+
+// Takes one part from the oldest bin at its station, and returns false if there's none.
+pub fn Deck.use_part(edit self, part: Part, now: Int) -> Bool {
+  claim same_cards(self, old self)
+
+  id = @queue_of(part, :rack).first() else return false
   @cards[id].use_part(now)
   if @cards[id].place != :rack { @scan(id) }
+  true
 }
 
 pub fn Deck.retire(edit self, id: CardId) {

@@ -7,7 +7,7 @@ test "a station uses its oldest bin first" {
   (newer, older) = (deck.issue(:crates, 0), deck.issue(:crates, 0))
   deck.deliver(older, 10)
   deck.deliver(newer, 20)
-  for _ in 0..5 { deck.use_part(:crates, 30) }
+  for _ in 0..5 { expect deck.use_part(:crates, 30) }
   expect deck.cards.map(card => card.units) == [3, 0]
   expect deck.queue(:post) == [older]
   expect deck.units_at_station(:crates) == 3 and deck.bins_on_floor() == 1
@@ -17,7 +17,7 @@ test "every move is scanned, but a loss isn't" {
   var deck = Deck()
   id = deck.issue(:crates, 0)
   deck.deliver(id, 10)
-  for _ in 0..4 { deck.use_part(:crates, 20) }
+  for _ in 0..4 { expect deck.use_part(:crates, 20) }
   expect deck.take_scans().map(scan => (scan.place, scan.time))
     == [(:store, 0), (:dock, 10), (:train, 10), (:rack, 10), (:post, 20)]
 

@@ -1,0 +1,36 @@
+// The factory floor as it really is: the cards, the line, the tugger and the supermarket.
+import ./clock { tick }
+import ./deck { Deck, same_cards }
+import ./line { Line }
+import ./plan { Plan }
+import ./product { Part }
+import ./tugger { Carts, Tugger }
+
+// The supermarket's one picker fills a bin this often, in seconds.
+const picking_time = 20
+
+pub data Floor { now: Int, plan: Plan, deck: Deck, line: Line, tugger: Tugger }
+
+// A floor with a full bin at its station for each card listed.
+pub fn Floor.new(now: Int, plan: Plan, cards: [Part], carts: Carts) -> Floor {
+  var deck = Deck()
+  for part in cards {
+    id = deck.issue(part, now)
+    while deck.cards[id].can_move() { deck.move_on(id, now) }
+  }
+
+  Floor { now, plan, deck, line: Line(plan.mix_at(now)), tugger: Tugger(carts) }
+}
+
+pub fn Floor.step(edit self) {
+  // The passing of time never makes a card, and never destroys one.
+  claim same_cards(@deck, old @deck)
+
+  @now += tick
+  if @now % picking_time == 0 and @deck.queue(:store).first() is some(id) {
+    @deck.move_on(id, @now)
+  }
+
+  @tugger.drive(edit @deck, @now)
+  @line.work(edit @deck, @plan.mix_at(@now), @now)
+}

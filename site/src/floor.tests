@@ -1,0 +1,77 @@
+import ./clock { at, hour, minute, time_text }
+import ./scan { Place }
+
+fn floor_with(counts: [Int], carts: Carts = 5) -> Floor {
+  cards = Part.all.flat_map(part => List.filled(counts[Int(part)], part))
+  var floor = Floor(at(6, 0), Plan.steady(:fleet), cards, carts)
+  _ = floor.deck.take_scans()
+  floor
+}
+
+fn Floor.run_for(edit self, seconds: Int) {
+  for _ in 0..seconds / tick { @step() }
+}
+
+test "an emptied bin's card is collected, filled and delivered by the timetable" {
+  var floor = floor_with([6, 6, 6, 6, 1])
+  floor.run_for(31 * minute)
+  trail = floor.deck.take_scans().filter(scan => scan.part == :crates)
+
+  // Crates are fitted last, and the fourth cargo bike starts there in the seventh beat.
+  expect trail.map(scan => (scan.place, time_text(scan.time))) == [
+    (:post, "06:06"),
+    (:pouch, "06:11"),
+    (:store, "06:16"),
+    (:dock, "06:16"),
+    (:train, "06:20"),
+    (:rack, "06:31"),
+  ]
+}
+
+test "a station with no parts stops the whole line, until its refill comes" {
+  var floor = floor_with([6, 6, 6, 6, 1])
+  floor.run_for(10 * minute)
+  expect floor.line.starved() == [:crates]
+  (built, wheels) = (floor.line.built, floor.deck.units_at_station(:wheels))
+  floor.run_for(12 * minute)
+  expect floor.line.built == built and floor.deck.units_at_station(:wheels) == wheels
+  floor.run_for(9 * minute)
+  expect not floor.line.is_stopped()
+}
+
+test "with enough cards, the line builds a bike a minute and uses what the plan says" {
+  var floor = floor_with([7, 7, 8, 4, 8])
+  floor.run_for(2 * hour)
+  expect floor.line.built == 120
+  used = Part.all.map(part => floor.deck.cards.filter(c => c.part == part).sum(c => c.units_used))
+  expect used == [300, 96, 156, 24, 60]
+}
+
+test "a full train leaves the newest bins on the dock" {
+  var floor = floor_with([7, 7, 8, 4, 8], carts: 2)
+  floor.run_for(40 * minute)
+  (aboard, left) = (floor.deck.queue(:train), floor.deck.queue(:dock))
+  expect aboard.size == 4 and not left.is_empty()
+  filled = floor.deck.take_scans().filter(scan => scan.place == :dock).map(scan => scan.card)
+  expect filled[filled.size - left.size..] == left
+}
+
+test "a tugger that's held serves nobody, and then goes on from where it stood" {
+  var floor = floor_with([6, 6, 6, 6, 1])
+  floor.run_for(10 * minute)
+  floor.tugger.hold()
+  floor.run_for(15 * minute)
+  crates = floor.deck.cards.size - 1
+  expect floor.deck.cards[crates].place == Place.post
+  floor.tugger.release()
+  floor.run_for(minute)
+  expect floor.deck.cards[crates].place == Place.pouch
+}
+
+test "a bin with too few parts for one bike is still emptied, so one card can't jam the line" {
+  var floor = floor_with([1, 7, 8, 4, 8])
+  floor.run_for(4 * hour)
+
+  // After its first bin, it's filled at 06:36 and then on every second round.
+  expect floor.deck.cards[0].bins_filled == 1 + 6
+}

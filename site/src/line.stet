@@ -1,0 +1,52 @@
+// The assembly line. It moves as one, so a station that's short of parts stops all five.
+import ./clock { tick }
+import ./deck { Deck, same_cards }
+import ./plan { Mix, beat }
+import ./product { Model, Part, parts_per_bike, station_count }
+
+pub type Line {
+  // There's one bike at each station.
+  pub readonly bikes: List<Model>,
+  pub readonly built: Int = 0,
+  // How far through the beat it is, in seconds.
+  pub readonly worked: Int = 0,
+  // The parts that this beat is still waiting for, with one item for each.
+  missing: List<Part> = [],
+}
+  claim @bikes.size == station_count
+
+pub fn Line.new(mix: Mix) -> Line {
+  Line { bikes: List.filled_by(station_count, station => mix.model(-station)) }
+}
+
+pub fn Line.is_stopped(self) -> Bool { not @missing.is_empty() }
+
+// The stations that are holding it up.
+pub fn Line.starved(self) -> List<Part> { Part.all.filter(part => @missing.has(part)) }
+
+fn Line.parts_for_beat(self) -> List<Part> {
+  Part.all.flat_map(part => List.filled(parts_per_bike(part, @bikes[Int(part)]), part))
+}
+
+// Works for one tick. A beat starts only when every station has taken all that its bike needs.
+pub fn Line.work(edit self, edit deck: Deck, mix: Mix, now: Int) {
+  claim same_cards(deck, old deck)
+
+  if @worked == 0 {
+    // A station takes what there is even if it's too few, or that bin would never release its card.
+    wanted = if @is_stopped() { replace(edit @missing, []) } else { @parts_for_beat() }
+    for part in wanted {
+      if not deck.use_part(part, now) { @missing.push(part) }
+    }
+
+    if @is_stopped() { return }
+  }
+
+  @worked += tick
+  if @worked == beat {
+    @worked = 0
+    @built += 1
+    @bikes.insert(0, mix.model(@built))
+    @bikes.truncate(station_count)
+  }
+}
