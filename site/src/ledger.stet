@@ -63,6 +63,11 @@ pub fn Ledger.suspects(self, now: Int) -> List<Entry> {
   @entries.filter(entry => entry.is_suspect(now))
 }
 
+// A part's cards that haven't been retired, including any that are overdue.
+pub fn Ledger.in_service(self, part: Part) -> List<Entry> {
+  @entries.filter(entry => entry.last.part == part and not entry.is_retiring)
+}
+
 pub fn Ledger.circulating(self, part: Part, now: Int) -> List<Entry> {
   @entries.filter(entry => entry.last.part == part and entry.is_circulating(now))
 }

@@ -1,0 +1,61 @@
+import ./clock { at, minute }
+import ./scan { Place, Scan }
+
+const now = at(7, 0)
+
+// These are the cards that the commuter mix needs.
+const enough = [5, 3, 3, 6, 2]
+
+fn Ledger.issue(edit self, part: Part, place: Place, minutes_ago: Int = 0) -> CardId {
+  card = @entries.size
+  @record(Scan { card, part, place, time: now - minutes_ago * minute })
+  card
+}
+
+fn stocked(counts: [Int]) -> Ledger {
+  var ledger = Ledger()
+  for part in Part.all {
+    for _ in 0..counts[Int(part)] { _ = ledger.issue(part, :rack) }
+  }
+
+  ledger
+}
+
+test "a loop that has what it needs gets no advice" {
+  expect advise(stocked(enough), Plan.steady(:commuter), 4, now).is_empty()
+}
+
+test "missing cards come first, then shortages, then surpluses" {
+  var ledger = stocked([7, 2, 3, 4, 2])
+  late = ledger.issue(:motors, :post, minutes_ago: 23)
+  expect advise(ledger, Plan.steady(:commuter), 4, now)
+    == [:replace(late), :add(:panniers, 2), :retire(:wheels, 2)]
+}
+
+test "another cart is advised while the plan would overfill the train" {
+  fleet = Plan.steady(:fleet)
+  expect advise(stocked([6, 5, 7, 3, 6]), fleet, 4, now) == [:hitch_cart]
+  expect advise(stocked([6, 5, 7, 3, 6]), fleet, 5, now).is_empty()
+}
+
+test "a retiring card takes up room on the rack only while it has a bin" {
+  var ledger = stocked([0, 0, 0, 0, 8])
+  ledger.note_retiring(ledger.issue(:crates, :post))
+  ledger.note_retiring(0)
+  expect room_for(:crates, ledger) == 2
+}
+
+test "the card to retire is one that's overdue, or else loose, or else on the open bin" {
+  var ledger = Ledger()
+  _ = ledger.issue(:crates, :train, minutes_ago: 50)
+  behind = ledger.issue(:crates, :rack, minutes_ago: 10)
+  open = ledger.issue(:crates, :rack, minutes_ago: 30)
+  loose = ledger.issue(:crates, :pouch, minutes_ago: 1)
+  late = ledger.issue(:crates, :post, minutes_ago: 25)
+  for card in [late, loose, open, behind] {
+    expect card_to_retire(:crates, ledger, now) == card
+    ledger.note_retiring(card)
+  }
+
+  expect card_to_retire(:crates, ledger, now) is none
+}
