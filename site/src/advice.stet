@@ -4,7 +4,7 @@ import ./need { bins_per_round, need_for }
 import ./plan { Plan }
 import ./product { Part }
 import ./scan { CardId }
-import ./tugger { Carts, bins_per_cart, most_carts }
+import ./tugger { Tugger, bins_per_cart, most_carts }
 
 // A station's rack has room for this many bins.
 pub const rack_room = 10
@@ -16,7 +16,7 @@ pub type Advice =
   | retire(part: Part, count: Int)
 
 // The most urgent comes first.
-pub fn advise(ledger: Ledger, plan: Plan, carts: Carts, now: Int) -> List<Advice> {
+pub fn advise(ledger: Ledger, plan: Plan, tugger: Tugger, now: Int) -> List<Advice> {
   // A card is called lost only if its scan is overdue.
   claim every card: CardId {
     if result.has(:replace(card)) {
@@ -25,9 +25,7 @@ pub fn advise(ledger: Ledger, plan: Plan, carts: Carts, now: Int) -> List<Advice
   }
 
   var advice = ledger.suspects(now).map(entry => Advice.replace(entry.last.card))
-  if carts < most_carts and bins_per_round(plan, now) > F64(carts * bins_per_cart) {
-    advice.push(:hitch_cart)
-  }
+  if needs_cart(tugger, plan, now) { advice.push(:hitch_cart) }
 
   changes = Part.all.filter_map(part => {
     resize(
@@ -41,6 +39,12 @@ pub fn advise(ledger: Ledger, plan: Plan, carts: Carts, now: Int) -> List<Advice
   advice
     + changes.filter(change => change is :add(..))
     + changes.filter(change => change is :retire(..))
+}
+
+fn needs_cart(tugger: Tugger, plan: Plan, now: Int) -> Bool {
+  was_too_short = tugger.left_behind > 0 and tugger.carts <= tugger.carts_hitched
+  will_be_too_short = bins_per_round(plan, now) > F64(tugger.carts * bins_per_cart)
+  tugger.carts < most_carts and (was_too_short or will_be_too_short)
 }
 
 fn resize(part: Part, in_service: Int, needed: Int, room: Int) -> Advice? {

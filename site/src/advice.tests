@@ -22,20 +22,20 @@ fn stocked(counts: [Int]) -> Ledger {
 }
 
 test "a loop that has what it needs gets no advice" {
-  expect advise(stocked(enough), Plan.steady(:commuter), 4, now).is_empty()
+  expect advise(stocked(enough), Plan.steady(:commuter), Tugger(4), now).is_empty()
 }
 
 test "missing cards come first, then shortages, then surpluses" {
   var ledger = stocked([7, 2, 3, 4, 2])
   late = ledger.issue(:motors, :post, minutes_ago: 23)
-  expect advise(ledger, Plan.steady(:commuter), 4, now)
+  expect advise(ledger, Plan.steady(:commuter), Tugger(4), now)
     == [:replace(late), :add(:panniers, 2), :retire(:wheels, 2)]
 }
 
 test "another cart is advised while the plan would overfill the train" {
   fleet = Plan.steady(:fleet)
-  expect advise(stocked([6, 5, 7, 3, 6]), fleet, 4, now) == [:hitch_cart]
-  expect advise(stocked([6, 5, 7, 3, 6]), fleet, 5, now).is_empty()
+  expect advise(stocked([6, 5, 7, 3, 6]), fleet, Tugger(4), now) == [:hitch_cart]
+  expect advise(stocked([6, 5, 7, 3, 6]), fleet, Tugger(5), now).is_empty()
 }
 
 test "a retiring card takes up room on the rack only while it has a bin" {

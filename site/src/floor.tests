@@ -51,7 +51,7 @@ test "a full train leaves the newest bins on the dock" {
   var floor = floor_with([7, 7, 8, 4, 8], carts: 2)
   floor.run_for(40 * minute)
   (aboard, left) = (floor.deck.queue(:train), floor.deck.queue(:dock))
-  expect aboard.size == 4 and not left.is_empty()
+  expect aboard.size == 4 and not left.is_empty() and floor.tugger.left_behind == left.size
   filled = floor.deck.take_scans().filter(scan => scan.place == :dock).map(scan => scan.card)
   expect filled[filled.size - left.size..] == left
 }

@@ -21,6 +21,8 @@ pub type Tugger {
   pub readonly carts_hitched: Carts,
   // How far through its round it is, in seconds.
   pub readonly position: Int = 0,
+  // How many bins it had no room for when it was last loaded.
+  pub readonly left_behind: Int = 0,
   pub readonly is_held: Bool = false,
 }
 
@@ -41,7 +43,9 @@ pub fn Tugger.drive(edit self, edit deck: Deck, now: Int) {
   if @position == 0 {
     @carts_hitched = @carts
     waiting = deck.queue(:dock)
-    deck.move_all(waiting[..min(waiting.size, @capacity())], now)
+    loaded = min(waiting.size, @capacity())
+    @left_behind = waiting.size - loaded
+    deck.move_all(waiting[..loaded], now)
   } else if @position == arrival_home {
     deck.move_all(deck.queue(:pouch), now)
   } else if Part.all.first_where(part => arrival_at(part) == @position) is some(part) {

@@ -1,0 +1,122 @@
+// A shift in progress. This joins the floor to the console, which hears only the floor's scans,
+// and carries out the supervisor's orders.
+import ./advice { Advice, advise, card_to_retire, room_for }
+import ./clock { minute, shift_end, shift_start }
+import ./floor { Floor }
+import ./ledger { Ledger }
+import ./plan { Mix, hour_index }
+import ./product { Part }
+import ./scan { CardId }
+import ./scenario { Event, Mishap, Setup }
+import ./tally { Tally }
+import ./tugger { Carts }
+
+// The night shift runs for this long first, so that cards are spread round the loop at handover.
+const warm_up = 85 * minute
+
+pub type Shift {
+  pub readonly floor: Floor,
+  pub readonly ledger: Ledger = Ledger(),
+  pub readonly tally: Tally,
+  // Whether the console's advice is followed as soon as it's given.
+  pub is_automatic: Bool = false,
+  events: List<Event>,
+  // A part is listed here until one of its cards is loose, and so can be dropped.
+  slipping: List<Part> = [],
+  held_until: Int = 0,
+}
+
+pub fn Shift.new(setup: Setup) -> Shift {
+  var floor = Floor(shift_start - warm_up, setup.plan, setup.cards(), setup.carts)
+  while floor.now < shift_start { floor.step() }
+  var shift = Shift { floor, tally: Tally(floor), events: setup.events }
+  shift.read_scans()
+  shift
+}
+
+pub fn Shift.now(self) -> Int { @floor.now }
+
+pub fn Shift.is_over(self) -> Bool { @now() >= shift_end }
+
+pub fn Shift.advice(self) -> List<Advice> { advise(@ledger, @floor.plan, @floor.tugger, @now()) }
+
+pub fn Shift.step(edit self) {
+  if @is_over() { return }
+  if @is_automatic and @now() % minute == 0 { @follow_all() }
+
+  @floor.step()
+  @play_mishaps()
+  @read_scans()
+  @tally.count(@floor)
+}
+
+fn Shift.read_scans(edit self) {
+  for scan in @floor.deck.take_scans() { @ledger.record(scan) }
+}
+
+fn Shift.play_mishaps(edit self) {
+  now = @now()
+  for event in @events.filter(event => event.time == now) { @suffer(event.mishap) }
+  if now >= @held_until { @floor.tugger.release() }
+  for part in replace(edit @slipping, []) { @suffer(:drop_card(part)) }
+}
+
+pub fn Shift.suffer(edit self, mishap: Mishap) {
+  now = @now()
+  match mishap {
+    :drop_card(part) => if not @floor.deck.lose(part, now) { @slipping.push(part) }
+    :hold_tugger(minutes) => {
+      @floor.tugger.hold()
+      @held_until = max(@held_until, now + minutes * minute)
+    }
+    :sweep => {
+      @floor.deck.sweep(now)
+      @read_scans()
+    }
+  }
+}
+
+// Hours that have passed can't be planned again.
+pub fn Shift.replan(edit self, index: Int, mix: Mix) {
+  if index >= hour_index(@now()) { @floor.plan.hours[index] = mix }
+}
+
+pub fn Shift.set_carts(edit self, carts: Carts) { @floor.tugger.carts = carts }
+
+pub fn Shift.add_card(edit self, part: Part) {
+  if room_for(part, @ledger) > 0 { @issue(part) }
+}
+
+pub fn Shift.retire_card(edit self, part: Part) {
+  if card_to_retire(part, @ledger, @now()) is some(card) { @retire(card) }
+}
+
+// The old card is retired, so that it can't call for a second refill if it turns up.
+pub fn Shift.replace_card(edit self, card: CardId) {
+  if not @ledger.entries[card].is_suspect(@now()) { return }
+  @retire(card)
+  @issue(@ledger.entries[card].last.part)
+}
+
+pub fn Shift.follow(edit self, advice: Advice) {
+  match advice {
+    :replace(card) => @replace_card(card)
+    :hitch_cart => if Carts.of(@floor.tugger.carts + 1) is some(carts) { @set_carts(carts) }
+    :add(part, count) => for _ in 0..count { @add_card(part) }
+    :retire(part, count) => for _ in 0..count { @retire_card(part) }
+  }
+}
+
+fn Shift.follow_all(edit self) {
+  for advice in @advice() { @follow(advice) }
+}
+
+fn Shift.issue(edit self, part: Part) {
+  _ = @floor.deck.issue(part, @now())
+  @read_scans()
+}
+
+fn Shift.retire(edit self, card: CardId) {
+  @floor.deck.retire(card)
+  @ledger.note_retiring(card)
+}

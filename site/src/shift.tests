@@ -1,0 +1,135 @@
+import ./advice { rack_room }
+import ./clock { at, tick }
+import ./helpers { Move, play, run_until }
+import ./plan { Plan }
+import ./scenario { Scenario }
+
+fn Shift.suspects(self) -> List<CardId> { @ledger.suspects(@now()).map(entry => entry.last.card) }
+
+fn calm() -> Shift { Shift(Setup { plan: Plan.steady(:balanced), carts: 5 }) }
+
+fn Shift.expect_sound(self) {
+  cards = @floor.deck.cards
+  expect @ledger.entries.size == cards.size
+  for id, card in cards {
+    entry = @ledger.entries[id]
+    expect entry.is_retiring == card.is_retiring
+    if card.place != :lost {
+      expect (entry.last.place, entry.last.time) == (card.place, card.since)
+    } else if not card.is_retiring and @now() > card.since + 22 * minute {
+      expect @suspects().has(id)
+    }
+  }
+
+  expect @floor.deck.queue(:train).size <= @floor.tugger.capacity()
+  for part in Part.all {
+    expect cards.any(card => card.part == part and not card.is_retiring)
+    expect cards.count(card => card.part == part and card.units > 0) <= rack_room
+  }
+}
+
+test "whatever is done, the ledger follows the deck, losses are noticed and nothing overflows" (
+  scenario: Scenario,
+  moves: List<Move>,
+) {
+  var shift = Shift(scenario.setup(moves.size))
+  for move in moves {
+    play(edit shift, move)
+    shift.expect_sound()
+    play(edit shift, :wait(3))
+    shift.expect_sound()
+  }
+}
+
+test "while the tugger keeps time, only a card that's really lost is suspected" {
+  setup = each(Scenario.rush, :fleet, :overstocked).setup(0)
+  var shift = Shift(setup)
+  shift.is_automatic = each(true, false)
+  while not shift.is_over() {
+    shift.step()
+    expect shift.suspects().all(card => shift.floor.deck.cards[card].place == :lost)
+  }
+}
+
+test "the console can't tell that a card was dropped until its scan is overdue" {
+  var shift = calm()
+  ledger = copy shift.ledger
+  shift.suffer(:drop_card(:wheels))
+  lost = shift.floor.deck.queue(:lost)
+  expect lost.size == 1 and shift.ledger == ledger
+
+  run_until(edit shift, ledger.entries[lost[0]].last.time + 22 * minute)
+  expect shift.advice().is_empty()
+  shift.step()
+  expect shift.advice() == [:replace(lost[0])]
+}
+
+test "a blocked aisle raises false alarms, which the next scans clear" {
+  var shift = calm()
+  shift.suffer(:hold_tugger(25))
+  run_until(edit shift, at(6, 25))
+  expect not shift.suspects().is_empty() and shift.floor.deck.queue(:lost).is_empty()
+  run_until(edit shift, at(6, 45))
+  expect shift.suspects().is_empty()
+}
+
+test "a card is replaced only once, and gets no refill if it turns up" {
+  var shift = calm()
+  shift.suffer(:drop_card(:wheels))
+  lost = shift.floor.deck.queue(:lost)[0]
+  (issued, filled) = (shift.ledger.entries.size, shift.floor.deck.cards[lost].bins_filled)
+  shift.replace_card(lost)
+  expect shift.ledger.entries.size == issued
+
+  run_until(edit shift, at(6, 30))
+  for _ in 0..2 { shift.replace_card(lost) }
+  expect shift.ledger.entries.size == issued + 1
+  shift.suffer(:sweep)
+  run_until(edit shift, at(8, 0))
+  expect shift.floor.deck.cards[lost].place == :retired
+  expect shift.floor.deck.cards[lost].bins_filled == filled
+}
+
+test "the cards that the console asks for keep a steady line going, and one fewer doesn't" {
+  mix = each(Mix.commuter, :balanced, :electric)
+  spare_cards = each(0, -1)
+  var shift = Shift(Setup { plan: Plan.steady(mix), spare_cards, carts: 5 })
+  run_until(edit shift, shift_end)
+  expect (shift.tally.stopped_seconds() == 0) == (spare_cards == 0)
+}
+
+test "a cart is advised once the train has left bins behind, and not again until it's tried" {
+  var shift = calm()
+  shift.set_carts(2)
+  run_until(edit shift, at(6, 20))
+  shift.set_carts(4)
+  expect shift.floor.tugger.left_behind > 0 and not shift.advice().has(:hitch_cart)
+  run_until(edit shift, at(6, 40))
+  expect shift.floor.tugger.left_behind > 0 and shift.advice().has(:hitch_cart)
+}
+
+test "the tally agrees with counting the floor by hand" {
+  var shift = Shift(Scenario.rush.setup(0))
+  var stopped = 0, short_of_motors = 0, bins = 0
+  while not shift.is_over() {
+    worked = shift.floor.line.worked
+    shift.step()
+    if shift.floor.line.worked == worked { stopped += tick }
+    if shift.floor.line.starved().has(:motors) { short_of_motors += tick }
+    bins += shift.floor.deck.cards.count(card => card.place.has_bin())
+  }
+
+  expect shift.tally.stopped_seconds() == stopped and stopped > short_of_motors > 0
+  expect shift.tally.starved_seconds(:motors) == short_of_motors
+  expect shift.tally.average_bins() == F64(bins) / 2880.0
+  expect shift.tally.stock.size == 481
+}
+
+test "nothing moves after the shift, and the past can't be replanned" {
+  var shift = calm()
+  run_until(edit shift, shift_end)
+  over = copy shift
+  shift.step()
+  shift.replan(0, :fleet)
+  expect shift == over
+}
