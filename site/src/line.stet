@@ -21,8 +21,10 @@ pub fn Line.new(mix: Mix) -> Line {
 
 pub fn Line.is_stopped(self) -> Bool { not @missing.is_empty() }
 
+pub fn Line.is_short_of(self, part: Part) -> Bool { @missing.has(part) }
+
 // The stations that are holding it up.
-pub fn Line.starved(self) -> List<Part> { Part.all.filter(part => @missing.has(part)) }
+pub fn Line.starved(self) -> List<Part> { Part.all.filter(part => @is_short_of(part)) }
 
 fn Line.parts_for_beat(self) -> List<Part> {
   Part.all.flat_map(part => List.filled(parts_per_bike(part, @bikes[Int(part)]), part))

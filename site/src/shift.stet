@@ -3,6 +3,7 @@
 import ./advice { Advice, advise, card_to_retire, room_for }
 import ./clock { minute, shift_end, shift_start }
 import ./floor { Floor }
+import ./forecast { Outlook, predict, readings_from }
 import ./ledger { Ledger }
 import ./plan { Mix, hour_index }
 import ./product { Part }
@@ -39,6 +40,8 @@ pub fn Shift.now(self) -> Int { @floor.now }
 pub fn Shift.is_over(self) -> Bool { @now() >= shift_end }
 
 pub fn Shift.advice(self) -> List<Advice> { advise(@ledger, @floor.plan, @floor.tugger, @now()) }
+
+pub fn Shift.outlooks(self) -> List<Outlook> { predict(@ledger, readings_from(@floor)) }
 
 pub fn Shift.step(edit self) {
   if @is_over() { return }

@@ -1,0 +1,62 @@
+import ./clock { at, tick }
+import ./helpers { Move, play, run_until }
+import ./plan { Mix }
+import ./scenario { Scenario, Setup }
+import ./shift { Shift }
+
+fn without_mishaps(scenario: Scenario) -> Shift { Shift(Setup { ..scenario.setup(0), events: [] }) }
+
+test "if nothing goes wrong, the forecast is exactly what then happens" (
+  scenario: Scenario,
+  moves: List<Move>,
+) {
+  var shift = without_mishaps(scenario)
+  for move in moves {
+    if move is not (:drop(_) | :hold(_)) { play(edit shift, move) }
+  }
+
+  outlooks = shift.outlooks()
+  var floor = copy shift.floor
+  var starved_at = Map<Part, Int>()
+  for elapsed in 0..=horizon by tick {
+    for part in floor.line.starved() { _ = starved_at.get_or_insert(part, floor.now) }
+    if elapsed % minute == 0 {
+      expect outlooks.map(it => it.on_hand[elapsed / minute]) == readings_from(floor).on_hand
+    }
+
+    floor.step()
+  }
+
+  for outlook in outlooks { expect outlook.starves_at == starved_at.get(outlook.part) }
+}
+
+test "a rush is foreseen, and enough cards in good time avert it" {
+  var shift = without_mishaps(:rush)
+  expect first_to_starve(shift.outlooks()) is none
+  run_until(edit shift, at(7, 10))
+  (part, time) = first_to_starve(shift.outlooks()) else panic("no warning")
+  expect part is :motors | :batteries
+  expect at(8, 0) < time < at(8, 40)
+
+  shift.set_carts(5)
+  play(edit shift, :follow_advice)
+  expect shift.outlooks()[Int(part)].starves_at is none
+}
+
+test "a lost card doesn't show in the forecast until its scan is overdue" {
+  var shift = Shift(Setup { plan: Plan.steady(Mix.balanced), carts: 5 })
+  before = shift.outlooks()
+  for _ in 0..2 { shift.suffer(:drop_card(:wheels)) }
+  expect shift.outlooks() == before and first_to_starve(before) is none
+  run_until(edit shift, at(6, 25))
+  expect first_to_starve(shift.outlooks()) is some((:wheels, _))
+}
+
+test "the first to starve is the earliest, whatever the order of the stations" {
+  outlooks = [
+    Outlook { part: :wheels },
+    Outlook { part: :motors, starves_at: 50 },
+    Outlook { part: :crates, starves_at: 20 },
+  ]
+  expect first_to_starve(outlooks) == (Part.crates, 20)
+}
