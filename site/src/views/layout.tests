@@ -1,0 +1,40 @@
+import ../clock { minute, tick }
+import ../helpers { Move, play }
+import ../scenario { Scenario }
+import ../shift { Shift }
+
+fn Point.distance_to(self, other: Point) -> F64 {
+  ((@x - other.x) * (@x - other.x) + (@y - other.y) * (@y - other.y)).sqrt()
+}
+
+test "each card that hasn't left has one spot of its own, inside the picture" (moves: List<Move>) {
+  var shift = Shift(Scenario.overstocked.setup(0))
+  for move in moves { play(edit shift, move) }
+  drawn = tokens(shift.floor, 0.0)
+  for id, card in shift.floor.deck.cards {
+    expect drawn.count(token => token.id == id) == (if card.place == :retired { 0 } else { 1 })
+  }
+
+  for token in drawn {
+    expect 0.0 < token.at.x < width and 0.0 < token.at.y < height
+    expect drawn.count(other => other.at == token.at) == 1
+  }
+}
+
+test "the tugger never jumps, and is beside each station when it serves it" {
+  var shift = Shift(Scenario.rush.setup(0))
+  var last = vehicle_pose(shift.floor.tugger, 0, 0.0).at
+  for _ in 0..25 * minute / tick {
+    shift.step()
+    tugger = shift.floor.tugger
+    for lag in [7.5, 5.0, 2.5, 0.0] {
+      now = vehicle_pose(tugger, 0, lag).at
+      expect now.distance_to(last) < 15.0
+      last = now
+    }
+
+    for part in Part.all.filter(part => arrival_at(part) == tugger.position) {
+      expect last.distance_to(Point { x: station_x(Int(part)) + 50.0, y: aisle_top }) < 4.0
+    }
+  }
+}
