@@ -1,0 +1,63 @@
+// The page's state: the shift that's being played, and the clock that drives it.
+import ./clock { minute, tick }
+import ./scenario { Scenario }
+import ./shift { Shift }
+import ./tugger { round }
+
+// The rate is in the factory's seconds for each real one.
+pub table Speed | label: Str | rate: F64 {
+  slow          | "Slow"     | 40.0
+  normal        | "Normal"   | 120.0
+  fast          | "Fast"     | 480.0
+}
+
+pub var scenario = Scenario.rush
+pub var shift = Shift(Scenario.rush.setup(0))
+pub var is_playing = false
+pub var speed = Speed.normal
+
+// How many of the factory's seconds the picture is behind the simulation. It's less than a tick.
+pub var lag = 0.0
+
+pub fn begin(chosen: Scenario) {
+  pause()
+  @scenario = chosen
+  @shift = Shift(chosen.setup(Random.below(1_000_000)))
+}
+
+pub fn play_or_pause() {
+  if @is_playing { pause() } else { @is_playing = not @shift.is_over() }
+}
+
+pub fn pause() {
+  @is_playing = false
+  @lag = 0.0
+}
+
+pub fn set_speed(chosen: Speed) { @speed = chosen }
+
+pub fn skip_round() {
+  for _ in 0..round / tick { step() }
+}
+
+fn step() {
+  @shift.step()
+  if @shift.is_over() { pause() }
+}
+
+task run_clock {
+  run while @is_playing
+
+  var last_frame = await Window.next_frame()
+  loop {
+    now = await Window.next_frame()
+
+    // A hidden tab gets no frames, so a long gap counts as a short one.
+    @lag -= min(now - last_frame, 250.0) / 1000.0 * @speed.rate
+    last_frame = now
+    while @lag < 0.0 {
+      @lag += F64(tick)
+      step()
+    }
+  }
+}

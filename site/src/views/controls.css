@@ -1,0 +1,12 @@
+.controls { display: flex; flex-wrap: wrap; align-items: center; gap: 8px 20px }
+h1 { display: flex; align-items: center; gap: 10px; margin: 0; font-size: 1.2rem }
+h1 :global(svg) { color: var(--safety); width: 26px; height: 26px }
+.row { --gap: 8px }
+select { width: auto }
+.transport { margin-inline-start: auto }
+.primary { min-width: 6.5rem }
+time { margin-inline-end: 6px; font-size: 1.7rem; font-weight: 700; font-variant-numeric: tabular-nums; line-height: 1 }
+
+@media (max-width: 700px) {
+  .transport { margin-inline-start: 0 }
+}
