@@ -1,4 +1,6 @@
+import widgets/tooltips
 import ./session
+import ./views/stations { Stations }
 import ./views/controls { Controls }
 import ./views/picture { Picture }
 
@@ -8,5 +10,7 @@ view Page() {
     <div class="panel floor">
       <Picture floor={session.shift.floor} lag={session.lag} shows_lost={false}/>
     </div>
+    <Stations/>
+    <tooltips.Tooltips/>
   </main>
 }

@@ -29,6 +29,10 @@ pub data Need {
   cards: Int,
 }
 
+pub fn Need.average_trip(self) -> Int? {
+  if @trips.is_empty() { none } else { @trips.sum(trip => trip.seconds()) / @trips.size }
+}
+
 pub fn cards_needed(hourly_use: Int, trip: Int, bin_size: BinSize) -> Int {
   require hourly_use >= 0 and trip >= 0
 

@@ -34,6 +34,7 @@ test "it plans for the slowest of the last four trips, within two to three round
   needs = histories.map(trips => need_for(:motors, with_trips(trips), rush_at_nine(), at(9, 0)))
   expect needs.map(need => need.planned_trip / minute) == [40, 40, 52, 40, 60]
   expect needs.map(need => need.cards) == [6, 6, 7, 6, 8]
+  expect needs.map(need => need.average_trip()) == [none, 1650, 2340, 1800, 5700]
 }
 
 test "the train's load is the bins that the busiest coming mix empties in a round" {

@@ -1,5 +1,6 @@
 // The page's state: the shift that's being played, and the clock that drives it.
-import ./clock { minute, tick }
+import ./clock { tick }
+import ./product { Part }
 import ./scenario { Scenario }
 import ./shift { Shift }
 import ./tugger { round }
@@ -18,6 +19,8 @@ pub var speed = Speed.normal
 
 // How many of the factory's seconds the picture is behind the simulation. It's less than a tick.
 pub var lag = 0.0
+
+pub live outlooks = @shift.outlooks()
 
 pub fn begin(chosen: Scenario) {
   pause()
@@ -39,6 +42,10 @@ pub fn set_speed(chosen: Speed) { @speed = chosen }
 pub fn skip_round() {
   for _ in 0..round / tick { step() }
 }
+
+pub fn add_card(part: Part) { @shift.add_card(part) }
+
+pub fn retire_card(part: Part) { @shift.retire_card(part) }
 
 fn step() {
   @shift.step()

@@ -5,6 +5,7 @@ import ./clock { minute, shift_end, shift_start }
 import ./floor { Floor }
 import ./forecast { Outlook, predict, readings_from }
 import ./ledger { Ledger }
+import ./need { Need, need_for }
 import ./plan { Mix, hour_index }
 import ./product { Part }
 import ./scan { CardId }
@@ -38,6 +39,8 @@ pub fn Shift.new(setup: Setup) -> Shift {
 pub fn Shift.now(self) -> Int { @floor.now }
 
 pub fn Shift.is_over(self) -> Bool { @now() >= shift_end }
+
+pub fn Shift.need_for(self, part: Part) -> Need { need_for(part, @ledger, @floor.plan, @now()) }
 
 pub fn Shift.advice(self) -> List<Advice> { advise(@ledger, @floor.plan, @floor.tugger, @now()) }
 
