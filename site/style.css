@@ -23,6 +23,14 @@ html, body { background: #0c0f13 }
 .model-electric { --model: #35d0c5 }
 .model-cargo { --model: #f5c132 }
 
-.app { display: grid; grid-template-columns: minmax(0, 1fr); gap: 12px; max-width: 1560px; margin: 0 auto; padding: 12px 16px 40px }
+.app { display: grid; grid-template-columns: minmax(0, 1fr); gap: 12px; max-width: 1560px; margin: 0 auto; padding: 12px 16px 40px; background: none }
 .panel { border: 1px solid #252c35; border-radius: 10px; background: var(--panel) }
 .floor { overflow: hidden }
+
+.desk { display: grid; grid-template-columns: minmax(0, 1fr); gap: 8px 12px }
+
+/* The console stands beside the floor and the tiles, and takes its height from them. */
+@media (min-width: 1100px) {
+  .desk { grid-template-columns: minmax(0, 1fr) 350px }
+  .desk > aside { grid-area: 1 / 2 / span 2; contain: size }
+}

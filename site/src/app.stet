@@ -1,16 +1,20 @@
 import widgets/tooltips
 import ./session
-import ./views/stations { Stations }
+import ./views/console { ConsolePanel }
 import ./views/controls { Controls }
 import ./views/picture { Picture }
+import ./views/stations { Stations }
 
 view Page() {
   <main class="app dark">
     <Controls/>
-    <div class="panel floor">
-      <Picture floor={session.shift.floor} lag={session.lag} shows_lost={false}/>
+    <div class="desk">
+      <div class="panel floor">
+        <Picture floor={session.shift.floor} lag={session.lag} shows_lost={false}/>
+      </div>
+      <ConsolePanel/>
+      <Stations/>
     </div>
-    <Stations/>
     <tooltips.Tooltips/>
   </main>
 }

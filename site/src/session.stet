@@ -1,9 +1,10 @@
 // The page's state: the shift that's being played, and the clock that drives it.
+import ./advice { Advice }
 import ./clock { tick }
 import ./product { Part }
 import ./scenario { Scenario }
 import ./shift { Shift }
-import ./tugger { round }
+import ./tugger { Carts, round }
 
 // The rate is in the factory's seconds for each real one.
 pub table Speed | label: Str | rate: F64 {
@@ -46,6 +47,12 @@ pub fn skip_round() {
 pub fn add_card(part: Part) { @shift.add_card(part) }
 
 pub fn retire_card(part: Part) { @shift.retire_card(part) }
+
+pub fn set_carts(carts: Carts) { @shift.set_carts(carts) }
+
+pub fn follow(advice: Advice) { @shift.follow(advice) }
+
+pub fn set_automatic(is_automatic: Bool) { @shift.is_automatic = is_automatic }
 
 fn step() {
   @shift.step()

@@ -1,0 +1,25 @@
+.console { display: flex; flex-direction: column; gap: 10px; padding: 12px 14px }
+p, dl, dd, ul { margin: 0 }
+small { display: block; color: var(--muted-foreground); font-size: 0.86rem; line-height: 1.3 }
+
+.score { display: grid; grid-template-columns: 2fr 3fr; gap: 12px }
+.score dt { color: var(--muted-foreground); font-size: 0.86rem }
+.score b { font-size: 2.1rem; font-variant-numeric: tabular-nums; line-height: 1.1 }
+
+.headline { display: flex; align-items: center; gap: 8px; padding: 9px 10px; border-radius: 8px; background: #14291f; color: var(--good); font-weight: 600 }
+.headline.warned { background: #332a0e; color: var(--safety) }
+.headline.stopped { background: #421b1e; color: #ff9c9c }
+
+.advice { flex: 1; min-height: 0; overflow-y: auto; outline: none }
+ul { display: grid; gap: 6px; padding: 0; list-style: none }
+li { display: flex; align-items: center; justify-content: space-between; gap: 10px; margin: 0; padding: 7px 8px 7px 10px; border-inline-start: 3px solid var(--part, var(--safety)); border-radius: 6px; background: #1d242d }
+li button { flex: none }
+.missing strong { color: var(--bad) }
+.calm { padding: 24px 16px; text-align: center }
+
+.briefing { display: grid; gap: 8px; padding: 4px 2px 14px }
+.briefing h2 { margin: 0; font-size: 1.3rem }
+
+footer { display: grid; gap: 10px; padding-top: 10px; border-top: 1px solid #252c35 }
+.train { display: flex; align-items: center; gap: 4px }
+.train div { flex: 1 }

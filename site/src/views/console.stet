@@ -1,0 +1,142 @@
+// The panel beside the floor: the score, the forecast and the advice.
+import icons { Icon }
+import ../clock { minutes_text, shift_start, time_text, whole_minutes }
+import ../forecast { first_to_starve, horizon }
+import ../session
+import ../tugger { Carts }
+import ../wording { Notice, notices }
+
+pub view ConsolePanel() {
+  <aside class="panel console" aria-label="Console">
+    <Score/>
+    <Headline/>
+    <AdviceList/>
+    <footer>
+      <TrainLoad/>
+      <label>
+        <input
+          type="checkbox"
+          role="switch"
+          checked={session.shift.is_automatic}
+          on.change={session.set_automatic(checked)}
+        />
+        "Follow the advice for me"
+      </label>
+    </footer>
+  </aside>
+}
+
+view Score() {
+  tally = session.shift.tally
+
+  <dl class="score">
+    <div>
+      <dt>"Line stopped"</dt>
+      <dd class.danger={tally.stopped_seconds() > 0}>
+        <b>{whole_minutes(tally.stopped_seconds())}</b>" min"
+      </dd>
+    </div>
+    <div>
+      <dt>"Average stock on the floor"</dt>
+      <dd>
+        <b>{tally.average_bins().to_fixed(1)}</b>
+        " bins, {session.shift.floor.deck.bins_on_floor()} now"
+      </dd>
+    </div>
+  </dl>
+}
+
+view Headline() {
+  starved = session.shift.floor.line.starved()
+
+  if not starved.is_empty() {
+    <p class="headline stopped">
+      <Icon name={icons.octagon_alert}/>
+      "The line is stopped for {starved.map(part => part.name).join(" and ")}"
+    </p>
+  } else if first_to_starve(session.outlooks) is some((part, time)) {
+    <p class="headline warned">
+      <Icon name={icons.triangle_alert}/>
+      "{part.label} will starve at {time_text(time)}, in {minutes_text(time - session.shift.now())}"
+    </p>
+  } else {
+    <p class="headline">
+      <Icon name={icons.circle_check}/>
+      "No station should starve in the next {minutes_text(horizon)}"
+    </p>
+  }
+}
+
+view AdviceList() {
+  live advice = notices(session.shift)
+
+  <div class="advice" tabindex="-1">
+    if session.shift.now() == shift_start { <Briefing/> }
+    <ul aria-label="Advice">
+      for notice in @advice { <AdviceRow notice={notice}/> }
+    </ul>
+    if @advice.is_empty() and session.shift.now() > shift_start {
+      <p class="muted calm">
+        "Nothing to advise. Each part has the cards that it needs, and no scan is overdue."
+      </p>
+    }
+  </div>
+}
+
+view Briefing() {
+  <div class="briefing">
+    <h2>{session.scenario.title}</h2>
+    <p>{session.scenario.briefing}</p>
+    <p class="muted">
+      "Each empty bin sends its card off with the tugger, to fetch one refill. Too few cards stop "
+      "the line, and too many pile up stock. Keep both numbers above low until 14:00."
+    </p>
+  </div>
+}
+
+view AdviceRow(notice: Notice) {
+  <li class="part-{notice.part?.name else "none"}" class.missing={notice.advice is :replace(_)}>
+    <div><strong>{notice.title}</strong><small>{notice.reason}</small></div>
+    <button class="small" on.click={session.follow(notice.advice)}>{notice.button}</button>
+  </li>
+}
+
+view TrainLoad() {
+  live tugger = session.shift.floor.tugger
+  live aboard = session.shift.floor.deck.queue(:train).size
+
+  <div class="train">
+    <div>
+      <strong>"Train: {@aboard} of {@tugger.capacity()} bins aboard"</strong>
+      <small>
+        if @tugger.carts != @tugger.carts_hitched {
+          "{@tugger.carts} carts from its next round"
+        } else if @tugger.is_held {
+          "Held up in the aisle"
+        } else if @tugger.left_behind > 0 {
+          "It set off full, and left {@tugger.left_behind} behind"
+        } else {
+          "{@tugger.carts} carts, every 20 min"
+        }
+      </small>
+    </div>
+    <CartButton label="Remove a cart" carts={Carts.of(@tugger.carts - 1)}>
+      <Icon name={icons.minus}/>
+    </CartButton>
+    <CartButton label="Add a cart" carts={Carts.of(@tugger.carts + 1)}>
+      <Icon name={icons.plus}/>
+    </CartButton>
+  </div>
+}
+
+view CartButton(label: Str, carts: Carts?, children: view()) {
+  <button
+    class="icon small"
+    aria-label={label}
+    data-tip={label}
+    disabled={carts is none}
+    on.click={if carts is some(count) { session.set_carts(count) }}
+  >
+    children()
+  </button>
+}

@@ -1,0 +1,65 @@
+import test_tabs { BrowserTab, css, open_tab }
+
+with test_tabs
+
+fn skip_rounds(tab: BrowserTab, count: Int) {
+  for _ in 0..count { tab.click("Skip 20 min") }
+}
+
+fn advice(tab: BrowserTab) -> List<Text> { tab.texts(css(".advice li strong")) }
+
+test "the briefing gives way to a calm console" {
+  tab = open_tab("/")
+  expect tab.texts(css(".briefing h2")) == ["The electric rush"]
+  skip_rounds(tab, 1)
+  expect tab.count(css(".briefing")) == 0 and tab.count(css(".calm")) == 1
+  expect tab.texts(css(".headline")) == ["No station should starve in the next 90 min"]
+}
+
+test "a missing card is noticed, and replacing it restores the count" {
+  tab = open_tab("/")
+  skip_rounds(tab, 2)
+  expect advice(tab) == ["Card P14 may be lost"]
+  expect tab.texts(css(".advice small")) == ["Last scanned with the driver at 06:04."]
+  tab.click("Replace P14")
+  expect advice(tab).is_empty()
+  expect tab.texts(css(".token[data-place=store]")) == ["P20"]
+  expect tab.texts(css(".part-panniers .count b")) == ["6", "6"]
+}
+
+test "a double click follows one piece of advice, and not the next as well" {
+  tab = open_tab("/")
+  skip_rounds(tab, 3)
+  expect advice(tab)
+    == ["Card P14 may be lost", "Motors: 3 cards short", "Batteries: 2 cards short"]
+  tab.double_click("Add 3")
+  expect advice(tab) == ["Card P14 may be lost", "Batteries: 2 cards short"]
+  expect tab.texts(css(".part-motors .count b")) == ["6", "6"]
+}
+
+test "spare cards can be retired together" {
+  tab = open_tab("/")
+  tab.type("Shift", "Just in case")
+  expect advice(tab).size == 5 and advice(tab)[0] == "Wheels: 4 cards to spare"
+  tab.click(css(".advice .part-wheels button"))
+  expect tab.texts(css(".part-wheels .count b")) == ["5", "5"]
+  expect tab.count(css(".token.retiring")) == 4
+}
+
+test "a cart joins the train on its next round" {
+  tab = open_tab("/")
+  expect tab.texts(css(".train strong")) == ["Train: 4 of 8 bins aboard"]
+  tab.click("Add a cart")
+  expect tab.is_disabled("Add a cart") and tab.is_visible("5 carts from its next round")
+  expect tab.count(css(".cart")) == 4
+  skip_rounds(tab, 1)
+  expect tab.count(css(".cart")) == 5 and tab.is_visible("5 carts, every 20 min")
+}
+
+test "the console can follow its own advice" {
+  tab = open_tab("/")
+  tab.click("Follow the advice for me")
+  skip_rounds(tab, 4)
+  expect tab.texts(css(".part-motors .count b")) == ["6", "6"]
+  expect tab.texts(css(".part-panniers .count b")) == ["6", "6"]
+}
