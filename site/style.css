@@ -25,7 +25,6 @@ html, body { background: #0c0f13 }
 
 .app { display: grid; grid-template-columns: minmax(0, 1fr); gap: 12px; max-width: 1560px; margin: 0 auto; padding: 12px 16px 40px; background: none }
 .panel { border: 1px solid #252c35; border-radius: 10px; background: var(--panel) }
-.floor { overflow: hidden }
 
 .desk { display: grid; grid-template-columns: minmax(0, 1fr); gap: 8px 12px }
 

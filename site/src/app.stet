@@ -1,17 +1,16 @@
 import widgets/tooltips
-import ./session
 import ./views/console { ConsolePanel }
 import ./views/controls { Controls }
-import ./views/picture { Picture }
+import ./views/floor_panel { FloorPanel }
+import ./views/schedule { Schedule }
 import ./views/stations { Stations }
 
 view Page() {
   <main class="app dark">
     <Controls/>
+    <Schedule/>
     <div class="desk">
-      <div class="panel floor">
-        <Picture floor={session.shift.floor} lag={session.lag} shows_lost={false}/>
-      </div>
+      <FloorPanel/>
       <ConsolePanel/>
       <Stations/>
     </div>

@@ -2,7 +2,7 @@
 // orders, and it never sees the deck.
 import ./clock { minute }
 import ./product { Part }
-import ./scan { CardId, Scan, card_name }
+import ./scan { CardId, Place, Scan, card_name }
 import ./trip { Trip, is_overdue }
 
 pub data Entry {
@@ -14,6 +14,12 @@ pub data Entry {
 }
 
 pub fn Entry.name(self) -> Text { card_name(@last.card, @last.part) }
+
+pub fn Entry.presumed_place(self, now: Int) -> Place {
+  claim (result == :lost) == is_overdue(@last, now)
+
+  if is_overdue(@last, now) { :lost } else { @last.place }
+}
 
 // Nobody is waiting for a card that has been retired, however late it is.
 pub fn Entry.is_suspect(self, now: Int) -> Bool { not @is_retiring and is_overdue(@last, now) }
@@ -70,6 +76,11 @@ pub fn Ledger.in_service(self, part: Part) -> List<Entry> {
 
 pub fn Ledger.circulating(self, part: Part, now: Int) -> List<Entry> {
   @entries.filter(entry => entry.last.part == part and entry.is_circulating(now))
+}
+
+// Where the cards are, going by their last scans. One that's overdue counts as lost.
+pub fn Ledger.count_in(self, place: Place, now: Int) -> Int {
+  @entries.count(entry => entry.presumed_place(now) == place)
 }
 
 // A part's latest ordinary round trips, oldest first.

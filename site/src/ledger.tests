@@ -1,5 +1,3 @@
-import ./scan { Place }
-
 // Scans a card of motors at each place, at the given minute.
 fn Ledger.see(edit self, card: CardId, sightings: [(Place, Int)]) {
   for (place, minutes) in sightings {

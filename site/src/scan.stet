@@ -9,7 +9,7 @@ pub table Place | label: Str {
   dock          | "On the dock"
   train         | "On the train"
   rack          | "At the station"
-  lost          | "Lost"
+  lost          | "Missing"
   retired       | "Retired"
 }
 

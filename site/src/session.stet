@@ -1,8 +1,9 @@
 // The page's state: the shift that's being played, and the clock that drives it.
 import ./advice { Advice }
 import ./clock { tick }
+import ./plan { Mix }
 import ./product { Part }
-import ./scenario { Scenario }
+import ./scenario { Mishap, Scenario }
 import ./shift { Shift }
 import ./tugger { Carts, round }
 
@@ -53,6 +54,10 @@ pub fn set_carts(carts: Carts) { @shift.set_carts(carts) }
 pub fn follow(advice: Advice) { @shift.follow(advice) }
 
 pub fn set_automatic(is_automatic: Bool) { @shift.is_automatic = is_automatic }
+
+pub fn replan(index: Int, mix: Mix) { @shift.replan(index, mix) }
+
+pub fn cause(mishap: Mishap) { @shift.suffer(mishap) }
 
 fn step() {
   @shift.step()

@@ -1,0 +1,14 @@
+.floor { overflow: hidden }
+footer { display: flex; flex-wrap: wrap; align-items: center; gap: 6px 14px; padding: 5px 8px 5px 12px; border-top: 1px solid #252c35; font-size: 0.86rem }
+label { font-size: inherit; white-space: nowrap }
+
+/* There's room for two lines, so that the page doesn't jump as the counts come and go. */
+.census { display: flex; flex: 1 1 20rem; flex-wrap: wrap; align-content: center; gap: 0 12px; min-height: 2.6em; margin: 0; line-height: 1.3 }
+.census span:not(.danger) { color: var(--muted-foreground) }
+
+/* On a phone the picture scrolls sideways, since its cards would be too small to read. */
+@media (max-width: 700px) {
+  .stage { overflow-x: auto }
+  .stage :global(svg) { width: 720px; max-width: none }
+  .census { min-height: 3.9em }
+}
