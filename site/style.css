@@ -33,3 +33,7 @@ html, body { background: #0c0f13 }
   .desk { grid-template-columns: minmax(0, 1fr) 350px }
   .desk > aside { grid-area: 1 / 2 / span 2; contain: size }
 }
+
+.charts { display: grid; grid-template-columns: repeat(auto-fit, minmax(min(100%, 420px), 1fr)); gap: 12px }
+.charts > section { padding: 12px 16px }
+.panel > h2 { margin: 0 0 8px; font-size: 1.05rem }

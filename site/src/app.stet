@@ -1,4 +1,5 @@
 import widgets/tooltips
+import ./views/charts { History, Tradeoff }
 import ./views/console { ConsolePanel }
 import ./views/controls { Controls }
 import ./views/floor_panel { FloorPanel }
@@ -13,6 +14,10 @@ view Page() {
       <FloorPanel/>
       <ConsolePanel/>
       <Stations/>
+    </div>
+    <div class="charts">
+      <section class="panel"><h2>"Stopped minutes against stock"</h2><Tradeoff/></section>
+      <section class="panel"><h2>"Stock and stops through the shift"</h2><History/></section>
     </div>
     <tooltips.Tooltips/>
   </main>

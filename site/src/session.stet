@@ -3,6 +3,7 @@ import ./advice { Advice }
 import ./clock { tick }
 import ./plan { Mix }
 import ./product { Part }
+import ./rivals { Rivals }
 import ./scenario { Mishap, Scenario }
 import ./shift { Shift }
 import ./tugger { Carts, round }
@@ -16,6 +17,7 @@ pub table Speed | label: Str | rate: F64 {
 
 pub var scenario = Scenario.rush
 pub var shift = Shift(Scenario.rush.setup(0))
+pub var rivals = Rivals(Scenario.rush.setup(0))
 pub var is_playing = false
 pub var speed = Speed.normal
 
@@ -27,7 +29,9 @@ pub live outlooks = @shift.outlooks()
 pub fn begin(chosen: Scenario) {
   pause()
   @scenario = chosen
-  @shift = Shift(chosen.setup(Random.below(1_000_000)))
+  setup = chosen.setup(Random.below(1_000_000))
+  @shift = Shift(setup)
+  @rivals = Rivals(setup)
 }
 
 pub fn play_or_pause() {
@@ -55,12 +59,19 @@ pub fn follow(advice: Advice) { @shift.follow(advice) }
 
 pub fn set_automatic(is_automatic: Bool) { @shift.is_automatic = is_automatic }
 
-pub fn replan(index: Int, mix: Mix) { @shift.replan(index, mix) }
+pub fn replan(index: Int, mix: Mix) {
+  @shift.replan(index, mix)
+  @rivals.replan(index, mix)
+}
 
-pub fn cause(mishap: Mishap) { @shift.suffer(mishap) }
+pub fn cause(mishap: Mishap) {
+  @shift.suffer(mishap)
+  @rivals.suffer(mishap)
+}
 
 fn step() {
   @shift.step()
+  @rivals.step()
   if @shift.is_over() { pause() }
 }
 

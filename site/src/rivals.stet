@@ -1,0 +1,54 @@
+// The same shift run in other ways, alongside the supervisor's, to show how well she's doing.
+import ./clock { whole_minutes }
+import ./plan { Mix }
+import ./scenario { Mishap, Setup }
+import ./shift { Shift }
+import ./tally { Tally }
+
+pub data Outcome { stopped_minutes: Int, average_bins: F64 }
+
+pub fn outcome_of(tally: Tally) -> Outcome {
+  Outcome {
+    stopped_minutes: whole_minutes(tally.stopped_seconds()),
+    average_bins: tally.average_bins(),
+  }
+}
+
+// A shift in which nobody intervenes, and each part starts with this many more cards than hers.
+pub data HandsOff { extra_cards: Int, shift: Shift }
+
+pub type Rivals { pub readonly console: Shift, pub readonly hands_off: List<HandsOff> }
+
+pub fn Rivals.new(setup: Setup) -> Rivals {
+  var console = Shift(setup)
+  console.is_automatic = true
+  hands_off = [-1, 0, 1, 2, 3, 4].map(spare_cards => HandsOff {
+    extra_cards: spare_cards - setup.spare_cards,
+    shift: Shift(Setup { ..setup, spare_cards }),
+  })
+
+  Rivals { console, hands_off }
+}
+
+// What would have come of doing nothing at all.
+pub fn Rivals.untouched(self) -> Outcome {
+  rival =
+    @hands_off.first_where(it => it.extra_cards == 0) else panic("the setup has too many spares")
+  outcome_of(rival.shift.tally)
+}
+
+pub fn Rivals.step(edit self) { @change_each((edit shift) => shift.step()) }
+
+// They meet the same plan and the same trouble that she does.
+pub fn Rivals.replan(edit self, index: Int, mix: Mix) {
+  @change_each((edit shift) => shift.replan(index, mix))
+}
+
+pub fn Rivals.suffer(edit self, mishap: Mishap) {
+  @change_each((edit shift) => shift.suffer(mishap))
+}
+
+fn Rivals.change_each(edit self, change: fn(edit Shift)) {
+  change(edit @console)
+  for edit rival in @hands_off { change(edit rival.shift) }
+}

@@ -1,0 +1,22 @@
+import ./scenario { Scenario }
+
+fn finished(scenario: Scenario) -> Rivals {
+  var rivals = Rivals(scenario.setup(7))
+  while not rivals.console.is_over() { rivals.step() }
+  rivals
+}
+
+test "more cards trade stock for stops, and the console's advice beats every fixed count" {
+  rivals = finished(each(Scenario.rush, :fleet, :butterfingers, :overstocked, :surprise))
+  console = outcome_of(rivals.console.tally)
+  curve = rivals.hands_off.map(rival => outcome_of(rival.shift.tally))
+  for i in 1..curve.size {
+    expect curve[i].average_bins > curve[i - 1].average_bins
+    expect curve[i].stopped_minutes <= curve[i - 1].stopped_minutes
+  }
+
+  for fixed in curve {
+    expect console.stopped_minutes < fixed.stopped_minutes
+      or console.average_bins < fixed.average_bins
+  }
+}

@@ -1,0 +1,51 @@
+import test_tabs { BrowserTab, css, open_tab }
+import ../clock { at }
+import ../helpers { run_until }
+import ../scenario { Scenario }
+import ../shift { Shift }
+
+with test_tabs
+
+fn tip(tab: BrowserTab, kind: Str) -> Text {
+  tab.attribute(css(".marker.{kind}"), "data-tip") else panic("no tip")
+}
+
+test "a marker stands where its figures say, against the axes' own labels" {
+  tab = open_tab("/")
+
+  // Twelve of the cards are on bins, and the axes run to 40 bins and 10 minutes.
+  expect tab.texts(css(".tradeoff .mark")) == ["0", "2", "4", "6", "8", "10"]
+  expect tip(tab, "yours") == "You: 0 min stopped, 12.0 bins"
+  expect tab.attribute(css(".marker.yours"), "transform") == "translate(188.8 240.0)"
+  expect tab.texts(css(".marker text")) == ["−1", "±0", "+1", "+2", "+3", "+4"]
+}
+
+test "the score and both charts show the shift that was played" {
+  tab = open_tab("/")
+  for _ in 0..9 { tab.click("Skip 20 min") }
+  var shift = Shift(Scenario.rush.setup(0))
+  run_until(edit shift, at(9, 0))
+  (minutes, bins) =
+    ((shift.tally.stopped_seconds() + 59) / 60, shift.tally.average_bins().to_fixed(1))
+
+  expect minutes > 0 and tab.texts(css(".score b")) == ["{minutes}", bins]
+  expect tip(tab, "yours") == "You: {minutes} min stopped, {bins} bins"
+  expect tip(tab, "advised") != "Console: {minutes} min stopped, {bins} bins"
+  expect tab.count(css(".history .stop")) == shift.tally.stops.size
+
+  // Three hours are three eighths of the way across, and the axis runs to 25 bins.
+  expect tab.texts(css(".history .mark")).last() == "25"
+  last_y = 240.0 - 214.0 * F64(shift.floor.deck.bins_on_floor()) / 25.0
+  path = tab.attribute(css(".stock.yours"), "d") else ""
+  expect path.ends_with("L226.0 {last_y.to_fixed(1)}")
+}
+
+test "the rivals meet the same trouble, so following the console matches its marker" {
+  tab = open_tab("/")
+  tab.click("Follow the advice for me")
+  tab.type("Mix at 07:00", "Fleet")
+  tab.click("Make trouble")
+  tab.click("Block the aisle for 15 min")
+  for _ in 0..6 { tab.click("Skip 20 min") }
+  expect tip(tab, "yours").replace("You", "Console") == tip(tab, "advised")
+}
