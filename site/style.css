@@ -35,5 +35,12 @@ html, body { background: #0c0f13 }
 }
 
 .charts { display: grid; grid-template-columns: repeat(auto-fit, minmax(min(100%, 420px), 1fr)); gap: 12px }
-.charts > section { padding: 12px 16px }
+.charts > section, .ledger { padding: 12px 16px }
 .panel > h2 { margin: 0 0 8px; font-size: 1.05rem }
+
+.legend { display: flex; flex-wrap: wrap; gap: 2px 16px; margin: 4px 0 0; color: var(--muted-foreground); font-size: 0.86rem }
+.legend span::before { content: "●"; margin-inline-end: 5px; color: var(--series) }
+
+/* The table would right-align these columns, since it sorts them as numbers. */
+.ledger { --background: var(--panel) }
+.ledger .from-start { text-align: start }

@@ -19,9 +19,6 @@ text { fill: var(--muted-foreground); font-size: 11px; text-anchor: middle }
 .stock-area { fill: var(--safety); opacity: 0.1 }
 .stop { fill: var(--bad); opacity: 0.3 }
 
-.legend { display: flex; flex-wrap: wrap; gap: 2px 16px; margin: 4px 0 0; color: var(--muted-foreground); font-size: 0.86rem }
-.legend span::before { content: "●"; margin-inline-end: 5px; color: var(--series) }
-
 @media (max-width: 700px) {
   text { font-size: 16px }
 }

@@ -1,0 +1,30 @@
+import test_tabs { BrowserTab, css, open_tab }
+
+with test_tabs
+
+fn cells(tab: BrowserTab, card: Str) -> List<Text> {
+  tab.texts(css("tr:has([data-card={card}]) td"))
+}
+
+test "a card's row has its last scan, and its last trip split into legs" {
+  tab = open_tab("/")
+  expect cells(tab, "W1")[..5] == ["W1", "Wheels", "Circulating", "With the driver", "05:58"]
+
+  // W1 is dropped off at 06:11, loaded at 06:15 and delivered at 06:18.
+  tab.click("Skip 20 min")
+  expect cells(tab, "W1")[3..5] == ["At the station", "06:18"]
+  legs = ["pouch", "train"].map(leg => {
+    tab.attribute(css("tr:has([data-card=W1]) .leg-{leg}"), "data-tip")
+  })
+
+  expect legs == ["With the driver: 13.0 min", "On the train: 3.0 min"]
+}
+
+test "a lost card is overdue, and is written off once it has been replaced" {
+  tab = open_tab("/")
+  for _ in 0..2 { tab.click("Skip 20 min") }
+  expect cells(tab, "P14")[2..5] == ["Overdue", "With the driver", "06:04"]
+  tab.click("Replace P14")
+  expect cells(tab, "P14")[2] == "Written off"
+  expect cells(tab, "P20")[2..] == ["Circulating", "At the supermarket", "06:40", "None yet"]
+}
