@@ -1,9 +1,10 @@
 // What the console recommends.
-import ./ledger { Entry, Ledger }
+import ./ledger { Ledger }
 import ./need { bins_per_round, need_for }
 import ./plan { Plan }
 import ./product { Part }
-import ./scan { CardId }
+import ./scan { CardId, Place }
+import ./trip { is_overdue }
 import ./tugger { Tugger, bins_per_cart, most_carts }
 
 // A station's rack has room for this many bins.
@@ -11,54 +12,64 @@ pub const rack_room = 10
 
 pub type Advice =
   | replace(card: CardId)
+  | write_off(card: CardId)
   | hitch_cart
   | add(part: Part, count: Int)
   | retire(part: Part, count: Int)
 
 // The most urgent comes first.
 pub fn advise(ledger: Ledger, plan: Plan, tugger: Tugger, now: Int) -> List<Advice> {
-  // A card is called lost only if its scan is overdue.
-  claim every card: CardId {
-    if result.has(:replace(card)) {
-      card < ledger.entries.size and ledger.entries[card].is_suspect(now)
+  // A card is treated as lost only if its scan is overdue.
+  claim every advice in result {
+    match advice {
+      :replace(card) | :write_off(card) =>
+        card < ledger.entries.size and is_overdue(ledger.entries[card].last, now)
+      else => true
     }
   }
 
-  var advice = ledger.suspects(now).map(entry => Advice.replace(entry.last.card))
+  counts = Part.all.map(part => count_cards(part, ledger, plan, now))
+  var advice =
+    ledger.suspects(now).map(entry => settle(entry.last.card, counts[Int(entry.last.part)]))
   if needs_cart(tugger, plan, now) { advice.push(:hitch_cart) }
+  advice + counts.filter_map(shortage) + counts.filter_map(surplus)
+}
 
-  changes = Part.all.filter_map(part => {
-    resize(
-      part,
-      ledger.in_service(part).size,
-      need_for(part, ledger, plan, now).cards,
-      room_for(part, ledger),
-    )
-  })
+data Count { part: Part, circulating: Int, overdue: Int, needed: Int, room: Int }
 
-  advice
-    + changes.filter(change => change is :add(..))
-    + changes.filter(change => change is :retire(..))
+fn count_cards(part: Part, ledger: Ledger, plan: Plan, now: Int) -> Count {
+  Count {
+    part,
+    circulating: ledger.circulating(part, now).size,
+    overdue: ledger.overdue_count(part, now),
+    needed: need_for(part, ledger, plan, now).cards,
+    room: room_for(part, ledger),
+  }
+}
+
+fn settle(suspect: CardId, count: Count) -> Advice {
+  if count.circulating < count.needed { :replace(suspect) } else { :write_off(suspect) }
+}
+
+// Overdue cards aren't made up for here, since each has advice of its own.
+fn shortage(count: Count) -> Advice? {
+  wanted = min(count.needed - count.circulating - count.overdue, count.room)
+  if wanted > 0 { :add(count.part, wanted) } else { none }
+}
+
+fn surplus(count: Count) -> Advice? {
+  // Following it never leaves a part with fewer cards than it needs.
+  claim if result is some(:retire(_, spare)) { count.circulating - spare >= count.needed }
+  claim (result is none) == (count.circulating <= count.needed)
+
+  spare = count.circulating - count.needed
+  if spare > 0 { :retire(count.part, spare) } else { none }
 }
 
 fn needs_cart(tugger: Tugger, plan: Plan, now: Int) -> Bool {
   was_too_short = tugger.left_behind > 0 and tugger.carts <= tugger.carts_hitched
   will_be_too_short = bins_per_round(plan, now) > F64(tugger.carts * bins_per_cart)
   tugger.carts < most_carts and (was_too_short or will_be_too_short)
-}
-
-fn resize(part: Part, in_service: Int, needed: Int, room: Int) -> Advice? {
-  // Following it brings the cards to what's needed, or as near as the rack allows.
-  claim match result {
-    some(:add(_, count)) => count > 0 and in_service + count == min(needed, in_service + room)
-    some(:retire(_, count)) => count > 0 and in_service - count == needed
-    some(_) => false
-    none => in_service == needed or (in_service < needed and room <= 0)
-  }
-
-  if in_service > needed { return :retire(part, in_service - needed) }
-  count = min(needed - in_service, room)
-  if count > 0 { :add(part, count) } else { none }
 }
 
 // How many more cards fit. A retiring card takes up room until its bin is empty.
@@ -68,18 +79,17 @@ pub fn room_for(part: Part, ledger: Ledger) -> Int {
   })
 }
 
-// The card that can leave soonest, unless it's the part's last one.
+// The circulating card that can leave soonest, unless it's the part's last one.
 pub fn card_to_retire(part: Part, ledger: Ledger, now: Int) -> CardId? {
-  cards = ledger.in_service(part)
+  claim (result is none) == (ledger.circulating(part, now).size <= 1)
+
+  cards = ledger.circulating(part, now)
   if cards.size <= 1 { return none }
-  cards.min_by(entry => (leaving_order(entry, now), entry.last.time))?.last.card
+  cards.min_by(entry => (leaving_order(entry.last.place), entry.last.time))?.last.card
 }
 
-fn leaving_order(entry: Entry, now: Int) -> Int {
-  if entry.is_suspect(now) { return 0 }
-  match entry.last.place {
-    :post | :pouch | :store => 1
-    :rack => 2
-    else => 3
-  }
+table leaving_order(place: Place) -> Int {
+  :post or :pouch or :store => 0
+  :rack                     => 1
+  else                      => 2
 }

@@ -1,5 +1,5 @@
 import ./clock { at, minute }
-import ./scan { Place, Scan }
+import ./scan { Scan }
 
 const now = at(7, 0)
 
@@ -32,6 +32,13 @@ test "missing cards come first, then shortages, then surpluses" {
     == [:replace(late), :add(:panniers, 2), :retire(:wheels, 2)]
 }
 
+test "a missing card that its part can do without is written off, and isn't counted as spare" {
+  var ledger = stocked([5, 4, 3, 6, 2])
+  late = ledger.issue(:motors, :post, minutes_ago: 23)
+  expect advise(ledger, Plan.steady(:commuter), Tugger(4), now)
+    == [:write_off(late), :retire(:motors, 1)]
+}
+
 test "another cart is advised while the plan would overfill the train" {
   fleet = Plan.steady(:fleet)
   expect advise(stocked([6, 5, 7, 3, 6]), fleet, Tugger(4), now) == [:hitch_cart]
@@ -45,14 +52,14 @@ test "a retiring card takes up room on the rack only while it has a bin" {
   expect room_for(:crates, ledger) == 2
 }
 
-test "the card to retire is one that's overdue, or else loose, or else on the open bin" {
+test "the card to retire is a loose one, or else on the open bin, and never the last" {
   var ledger = Ledger()
   _ = ledger.issue(:crates, :train, minutes_ago: 50)
   behind = ledger.issue(:crates, :rack, minutes_ago: 10)
   open = ledger.issue(:crates, :rack, minutes_ago: 30)
   loose = ledger.issue(:crates, :pouch, minutes_ago: 1)
-  late = ledger.issue(:crates, :post, minutes_ago: 25)
-  for card in [late, loose, open, behind] {
+  _ = ledger.issue(:crates, :post, minutes_ago: 25)
+  for card in [loose, open, behind] {
     expect card_to_retire(:crates, ledger, now) == card
     ledger.note_retiring(card)
   }

@@ -69,9 +69,8 @@ pub fn Ledger.suspects(self, now: Int) -> List<Entry> {
   @entries.filter(entry => entry.is_suspect(now))
 }
 
-// A part's cards that haven't been retired, including any that are overdue.
-pub fn Ledger.in_service(self, part: Part) -> List<Entry> {
-  @entries.filter(entry => entry.last.part == part and not entry.is_retiring)
+pub fn Ledger.overdue_count(self, part: Part, now: Int) -> Int {
+  @suspects(now).count(entry => entry.last.part == part)
 }
 
 pub fn Ledger.circulating(self, part: Part, now: Int) -> List<Entry> {

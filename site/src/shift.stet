@@ -104,9 +104,17 @@ pub fn Shift.replace_card(edit self, card: CardId) {
   @issue(@ledger.entries[card].last.part)
 }
 
+// Gives up on an overdue card without replacing it, as long as its part has another.
+pub fn Shift.write_off(edit self, card: CardId) {
+  entry = @ledger.entries[card]
+  has_others = not @ledger.circulating(entry.last.part, @now()).is_empty()
+  if entry.is_suspect(@now()) and has_others { @retire(card) }
+}
+
 pub fn Shift.follow(edit self, advice: Advice) {
   match advice {
     :replace(card) => @replace_card(card)
+    :write_off(card) => @write_off(card)
     :hitch_cart => if Carts.of(@floor.tugger.carts + 1) is some(carts) { @set_carts(carts) }
     :add(part, count) => for _ in 0..count { @add_card(part) }
     :retire(part, count) => for _ in 0..count { @retire_card(part) }

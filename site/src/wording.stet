@@ -1,9 +1,9 @@
 // Puts the console's advice into words.
 import ./advice { Advice }
 import ./clock { minutes_text, time_text }
+import ./ledger { Entry }
 import ./need { bins_per_round, timetabled_trip }
 import ./product { Part }
-import ./scan { CardId }
 import ./shift { Shift }
 import ./tugger { bins_per_cart }
 
@@ -15,23 +15,15 @@ pub data Notice {
   title: Text,
   reason: Text,
   button: Text,
+  is_about_loss: Bool = false,
 }
 
 pub fn notices(shift: Shift) -> List<Notice> { shift.advice().map(advice => notice(advice, shift)) }
 
 fn notice(advice: Advice, shift: Shift) -> Notice {
   match advice {
-    :replace(card) => {
-      entry = shift.ledger.entries[card]
-      Notice {
-        id: entry.name(),
-        advice,
-        part: entry.last.part,
-        title: "Card {entry.name()} may be lost",
-        reason: why_replace(card, shift),
-        button: "Replace {entry.name()}",
-      }
-    }
+    :replace(card) => about_suspect(advice, shift.ledger.entries[card], "Replace", shift)
+    :write_off(card) => about_suspect(advice, shift.ledger.entries[card], "Write off", shift)
     :hitch_cart => Notice {
       id: "train",
       advice,
@@ -59,13 +51,22 @@ fn notice(advice: Advice, shift: Shift) -> Notice {
   }
 }
 
-fn why_replace(card: CardId, shift: Shift) -> Text {
-  last = shift.ledger.entries[card].last
-  seen = "Last scanned {last.place.label.lower_ascii()} at {time_text(last.time)}."
+fn about_suspect(advice: Advice, entry: Entry, verb: Str, shift: Shift) -> Notice {
+  var reason =
+    "Last scanned {entry.last.place.label.lower_ascii()} at {time_text(entry.last.time)}."
   if shift.floor.tugger.is_held {
-    "{seen} The tugger is held up, so it may only be late."
-  } else {
-    seen
+    reason.add(" The tugger is held up, so it may only be late.")
+  }
+
+  if advice is :write_off(_) { reason.add(" There are enough without it.") }
+  Notice {
+    id: entry.name(),
+    advice,
+    part: entry.last.part,
+    title: "Card {entry.name()} may be lost",
+    reason,
+    button: "{verb} {entry.name()}",
+    is_about_loss: true,
   }
 }
 

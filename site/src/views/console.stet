@@ -95,7 +95,7 @@ view Briefing() {
 }
 
 view AdviceRow(notice: Notice) {
-  <li class="part-{notice.part?.name else "none"}" class.missing={notice.advice is :replace(_)}>
+  <li class="part-{notice.part?.name else "none"}" class.missing={notice.is_about_loss}>
     <div><strong>{notice.title}</strong><small>{notice.reason}</small></div>
     <button class="small" on.click={session.follow(notice.advice)}>{notice.button}</button>
   </li>

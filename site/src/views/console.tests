@@ -63,3 +63,11 @@ test "the console can follow its own advice" {
   expect tab.texts(css(".part-motors .count b")) == ["6", "6"]
   expect tab.texts(css(".part-panniers .count b")) == ["6", "6"]
 }
+
+test "a missing card that isn't needed any more can be written off" {
+  tab = open_tab("/")
+  skip_rounds(tab, 7)
+  tab.click("Write off P14")
+  expect not advice(tab).has("Card P14 may be lost")
+  expect tab.texts(css(".census b")) == ["19 cards issued"]
+}

@@ -63,7 +63,7 @@ view Stepper(part: Part) {
 
 view CardCount(part: Part, need: Need) {
   live circulating = session.shift.ledger.circulating(part, session.shift.now()).size
-  live overdue = session.shift.ledger.in_service(part).size - @circulating
+  live overdue = session.shift.ledger.overdue_count(part, session.shift.now())
 
   <p class="count">
     <span><b>{@circulating}</b>" circulating"</span>
