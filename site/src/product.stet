@@ -21,6 +21,8 @@ pub const station_count = 5
 
 expect Part.all.size == station_count
 
+pub fn list_parts(parts: [Part]) -> Text { parts.map(part => part.name).join(" and ") }
+
 pub table parts_per_bike(part: Part, model: Model) -> Int {
   :wheels    | :cargo              => 3
   :wheels    | _                   => 2

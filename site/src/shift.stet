@@ -4,6 +4,7 @@ import ./advice { Advice, advise, card_to_retire, room_for }
 import ./clock { minute, shift_end, shift_start }
 import ./floor { Floor }
 import ./forecast { Outlook, predict, readings_from }
+import ./journal { Journal }
 import ./ledger { Ledger }
 import ./need { Need, need_for }
 import ./plan { Mix, hour_index }
@@ -20,6 +21,7 @@ pub type Shift {
   pub readonly floor: Floor,
   pub readonly ledger: Ledger = Ledger(),
   pub readonly tally: Tally,
+  pub readonly journal: Journal = Journal(),
   // Whether the console's advice is followed as soon as it's given.
   pub is_automatic: Bool = false,
   events: List<Event>,
@@ -33,6 +35,9 @@ pub fn Shift.new(setup: Setup) -> Shift {
   while floor.now < shift_start { floor.step() }
   var shift = Shift { floor, tally: Tally(floor), events: setup.events }
   shift.read_scans()
+
+  // The night shift's scans are worth keeping, but its log isn't.
+  shift.journal = Journal()
   shift
 }
 
@@ -54,10 +59,14 @@ pub fn Shift.step(edit self) {
   @play_mishaps()
   @read_scans()
   @tally.count(@floor)
+  @journal.see_tick(@now(), @ledger, @floor.line, @floor.tugger)
 }
 
 fn Shift.read_scans(edit self) {
-  for scan in @floor.deck.take_scans() { @ledger.record(scan) }
+  for scan in @floor.deck.take_scans() {
+    @journal.see_scan(scan, @ledger.entries.get(scan.card))
+    @ledger.record(scan)
+  }
 }
 
 fn Shift.play_mishaps(edit self) {
@@ -73,6 +82,7 @@ pub fn Shift.suffer(edit self, mishap: Mishap) {
     :drop_card(part) => if not @floor.deck.lose(part, now) { @slipping.push(part) }
     :hold_tugger(minutes) => {
       @floor.tugger.hold()
+      @journal.write(now, "The aisle is blocked, and the tugger has to wait.", tone: :bad)
       @held_until = max(@held_until, now + minutes * minute)
     }
     :sweep => {
@@ -133,4 +143,5 @@ fn Shift.issue(edit self, part: Part) {
 fn Shift.retire(edit self, card: CardId) {
   @floor.deck.retire(card)
   @ledger.note_retiring(card)
+  @journal.write(@now(), "{@ledger.entries[card].name()} is marked for retirement.")
 }

@@ -1,6 +1,7 @@
 // The two charts of how the shift is going.
 import ../clock { minute, minutes_text, shift_end, shift_hours, shift_start, time_text }
 import ../plan { hour_start }
+import ../product { list_parts }
 import ../rivals { Outcome, outcome_of }
 import ../session
 import ./plot { Scale, area_under, line_through, ticks }
@@ -115,7 +116,7 @@ pub view History() {
         y={top}
         width={x.at(minutes_in(stop.from + stop.seconds)) - from}
         height={bottom - top}
-        data-tip="{time_text(stop.from)}: {minutes_text(stop.seconds)} for {stop.parts.map(part => part.name).join(" and ")}"
+        data-tip="{time_text(stop.from)}: {minutes_text(stop.seconds)} for {list_parts(stop.parts)}"
       />
     }
   </svg>

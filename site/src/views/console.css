@@ -12,13 +12,19 @@ small { display: block; color: var(--muted-foreground); font-size: 0.86rem; line
 
 .advice { flex: 1; min-height: 0; overflow-y: auto; outline: none }
 ul { display: grid; gap: 6px; padding: 0; list-style: none }
-li { display: flex; align-items: center; justify-content: space-between; gap: 10px; margin: 0; padding: 7px 8px 7px 10px; border-inline-start: 3px solid var(--part, var(--safety)); border-radius: 6px; background: #1d242d }
+.advice li { display: flex; align-items: center; justify-content: space-between; gap: 10px; margin: 0; padding: 7px 8px 7px 10px; border-inline-start: 3px solid var(--part, var(--safety)); border-radius: 6px; background: #1d242d }
 li button { flex: none }
 .missing strong { color: var(--bad) }
 .calm { padding: 24px 16px; text-align: center }
 
 .briefing { display: grid; gap: 8px; padding: 4px 2px 14px }
 .briefing h2 { margin: 0; font-size: 1.3rem }
+
+.logbook { flex: none; height: 8.6rem; margin: 0; padding: 8px 0 0; overflow-y: auto; border-top: 1px solid #252c35; font-size: 0.86rem; list-style: none }
+.logbook li { display: flex; gap: 8px; margin: 0 0 2px }
+.logbook span { color: var(--muted-foreground); font-variant-numeric: tabular-nums }
+.tone-good { color: var(--good) }
+.tone-bad { color: var(--bad) }
 
 footer { display: grid; gap: 10px; padding-top: 10px; border-top: 1px solid #252c35 }
 .train { display: flex; align-items: center; gap: 4px }

@@ -2,6 +2,7 @@
 import icons { Icon }
 import ../clock { minutes_text, shift_start, time_text, whole_minutes }
 import ../forecast { first_to_starve, horizon }
+import ../product { list_parts }
 import ../session
 import ../tugger { Carts }
 import ../wording { Notice, notices }
@@ -11,6 +12,7 @@ pub view ConsolePanel() {
     <Score/>
     <Headline/>
     <AdviceList/>
+    <Logbook/>
     <footer>
       <TrainLoad/>
       <label>
@@ -52,7 +54,7 @@ view Headline() {
   if not starved.is_empty() {
     <p class="headline stopped">
       <Icon name={icons.octagon_alert}/>
-      "The line is stopped for {starved.map(part => part.name).join(" and ")}"
+      "The line is stopped for {list_parts(starved)}"
     </p>
   } else if first_to_starve(session.outlooks) is some((part, time)) {
     <p class="headline warned">
@@ -99,6 +101,18 @@ view AdviceRow(notice: Notice) {
     <div><strong>{notice.title}</strong><small>{notice.reason}</small></div>
     <button class="small" on.click={session.follow(notice.advice)}>{notice.button}</button>
   </li>
+}
+
+view Logbook() {
+  notes = session.shift.journal.notes
+
+  if not notes.is_empty() {
+    <ol class="logbook" aria-label="Log" tabindex="0">
+      for i, note in reverse notes key i {
+        <li class="tone-{note.tone.name}"><span>{time_text(note.time)}</span>{note.text}</li>
+      }
+    </ol>
+  }
 }
 
 view TrainLoad() {

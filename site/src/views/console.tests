@@ -71,3 +71,11 @@ test "a missing card that isn't needed any more can be written off" {
   expect not advice(tab).has("Card P14 may be lost")
   expect tab.texts(css(".census b")) == ["19 cards issued"]
 }
+
+test "the log has the newest note first" {
+  tab = open_tab("/")
+  skip_rounds(tab, 2)
+  tab.click("Add a Crates card")
+  expect tab.texts(css(".logbook li span")) == ["06:40", "06:26"]
+  expect tab.has_text(css(".logbook li:first-child"), "C20 is issued.")
+}
