@@ -14,6 +14,23 @@ pub fn outcome_of(tally: Tally) -> Outcome {
   }
 }
 
+pub table Verdict | title: Str                           | detail: Str {
+  better          | "You beat the console"               | "You did better than its advice on one count, and no worse on the other."
+  level           | "Level with the console"             | "Its advice isn't perfect. Try adding cards a few at a time, so that they don't fill the train."
+  safer           | "Steadier, but heavier"              | "You stopped less than the console would have, and paid for that in stock."
+  leaner          | "Leaner, but it cost you"            | "You held less stock than the console would have, and paid for that in stops."
+  worse           | "The console would have done better" | "A new card takes up to half an hour to bring its first bin, so act as soon as you're warned."
+}
+
+// Stock is compared to a tenth of a bin, as it's shown.
+pub fn judge(yours: Outcome, console: Outcome) -> Verdict {
+  stops = yours.stopped_minutes - console.stopped_minutes
+  stock = yours.average_bins.round_to(1) - console.average_bins.round_to(1)
+  if stops == 0 and stock == 0.0 { return :level }
+  if stops <= 0 and stock <= 0.0 { return :better }
+  if stops < 0 { :safer } else if stock < 0.0 { :leaner } else { :worse }
+}
+
 // A shift in which nobody intervenes, and each part starts with this many more cards than hers.
 pub data HandsOff { extra_cards: Int, shift: Shift }
 

@@ -20,3 +20,14 @@ test "more cards trade stock for stops, and the console's advice beats every fix
       or console.average_bins < fixed.average_bins
   }
 }
+
+test "a result is judged on both counts" {
+  console = Outcome { stopped_minutes: 10, average_bins: 15.0 }
+  verdicts = [5, 10, 20].map(stopped_minutes => {
+    [14.0, 15.04, 16.0]
+      .map(average_bins => judge(Outcome { stopped_minutes, average_bins }, console).name)
+      .join(" ")
+  })
+
+  expect verdicts == ["better better safer", "better level worse", "leaner worse worse"]
+}

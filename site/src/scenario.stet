@@ -34,6 +34,8 @@ pub table Scenario | title: Str          | briefing: Str {
   surprise         | "Surprise me"       | "The plan and the mishaps are drawn at random, and are new each time that you start over."
 }
 
+pub fn Scenario.next(self) -> Scenario { Scenario.all[(Int(self) + 1) % Scenario.all.size] }
+
 // Only the surprise uses the seed.
 pub fn Scenario.setup(self, seed: Int) -> Setup {
   match self {

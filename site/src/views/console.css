@@ -17,7 +17,7 @@ li button { flex: none }
 .missing strong { color: var(--bad) }
 .calm { padding: 24px 16px; text-align: center }
 
-.briefing { display: grid; gap: 8px; padding: 4px 2px 14px }
+.briefing { display: grid; align-content: start; gap: 8px; padding: 4px 2px 14px }
 .briefing h2 { margin: 0; font-size: 1.3rem }
 
 .logbook { flex: none; height: 8.6rem; margin: 0; padding: 8px 0 0; overflow-y: auto; border-top: 1px solid #252c35; font-size: 0.86rem; list-style: none }

@@ -6,12 +6,17 @@ import ../product { list_parts }
 import ../session
 import ../tugger { Carts }
 import ../wording { Notice, notices }
+import ./report { Report }
 
 pub view ConsolePanel() {
   <aside class="panel console" aria-label="Console">
     <Score/>
-    <Headline/>
-    <AdviceList/>
+    if session.shift.is_over() {
+      <Ending/>
+    } else {
+      <Headline/>
+      <AdviceList/>
+    }
     <Logbook/>
     <footer>
       <TrainLoad/>
@@ -96,6 +101,17 @@ view Briefing() {
   </div>
 }
 
+// The report opens by itself, since this appears as the shift ends.
+view Ending() {
+  var shows_report = true
+
+  <div class="advice briefing">
+    <h2>"The shift is over"</h2>
+    <button on.click={@shows_report = true}>"See the report"</button>
+  </div>
+  if @shows_report { <Report on.close={@shows_report = false}/> }
+}
+
 view AdviceRow(notice: Notice) {
   <li class="part-{notice.part?.name else "none"}" class.missing={notice.is_about_loss}>
     <div><strong>{notice.title}</strong><small>{notice.reason}</small></div>
@@ -148,7 +164,7 @@ view CartButton(label: Str, carts: Carts?, children: view()) {
     class="icon small"
     aria-label={label}
     data-tip={label}
-    disabled={carts is none}
+    disabled={carts is none or session.shift.is_over()}
     on.click={if carts is some(count) { session.set_carts(count) }}
   >
     children()

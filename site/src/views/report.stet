@@ -1,0 +1,36 @@
+// How the shift went, once it's over.
+import widgets/dialog
+import ../rivals { Outcome, judge, outcome_of }
+import ../session
+import ./charts { Tradeoff }
+
+pub view Report(on.close) {
+  yours = outcome_of(session.shift.tally)
+  console = outcome_of(session.rivals.console.tally)
+  verdict = judge(yours, console)
+
+  <dialog.Dialog class="report" aria-label="Shift report" on.close={on.close()}>
+    <hgroup tabindex="-1" autofocus><h2>{verdict.title}</h2><p>{verdict.detail}</p></hgroup>
+    <dl class="results">
+      <Result name="You" outcome={yours}/>
+      <Result name="Following the console" outcome={console}/>
+      <Result name="Doing nothing" outcome={session.rivals.untouched()}/>
+    </dl>
+    <div><Tradeoff/></div>
+    <footer>
+      <button class="ghost" on.click={on.close()}>"Look around"</button>
+      <button on.click={session.begin(session.scenario)}>"Try again"</button>
+      <button class="primary" on.click={session.begin(session.scenario.next())}>
+        "Next shift"
+      </button>
+    </footer>
+  </dialog.Dialog>
+}
+
+view Result(name: Str, outcome: Outcome) {
+  <div>
+    <dt>{name}</dt>
+    <dd><b>{outcome.stopped_minutes}</b>" min stopped"</dd>
+    <dd><b>{outcome.average_bins.to_fixed(1)}</b>" bins"</dd>
+  </div>
+}

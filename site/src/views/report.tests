@@ -1,0 +1,45 @@
+import test_tabs { BrowserTab, css, open_tab, wait }
+
+with test_tabs
+
+fn skip_rounds(tab: BrowserTab, count: Int) {
+  for _ in 0..count { tab.click("Skip 20 min") }
+}
+
+test "the clock stops at two, and a shift left alone is reported as doing nothing" {
+  set_time_limit(120s)
+  tab = open_tab("/")
+  tab.type("Shift", "Just in case")
+  skip_rounds(tab, 23)
+  tab.set_frame_rate(4)
+  tab.click("Fast")
+  tab.click("Resume")
+  wait(4s)
+  expect tab.texts(css("time")) == ["14:00"]
+  expect tab.texts(css(".report h2")) == ["Steadier, but heavier"]
+  figures = tab.texts(css(".results b"))
+  expect figures[..2] == ["0", "33.5"]
+    and figures[4..] == figures[..2]
+    and figures[2..4] != figures[..2]
+
+  tab.click("Look around")
+  for control in ["Resume", "Skip 20 min", "Add a Wheels card", "Remove a cart", "Make trouble"] {
+    expect tab.is_disabled(control)
+  }
+
+  tab.click("See the report")
+  tab.click("Next shift")
+  expect tab.texts(css("time")) == ["06:00"] and tab.texts(css(".briefing h2")) == ["Surprise me"]
+  expect tab.value("Shift") == "surprise"
+}
+
+test "following the console all shift draws level with it, and trying again starts afresh" {
+  set_time_limit(120s)
+  tab = open_tab("/")
+  tab.click("Follow the advice for me")
+  skip_rounds(tab, 24)
+  expect tab.texts(css(".report h2")) == ["Level with the console"]
+  tab.click("Try again")
+  expect tab.texts(css(".score b")) == ["0", "12.0"]
+    and not tab.is_checked("Follow the advice for me")
+}
