@@ -1,15 +1,50 @@
+import widgets/shortcuts { Command }
 import widgets/tooltips
+import ./session { Speed }
 import ./views/card_table { CardTable }
 import ./views/charts { History, Tradeoff }
 import ./views/console { ConsolePanel }
 import ./views/controls { Controls }
 import ./views/floor_panel { FloorPanel }
+import ./views/help { Help }
 import ./views/schedule { Schedule }
 import ./views/stations { Stations }
 
+type Shortcut = play_or_pause | skip | speed(Speed) | help
+
+const commands: List<Command<Shortcut>> = [
+  Command { id: :play_or_pause, label: "Start or pause", keys: "p" },
+  Command { id: :skip, label: "Skip 20 min", keys: "s" },
+  Command { id: :speed(:slow), label: "Slow", keys: "1" },
+  Command { id: :speed(:normal), label: "Normal speed", keys: "2" },
+  Command { id: :speed(:fast), label: "Fast", keys: "3" },
+  Command { id: :help, label: "How it works", keys: "?" },
+]
+
+var listener = shortcuts.Listener()
+var shows_help = false
+
+fn run(shortcut: Shortcut) {
+  match shortcut {
+    :play_or_pause => session.play_or_pause()
+    :skip => session.skip_round()
+    :speed(speed) => session.set_speed(speed)
+    :help => open_help()
+  }
+}
+
+// The shift waits while she reads.
+fn open_help() {
+  session.pause()
+  @shows_help = true
+}
+
 view Page() {
-  <main class="app dark">
-    <Controls/>
+  <main
+    class="app dark"
+    on.keydown={if @listener.press(event, commands) is some(shortcut) { run(shortcut) }}
+  >
+    <Controls on.help={open_help()}/>
     <Schedule/>
     <div class="desk">
       <FloorPanel/>
@@ -21,6 +56,9 @@ view Page() {
       <section class="panel"><h2>"Stock and stops through the shift"</h2><History/></section>
     </div>
     <section class="panel ledger"><h2>"Every card, by its scans"</h2><CardTable/></section>
+    if @shows_help {
+      <Help commands={commands} on.close={@shows_help = false}/>
+    }
     <tooltips.Tooltips/>
   </main>
 }

@@ -31,3 +31,31 @@ test "a new shift starts at six, paused" {
   expect tab.texts(css("time")) == ["06:00"] and tab.is_visible("Start")
   expect tab.count(css(".token")) == 41
 }
+
+test "the keys do what the help says, and opening it pauses the shift" {
+  tab = open_tab("/")
+  tab.press("s")
+  expect tab.texts(css("time")) == ["06:20"]
+  tab.press("3")
+  expect tab.texts(css("[aria-pressed=true]")) == ["Fast"]
+  tab.press("p")
+  expect tab.is_visible("Pause")
+  tab.click("How it works")
+  expect tab.has_text(css(".help"), "goes unseen for over 22 min")
+  tab.click("Close")
+  expect tab.is_visible("Resume") and tab.count(css(".help")) == 0
+}
+
+test "the page fits a phone" {
+  tab = open_tab("/")
+  tab.resize(390, 800)
+  for _ in 0..3 { tab.click("Skip 20 min") }
+  expect not tab.overflows_horizontally(css("html"))
+}
+
+test "pressing things at random never breaks the page" {
+  set_time_limit(120s)
+  tab = open_tab("/")
+  tab.set_frame_rate(4)
+  tab.run_random_steps(60)
+}

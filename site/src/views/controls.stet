@@ -4,7 +4,7 @@ import ../clock { shift_start, time_text }
 import ../scenario { Scenario }
 import ../session { Speed }
 
-pub view Controls() {
+pub view Controls(on.help) {
   live has_begun = session.shift.now() > shift_start
 
   <header class="controls">
@@ -15,9 +15,15 @@ pub view Controls() {
           <option value={scenario.name}>{scenario.title}</option>
         }
       </select>
-      <button class="ghost icon" aria-label="Start over" on.click={session.begin(session.scenario)}>
+      <button
+        class="ghost icon"
+        aria-label="Start over"
+        data-tip="Start over"
+        on.click={session.begin(session.scenario)}
+      >
         <Icon name={icons.rotate_ccw}/>
       </button>
+      <button class="ghost" on.click={on.help()}><Icon name={icons.info}/>"How it works"</button>
     </div>
     <div class="row transport">
       <time>{time_text(session.shift.now())}</time>

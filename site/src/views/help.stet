@@ -1,0 +1,39 @@
+import widgets/dialog
+import widgets/shortcuts
+import ../clock { minutes_text }
+import ../need { longest_planned_trip, timetabled_trip }
+import ../tugger { round }
+import ../trip { allowance }
+
+pub view Help<T: Copy + Equal + Owned>(commands: [shortcuts.Command<T>], on.close) {
+  <dialog.Dialog class="help" aria-label="How it works" on.close={on.close()}>
+    <h2 tabindex="-1" autofocus>"How it works"</h2>
+    <ol>
+      <li><b>"A bin runs empty."</b>" Its card goes in the station's post."</li>
+      <li><b>"The tugger collects it,"</b>" on a round that takes {minutes_text(round)}."</li>
+      <li><b>"The supermarket fills one bin"</b>" for each card, and never without one."</li>
+      <li><b>"The train brings it back,"</b>" if there's room. Otherwise it waits a round."</li>
+    </ol>
+    <h3>"What the console knows"</h3>
+    <p>
+      "A card is scanned at each step, and those scans are all that the console knows of it. A card "
+      "with no bin that goes unseen for over {minutes_text(allowance)} may be lost, or may only be late."
+    </p>
+    <p>
+      "A part needs enough cards to cover what's used during a round trip, and one for the open bin. "
+      "The console takes the busiest mix of the next hour, and the slowest of the last four ordinary "
+      "trips, kept between {minutes_text(timetabled_trip)} and {minutes_text(longest_planned_trip)}."
+    </p>
+    <p>
+      "Each tile's graph is the stock expected at that station, if you do nothing and nothing more "
+      "goes wrong. The whole line stops when any station starves."
+    </p>
+    <h3>"What you can do"</h3>
+    <p>
+      "Add, retire or replace cards, lengthen the train, and change the mix. A retired card is "
+      "struck through, and leaves once its bin is empty."
+    </p>
+    <shortcuts.Sheet commands={commands}/>
+    <footer><button class="primary" on.click={on.close()}>"Close"</button></footer>
+  </dialog.Dialog>
+}
