@@ -29,8 +29,8 @@ html, body { background: #0c0f13 }
 .desk { display: grid; grid-template-columns: minmax(0, 1fr); gap: 8px 12px }
 
 /* The console stands beside the floor and the tiles, and takes its height from them. */
-@media (min-width: 1100px) {
-  .desk { grid-template-columns: minmax(0, 1fr) 350px }
+@media (min-width: 1260px) {
+  .desk { grid-template-columns: minmax(0, 1fr) clamp(310px, 24vw, 360px) }
   .desk > aside { grid-area: 1 / 2 / span 2; contain: size }
 }
 
@@ -42,5 +42,5 @@ html, body { background: #0c0f13 }
 .legend span::before { content: "●"; margin-inline-end: 5px; color: var(--series) }
 
 /* The table would right-align these columns, since it sorts them as numbers. */
-.ledger { --background: var(--panel) }
-.ledger .from-start { text-align: start }
+.ledger :is(th, .from-start) { text-align: start }
+.ledger th :is(div, button) { flex-direction: row; justify-content: start }

@@ -37,7 +37,7 @@ fn status_of(entry: Entry, now: Int) -> Text {
 pub view CardTable() {
   live rows = session.shift.ledger.entries.map(entry => row_for(entry, session.shift.now()))
   live columns = [
-    data_table.column("card", "Card", width: 80, cell_class: "from-start"),
+    data_table.column("card", "Card", width: 90, cell_class: "from-start"),
     data_table.column("part", "Part", filter: true, width: 110),
     data_table.column("status", "Status", filter: true, width: 120),
     data_table.column("place", "Last scan", width: 170),

@@ -105,6 +105,9 @@ pub view History() {
         {time_text(hour_start(index))}
       </text>
     }
+    if tally.stock.size == 1 {
+      <text x={(left + right) / 2.0} y={height / 2.0}>"This is drawn as the shift goes on."</text>
+    }
     <path class="stock-area" d={area_under(tally.stock, x, y)}/>
     <path class="stock advised" d={line_through(advised, x, y)}/>
     <path class="stock yours" d={line_through(tally.stock, x, y)}/>

@@ -10,7 +10,7 @@ small { display: block; color: var(--muted-foreground); font-size: 0.86rem; line
 .headline.warned { background: #332a0e; color: var(--safety) }
 .headline.stopped { background: #421b1e; color: #ff9c9c }
 
-.advice { flex: 1; min-height: 0; overflow-y: auto; outline: none }
+.advice { flex: 1 1 auto; min-height: 0; overflow-y: auto; outline: none }
 ul { display: grid; gap: 6px; padding: 0; list-style: none }
 .advice li { display: flex; align-items: center; justify-content: space-between; gap: 10px; margin: 0; padding: 7px 8px 7px 10px; border-inline-start: 3px solid var(--part, var(--safety)); border-radius: 6px; background: #1d242d }
 li button { flex: none }
@@ -20,7 +20,8 @@ li button { flex: none }
 .briefing { display: grid; align-content: start; gap: 8px; padding: 4px 2px 14px }
 .briefing h2 { margin: 0; font-size: 1.3rem }
 
-.logbook { flex: none; height: 8.6rem; margin: 0; padding: 8px 0 0; overflow-y: auto; border-top: 1px solid #252c35; font-size: 0.86rem; list-style: none }
+/* The log gives up its room before the advice does. */
+.logbook { flex: 0 100 auto; min-height: 3.4rem; max-height: 12rem; margin: 0; padding: 8px 0 0; overflow-y: auto; border-top: 1px solid #252c35; font-size: 0.86rem; list-style: none }
 .logbook li { display: flex; gap: 8px; margin: 0 0 2px }
 .logbook span { color: var(--muted-foreground); font-variant-numeric: tabular-nums }
 .tone-good { color: var(--good) }

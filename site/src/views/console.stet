@@ -69,7 +69,7 @@ view Headline() {
   } else {
     <p class="headline">
       <Icon name={icons.circle_check}/>
-      "No station should starve in the next {minutes_text(horizon)}"
+      "Every station is supplied for {minutes_text(horizon)}"
     </p>
   }
 }
@@ -96,7 +96,7 @@ view Briefing() {
     <p>{session.scenario.briefing}</p>
     <p class="muted">
       "Each empty bin sends its card off with the tugger, to fetch one refill. Too few cards stop "
-      "the line, and too many pile up stock. Keep both numbers above low until 14:00."
+      "the line, and too many pile up stock. Keep stops and stock low until 14:00."
     </p>
   </div>
 }

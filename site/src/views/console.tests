@@ -13,7 +13,7 @@ test "the briefing gives way to a calm console" {
   expect tab.texts(css(".briefing h2")) == ["The electric rush"]
   skip_rounds(tab, 1)
   expect tab.count(css(".briefing")) == 0 and tab.count(css(".calm")) == 1
-  expect tab.texts(css(".headline")) == ["No station should starve in the next 90 min"]
+  expect tab.texts(css(".headline")) == ["Every station is supplied for 90 min"]
 }
 
 test "a missing card is noticed, and replacing it restores the count" {

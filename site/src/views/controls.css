@@ -7,6 +7,11 @@ select { width: auto }
 .primary { min-width: 6.5rem }
 time { margin-inline-end: 6px; font-size: 1.7rem; font-weight: 700; font-variant-numeric: tabular-nums; line-height: 1 }
 
+/* The clock and its buttons stay in reach while she reads the charts. */
+@media (min-width: 1100px) {
+  .controls { position: sticky; top: 0; z-index: 5; margin-block: -12px -8px; padding-block: 12px 8px; background: #0c0f13 }
+}
+
 @media (max-width: 700px) {
   .transport { margin-inline-start: 0 }
 }

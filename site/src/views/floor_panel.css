@@ -6,9 +6,6 @@ label { font-size: inherit; white-space: nowrap }
 .census { display: flex; flex: 1 1 20rem; flex-wrap: wrap; align-content: center; gap: 0 12px; min-height: 2.6em; margin: 0; line-height: 1.3 }
 .census span:not(.danger) { color: var(--muted-foreground) }
 
-/* On a phone the picture scrolls sideways, since its cards would be too small to read. */
 @media (max-width: 700px) {
-  .stage { overflow-x: auto }
-  .stage :global(svg) { width: 720px; max-width: none }
   .census { min-height: 3.9em }
 }

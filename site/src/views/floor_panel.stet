@@ -12,9 +12,7 @@ pub view FloorPanel() {
   var shows_lost = false
 
   <section class="panel floor" aria-label="Floor">
-    <div class="stage">
-      <Picture floor={session.shift.floor} lag={session.lag} shows_lost={@shows_lost}/>
-    </div>
+    <Picture floor={session.shift.floor} lag={session.lag} shows_lost={@shows_lost}/>
     <footer>
       <Census/>
       <label data-tip="The console can't see them, even while you can">

@@ -1,5 +1,5 @@
-.stations { display: grid; grid-template-columns: repeat(auto-fit, minmax(168px, 1fr)); gap: 8px }
-.tile { display: grid; gap: 5px; align-content: start; padding: 8px 12px 10px; border-top: 3px solid var(--part) }
+.stations { display: grid; grid-template-columns: repeat(auto-fit, minmax(170px, 1fr)); gap: 8px }
+.tile { display: grid; gap: 5px; align-content: start; grid-template-columns: minmax(0, 1fr); padding: 8px 9px 10px; border-top: 3px solid var(--part) }
 header { display: flex; align-items: center; justify-content: space-between }
 h2 { margin: 0; color: var(--part); font-size: 1.05rem }
 p { margin: 0 }
@@ -8,7 +8,7 @@ p { margin: 0 }
 .count { display: flex; justify-content: space-between; color: var(--muted-foreground) }
 .count b { color: var(--foreground); font-size: 1.45rem; line-height: 1 }
 .short, .short b { color: var(--safety) }
-.sum, dt { color: var(--muted-foreground); font-size: 0.8rem }
+.sum, dt { color: var(--muted-foreground); font-size: 11px }
 .sum { cursor: help }
 
 .pips { display: flex; gap: 3px }
