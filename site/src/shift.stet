@@ -27,7 +27,7 @@ pub type Shift {
   events: List<Event>,
   // A part is listed here until one of its cards is loose, and so can be dropped.
   slipping: List<Part> = [],
-  held_until: Int = 0,
+  pub readonly held_until: Int = 0,
 }
 
 pub fn Shift.new(setup: Setup) -> Shift {

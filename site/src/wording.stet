@@ -5,7 +5,7 @@ import ./ledger { Entry }
 import ./need { bins_per_round, timetabled_trip }
 import ./product { Part }
 import ./shift { Shift }
-import ./tugger { bins_per_cart }
+import ./tugger { bins_per_cart, round }
 
 pub data Notice {
   // This stays the same while the advice does, even if its numbers change.
@@ -54,8 +54,8 @@ fn notice(advice: Advice, shift: Shift) -> Notice {
 fn about_suspect(advice: Advice, entry: Entry, verb: Str, shift: Shift) -> Notice {
   var reason =
     "Last scanned {entry.last.place.label.lower_ascii()} at {time_text(entry.last.time)}."
-  if shift.floor.tugger.is_held {
-    reason.add(" The tugger is held up, so it may only be late.")
+  if may_be_late(entry, shift) {
+    reason.add(" The tugger was held up, so it may only be late.")
   }
 
   if advice is :write_off(_) { reason.add(" There are enough without it.") }
@@ -68,6 +68,11 @@ fn about_suspect(advice: Advice, entry: Entry, verb: Str, shift: Shift) -> Notic
     button: "{verb} {entry.name()}",
     is_about_loss: true,
   }
+}
+
+// A hold-up explains a late card for a while, but not one that has been overdue for a whole round.
+fn may_be_late(entry: Entry, shift: Shift) -> Bool {
+  shift.held_until > entry.last.time and not entry.is_suspect(shift.now() - round)
 }
 
 fn why_hitch(shift: Shift) -> Text {

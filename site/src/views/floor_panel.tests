@@ -40,8 +40,6 @@ test "a blocked aisle makes cards overdue that aren't lost, and the console says
   expect tab.is_visible("Held up in the aisle") and tab.count(css(".barrier")) == 1
   tab.click("Skip 20 min")
   expect tab.count(css(".barrier")) == 0
-  tab.click("Make trouble")
-  tab.click("Block the aisle for 15 min")
-  expect tab.has_text(css(".advice"), "The tugger is held up, so it may only be late.")
+  expect tab.has_text(css(".advice"), "The tugger was held up, so it may only be late.")
   expect tab.count(css(".token[data-place=lost]")) == 0
 }
