@@ -18,8 +18,8 @@ pub type Card {
   // Every part that was picked for it is still in its bin, or went into a bike. So it was never
   // refilled, and never retired, before its last bin was used up.
   claim @bins_filled * @part.bin_size == @units + @units_used
-  // It leaves only if someone retired it.
-  claim if @place == :retired { @is_retiring }
+  // It leaves only if someone retired it, and never with parts in its bin.
+  claim if @place == :retired { @is_retiring and @units == 0 }
 
 // A new card is printed at the supermarket, where it's good for one bin.
 pub fn Card.new(part: Part, now: Int) -> Card { Card { part, place: :store, since: now } }

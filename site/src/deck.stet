@@ -15,6 +15,12 @@ pub spec fn same_cards(now: Deck, was: Deck) -> Bool {
     and every id in 0..was.cards.size { now.cards[id].part == was.cards[id].part }
 }
 
+// The same, except that more may have been issued.
+pub spec fn keeps_cards(now: Deck, was: Deck) -> Bool {
+  now.cards.size >= was.cards.size
+    and every id in 0..was.cards.size { now.cards[id].part == was.cards[id].part }
+}
+
 // The cards in a place, starting with the one that has been there longest.
 pub fn Deck.queue(self, place: Place) -> List<CardId> {
   var ids = List<CardId>()

@@ -41,7 +41,7 @@ pub fn Rivals.new(setup: Setup) -> Rivals {
   console.is_automatic = true
   hands_off = [-1, 0, 1, 2, 3, 4].map(spare_cards => HandsOff {
     extra_cards: spare_cards - setup.spare_cards,
-    shift: Shift(Setup { ..setup, spare_cards }),
+    shift: Shift(Setup { ..copy setup, spare_cards }),
   })
 
   Rivals { console, hands_off }

@@ -2,6 +2,7 @@
 // and carries out the supervisor's orders.
 import ./advice { Advice, advise, card_to_retire, room_for }
 import ./clock { minute, shift_end, shift_start }
+import ./deck { keeps_cards, same_cards }
 import ./floor { Floor }
 import ./forecast { Outlook, predict, readings_from }
 import ./journal { Journal }
@@ -12,6 +13,7 @@ import ./product { Part }
 import ./scan { CardId }
 import ./scenario { Event, Mishap, Setup }
 import ./tally { Tally }
+import ./trip { is_overdue }
 import ./tugger { Carts }
 
 // The night shift runs for this long first, so that cards are spread round the loop at handover.
@@ -52,6 +54,8 @@ pub fn Shift.advice(self) -> List<Advice> { advise(@ledger, @floor.plan, @floor.
 pub fn Shift.outlooks(self) -> List<Outlook> { predict(@ledger, readings_from(@floor)) }
 
 pub fn Shift.step(edit self) {
+  claim keeps_cards(@floor.deck, old @floor.deck)
+
   if @is_over() { return }
   if @is_automatic and @now() % minute == 0 { @follow_all() }
 
@@ -77,6 +81,8 @@ fn Shift.play_mishaps(edit self) {
 }
 
 pub fn Shift.suffer(edit self, mishap: Mishap) {
+  claim same_cards(@floor.deck, old @floor.deck)
+
   now = @now()
   match mishap {
     :drop_card(part) => if not @floor.deck.lose(part, now) { @slipping.push(part) }
@@ -100,15 +106,24 @@ pub fn Shift.replan(edit self, index: Int, mix: Mix) {
 pub fn Shift.set_carts(edit self, carts: Carts) { @floor.tugger.carts = carts }
 
 pub fn Shift.add_card(edit self, part: Part) {
+  claim keeps_cards(@floor.deck, old @floor.deck)
+
   if room_for(part, @ledger) > 0 { @issue(part) }
 }
 
 pub fn Shift.retire_card(edit self, part: Part) {
+  claim same_cards(@floor.deck, old @floor.deck)
+
   if card_to_retire(part, @ledger, @now()) is some(card) { @retire(card) }
 }
 
 // The old card is retired, so that it can't call for a second refill if it turns up.
 pub fn Shift.replace_card(edit self, card: CardId) {
+  claim keeps_cards(@floor.deck, old @floor.deck)
+  claim if not is_overdue((old @ledger).entries[card].last, old @floor.now) {
+    identical(self, old self)
+  }
+
   if not @ledger.entries[card].is_suspect(@now()) { return }
   @retire(card)
   @issue(@ledger.entries[card].last.part)
@@ -116,12 +131,19 @@ pub fn Shift.replace_card(edit self, card: CardId) {
 
 // Gives up on an overdue card without replacing it, as long as its part has another.
 pub fn Shift.write_off(edit self, card: CardId) {
+  claim same_cards(@floor.deck, old @floor.deck)
+  claim if not is_overdue((old @ledger).entries[card].last, old @floor.now) {
+    identical(self, old self)
+  }
+
   entry = @ledger.entries[card]
   has_others = not @ledger.circulating(entry.last.part, @now()).is_empty()
   if entry.is_suspect(@now()) and has_others { @retire(card) }
 }
 
 pub fn Shift.follow(edit self, advice: Advice) {
+  claim keeps_cards(@floor.deck, old @floor.deck)
+
   match advice {
     :replace(card) => @replace_card(card)
     :write_off(card) => @write_off(card)
