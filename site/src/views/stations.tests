@@ -1,4 +1,4 @@
-import test_tabs { css, open_tab }
+import test_tabs { css, open_tab, wait }
 
 with test_tabs
 
@@ -38,4 +38,44 @@ test "retired cards stay until their bins are empty, and the last card can't be 
   expect tab.count(css(".token.part-motors")) == 2
   tab.click("Skip 20 min")
   expect tab.texts(css(".token.part-motors")) == ["M7"]
+}
+
+test "a tile's stock and round trip agree with the racks and the table of cards" {
+  tab = open_tab("/")
+  expect tab.texts(css(".tile dl div:first-child dd")) == ["62", "15", "6", "6", "4"]
+
+  // B9 has six batteries of ten, so its bin is drawn six tenths full.
+  level = tab.attribute(css(".token.part-batteries[data-place=rack] .level"), "height")
+  expect level == "9.6"
+
+  // It's also the only card for batteries that has been all the way round.
+  expect tab.texts(css("tr:has(.part-batteries) .trip span")) == ["23 min"]
+  expect tab.texts(css(".tile.part-batteries dd")) == ["6", "23 min", "0 min"]
+}
+
+test "the station that's predicted to starve does so, at the time given" {
+  tab = open_tab("/")
+  for _ in 0..4 { tab.click("Skip 20 min") }
+  expect tab.texts(css(".headline")) == ["Motors will starve at 08:14, in 54 min"]
+  expect tab.texts(css(".verdict.danger")) == ["Will starve at 08:14"]
+
+  // The graph has two units to a minute, and the stop comes 54 minutes from now.
+  expect tab.attribute(css(".part-motors .starving"), "d") == "M108.0 0V37"
+
+  for _ in 0..2 { tab.click("Skip 20 min") }
+  tab.set_frame_rate(10)
+  tab.click("Fast")
+  tab.click("Resume")
+  wait(2.1s)
+  tab.click("Pause")
+  expect tab.texts(css(".logbook .tone-bad span"))[0] == "08:14"
+  expect tab.texts(css(".headline")) == ["The line is stopped for motors"]
+  expect tab.texts(css(".station.starved .name")) == ["Motors"]
+  expect tab.texts(css(".part-motors .verdict")) == ["Starved now"]
+
+  // The tugger brings motors at 08:20. Panniers ran out for three minutes at 07:01.
+  tab.click("Resume")
+  wait(1s)
+  expect tab.texts(css(".tile dl div:last-child dd"))
+    == ["0 min", "6 min", "0 min", "3 min", "0 min"]
 }
