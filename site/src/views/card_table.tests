@@ -28,3 +28,11 @@ test "a lost card is overdue, and is written off once it has been replaced" {
   expect cells(tab, "P14")[2] == "Written off"
   expect cells(tab, "P20")[2..] == ["Circulating", "At the supermarket", "06:40", "None yet"]
 }
+
+test "a retired card is listed as retiring until it leaves" {
+  tab = open_tab("/")
+  tab.click("Retire a Wheels card")
+  expect cells(tab, "W1")[2] == "Retiring"
+  tab.click("Skip 20 min")
+  expect cells(tab, "W1")[2..5] == ["Retired", "Retired", "06:11"]
+}

@@ -10,6 +10,10 @@ fn tip(tab: BrowserTab, kind: Str) -> Text {
   tab.attribute(css(".marker.{kind}"), "data-tip") else panic("no tip")
 }
 
+fn number(tab: BrowserTab, name: Str) -> F64 {
+  tab.attribute(css(".history .stop"), name)?.to_float() else panic("no {name}")
+}
+
 test "a marker stands where its figures say, against the axes' own labels" {
   tab = open_tab("/")
 
@@ -38,6 +42,24 @@ test "the score and both charts show the shift that was played" {
   last_y = 240.0 - 214.0 * F64(shift.floor.deck.bins_on_floor()) / 25.0
   path = tab.attribute(css(".stock.yours"), "d") else ""
   expect path.ends_with("L226.0 {last_y.to_fixed(1)}")
+  expect tab.has_text(css(".score"), "bins, {shift.floor.deck.bins_on_floor()} now")
+
+  var advised = Shift(Scenario.rush.setup(0))
+  advised.is_automatic = true
+  run_until(edit advised, at(9, 0))
+  advised_y = 240.0 - 214.0 * F64(advised.floor.deck.bins_on_floor()) / 25.0
+  advised_path = tab.attribute(css(".stock.advised"), "d") else ""
+  expect advised_path != path and advised_path.ends_with("L226.0 {advised_y.to_fixed(1)}")
+}
+
+test "a stop is drawn at its time, as wide as it was long" {
+  tab = open_tab("/")
+  for _ in 0..4 { tab.click("Skip 20 min") }
+  expect tab.attribute(css(".history .stop"), "data-tip") == "07:01: 3 min for panniers"
+
+  // The axis starts at 40, and has 496 units for 480 minutes.
+  (x, wide) = (number(tab, "x"), number(tab, "width"))
+  expect [x - 40.0, wide].map(units => (units * 480.0 / 496.0).round()) == [61.0, 3.0]
 }
 
 test "the rivals meet the same trouble, so following the console matches its marker" {

@@ -39,6 +39,7 @@ test "following the console all shift draws level with it, and trying again star
   tab.click("Follow the advice for me")
   skip_rounds(tab, 24)
   expect tab.texts(css(".report h2")) == ["Level with the console"]
+  expect tab.texts(css(".results b")) == ["13", "15.4", "13", "15.4", "158", "12.4"]
   tab.click("Try again")
   expect tab.texts(css(".score b")) == ["0", "12.0"]
     and not tab.is_checked("Follow the advice for me")

@@ -20,3 +20,14 @@ test "an hour that has passed can't be changed" {
   expect tab.is_disabled("Mix at 06:00") and not tab.is_disabled("Mix at 07:00")
   expect tab.texts(css(".hour.current span")) == ["07:00"]
 }
+
+test "the time gone and each stop are marked along the plan" {
+  tab = open_tab("/")
+  for _ in 0..6 { tab.click("Skip 20 min") }
+  bar = tab.bounding_box(css(".progress"))
+  (elapsed, stop) = (tab.bounding_box(css(".elapsed")), tab.bounding_box(css(".progress .stop")))
+
+  // Panniers ran out for three minutes at 07:01, and the bar is 480 minutes long.
+  minutes = [elapsed.width, stop.x - bar.x, stop.width].map(x => (480.0 * x / bar.width).round())
+  expect minutes == [120.0, 61.0, 3.0]
+}

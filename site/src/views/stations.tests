@@ -44,6 +44,10 @@ test "a tile's stock and round trip agree with the racks and the table of cards"
   tab = open_tab("/")
   expect tab.texts(css(".tile dl div:first-child dd")) == ["62", "15", "6", "6", "4"]
 
+  // Crates start at four, and one is used at 06:05. The top is five, just after the 06:26 delivery.
+  graph = tab.attribute(css(".part-crates .line"), "d") else ""
+  expect graph.starts_with("M0.0 8.8L2.0 8.8L4.0 8.8L6.0 8.8L8.0 8.8L10.0 15.6")
+
   // B9 has six batteries of ten, so its bin is drawn six tenths full.
   level = tab.attribute(css(".token.part-batteries[data-place=rack] .level"), "height")
   expect level == "9.6"
