@@ -42,10 +42,10 @@ marked for retirement and has no parts, that marking it changes nothing else, an
 its last part is taken. One that's between bins leaves when it's next handled, with no refill.
 
 **The console suspects a lost card only from overdue scans.** It's proved that the suspects are
-exactly the cards, other than those marked for retirement, whose last scan was without a bin and
-over 22 minutes ago. It's also proved that dropping a card makes no scan, that only overdue cards
-are advised for replacing or writing off, and that those orders do nothing to any other card. That
-every scan reaches the console, so that each loss is noticed in time, is only tested.
+exactly the cards, other than those marked for retirement, that were last scanned between bins, over
+22 minutes ago. It's also proved that dropping a card makes no scan, that only overdue cards are
+advised for replacing or writing off, and that those orders do nothing if their card isn't overdue.
+That every scan reaches the console, so that each loss is noticed in time, is only tested.
 
 It's proved too that the formula for a part's cards gives the fewest whose bins cover a given rate
 of use for a given trip, besides the open bin. Finding that rate and trip is only tested.

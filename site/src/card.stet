@@ -79,6 +79,7 @@ pub fn Card.retire(edit self) {
 
 pub fn Card.lose(edit self, now: Int) {
   require @place.is_loose()
+  claim identical(self, Card { ..old self, place: :lost, since: now })
 
   @place = :lost
   @since = now
@@ -87,6 +88,7 @@ pub fn Card.lose(edit self, now: Int) {
 // Whoever finds a card hands it in at the supermarket.
 pub fn Card.hand_in(edit self, now: Int) {
   require @place == :lost
+  claim @bins_filled == old @bins_filled and @units == 0
 
   @place = if @is_retiring { :retired } else { :store }
   @since = now
