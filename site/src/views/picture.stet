@@ -96,7 +96,7 @@ view Station(part: Part, is_starved: Bool) {
     <circle class="lamp" cx="-73" cy="116" r="5"/>
     <text class="name" x="-62" y="121">{part.label}</text>
     if is_starved {
-      <text class="alarm" x="-14" y="180">"Starved"</text>
+      <text class="alarm" x="-14" y="190">"Starved"</text>
     }
     <path class="rack" d="M-82 167H54M-82 201H54"/>
     <path class="rack" d="M58 138V202H86V138"/>
