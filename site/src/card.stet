@@ -20,6 +20,27 @@ pub type Card {
   claim @bins_filled * @part.bin_size == @units + @units_used
   // It leaves only if someone retired it, and never with parts in its bin.
   claim if @place == :retired { @is_retiring and @units == 0 }
+  claim every method { @follows(old self) }
+
+// Whether this could be the same card, later on. Its counts never go back, and a mark for
+// retirement is never taken off and ends its refills. Once it has left, it stays exactly as it
+// left.
+pub spec fn Card.follows(self, was: Card) -> Bool {
+  @part == was.part
+    and @bins_filled >= was.bins_filled
+    and @units_used >= was.units_used
+    and (if was.is_retiring { @is_retiring and @bins_filled == was.bins_filled })
+    and (if was.place == :retired { self == was })
+}
+
+// What a lost card becomes when it's found. Nothing else about it changes.
+pub spec fn Card.is_found(self, was: Card, now: Int) -> Bool {
+  identical(self, Card {
+    ..was,
+    place: if was.is_retiring { :retired } else { :store },
+    since: now,
+  })
+}
 
 // A new card is printed at the supermarket, where it's good for one bin.
 pub fn Card.new(part: Part, now: Int) -> Card { Card { part, place: :store, since: now } }
@@ -88,7 +109,7 @@ pub fn Card.lose(edit self, now: Int) {
 // Whoever finds a card hands it in at the supermarket.
 pub fn Card.hand_in(edit self, now: Int) {
   require @place == :lost
-  claim @bins_filled == old @bins_filled and @units == 0
+  claim @is_found(old self, now)
 
   @place = if @is_retiring { :retired } else { :store }
   @since = now

@@ -6,23 +6,29 @@ import ./scan { CardId, Place, Scan }
 // A card's id is its position, and its place is one of its fields, so it can't be in two places
 // or in none. Cards that are lost or retired stay in the list.
 pub type Deck { pub readonly cards: List<Card>, scans: List<Scan> = [] }
+  claim every method { keeps_cards(self, old self) }
+  claim every method except [issue, retire] { same_cards(self, old self) }
 
 pub fn Deck.new(take cards: List<Card> = []) -> Deck { Deck { cards } }
 
-// Whether these are the cards that there were, with none added, dropped or changed to another part.
-pub spec fn same_cards(now: Deck, was: Deck) -> Bool {
-  now.cards.size == was.cards.size
-    and every id in 0..was.cards.size { now.cards[id].part == was.cards[id].part }
-}
-
-// The same, except that more may have been issued.
+// Whether each card that there was is still here, and hasn't been swapped for another.
 pub spec fn keeps_cards(now: Deck, was: Deck) -> Bool {
   now.cards.size >= was.cards.size
-    and every id in 0..was.cards.size { now.cards[id].part == was.cards[id].part }
+    and every id in 0..was.cards.size { now.cards[id].follows(was.cards[id]) }
+}
+
+// The same, and none has been issued or marked for retirement.
+pub spec fn same_cards(now: Deck, was: Deck) -> Bool {
+  keeps_cards(now, was)
+    and now.cards.size == was.cards.size
+    and every id in 0..was.cards.size { now.cards[id].is_retiring == was.cards[id].is_retiring }
 }
 
 // The cards in a place, starting with the one that has been there longest.
 pub fn Deck.queue(self, place: Place) -> List<CardId> {
+  claim every id in result { id < @cards.size and @cards[id].place == place }
+  claim every id, card in @cards { result.has(id) == (card.place == place) }
+
   var ids = List<CardId>()
   for id, card in @cards {
     if card.place == place { ids.push(id) }
@@ -52,7 +58,6 @@ pub fn Deck.issue(edit self, part: Part, now: Int) -> CardId {
 }
 
 pub fn Deck.move_on(edit self, id: CardId, now: Int) {
-  claim same_cards(self, old self)
   claim every other in 0..@cards.size { other == id or @cards[other] == old @cards[other] }
 
   @cards[id].move_on(now)
@@ -60,15 +65,11 @@ pub fn Deck.move_on(edit self, id: CardId, now: Int) {
 }
 
 pub fn Deck.move_all(edit self, ids: [CardId], now: Int) {
-  claim same_cards(self, old self)
-
   for id in ids { @move_on(id, now) }
 }
 
 // Takes one part from the oldest bin at its station, and returns false if there's none.
 pub fn Deck.use_part(edit self, part: Part, now: Int) -> Bool {
-  claim same_cards(self, old self)
-
   id = @queue_of(part, :rack).first() else return false
   @cards[id].use_part(now)
   if @cards[id].place != :rack { @scan(id) }
@@ -76,15 +77,13 @@ pub fn Deck.use_part(edit self, part: Part, now: Int) -> Bool {
 }
 
 pub fn Deck.retire(edit self, id: CardId) {
-  claim same_cards(self, old self)
+  claim @cards.size == old @cards.size
 
   @cards[id].retire()
 }
 
 // Drops one of a part's loose cards, and returns false if there's none to drop.
 pub fn Deck.lose(edit self, part: Part, now: Int) -> Bool {
-  claim same_cards(self, old self)
-
   // Nothing tells the console.
   claim @scans == old @scans
 
@@ -95,7 +94,9 @@ pub fn Deck.lose(edit self, part: Part, now: Int) -> Bool {
 
 // Finds every card that has been dropped.
 pub fn Deck.sweep(edit self, now: Int) {
-  claim same_cards(self, old self)
+  claim every id, was in old @cards {
+    if was.place == :lost { @cards[id].is_found(was, now) } else { @cards[id] == was }
+  }
 
   for id in @queue(:lost) {
     @cards[id].hand_in(now)

@@ -33,3 +33,16 @@ test "a card that's on a bin, or is another part's, can't be dropped" {
   _ = deck.issue(:motors, 0)
   expect not deck.lose(:crates, 0)
 }
+
+test "a sweep finds the lost cards, and leaves alone one that has left" {
+  var deck = Deck()
+  (gone, lost) = (deck.issue(:crates, 0), deck.issue(:motors, 0))
+  deck.retire(gone)
+  deck.move_on(gone, 10)
+  expect deck.lose(:motors, 20)
+  _ = deck.take_scans()
+
+  deck.sweep(30)
+  expect deck.cards.map(card => (card.place, card.since)) == [(:retired, 10), (:store, 30)]
+  expect deck.take_scans().map(scan => scan.card) == [lost]
+}

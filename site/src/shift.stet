@@ -31,6 +31,7 @@ pub type Shift {
   slipping: List<Part> = [],
   pub readonly held_until: Int = 0,
 }
+  claim every method { keeps_cards(@floor.deck, old @floor.deck) }
 
 pub fn Shift.new(setup: Setup) -> Shift {
   var floor = Floor(shift_start - warm_up, setup.plan, setup.cards(), setup.carts)
@@ -54,8 +55,6 @@ pub fn Shift.advice(self) -> List<Advice> { advise(@ledger, @floor.plan, @floor.
 pub fn Shift.outlooks(self) -> List<Outlook> { predict(@ledger, readings_from(@floor)) }
 
 pub fn Shift.step(edit self) {
-  claim keeps_cards(@floor.deck, old @floor.deck)
-
   if @is_over() { return }
   if @is_automatic and @now() % minute == 0 { @follow_all() }
 
@@ -106,20 +105,17 @@ pub fn Shift.replan(edit self, index: Int, mix: Mix) {
 pub fn Shift.set_carts(edit self, carts: Carts) { @floor.tugger.carts = carts }
 
 pub fn Shift.add_card(edit self, part: Part) {
-  claim keeps_cards(@floor.deck, old @floor.deck)
-
   if room_for(part, @ledger) > 0 { @issue(part) }
 }
 
 pub fn Shift.retire_card(edit self, part: Part) {
-  claim same_cards(@floor.deck, old @floor.deck)
+  claim @floor.deck.cards.size == old @floor.deck.cards.size
 
   if card_to_retire(part, @ledger, @now()) is some(card) { @retire(card) }
 }
 
 // The old card is retired, so that it can't call for a second refill if it turns up.
 pub fn Shift.replace_card(edit self, card: CardId) {
-  claim keeps_cards(@floor.deck, old @floor.deck)
   claim if not is_overdue((old @ledger).entries[card].last, old @floor.now) {
     identical(self, old self)
   }
@@ -131,7 +127,7 @@ pub fn Shift.replace_card(edit self, card: CardId) {
 
 // Gives up on an overdue card without replacing it, as long as its part has another.
 pub fn Shift.write_off(edit self, card: CardId) {
-  claim same_cards(@floor.deck, old @floor.deck)
+  claim @floor.deck.cards.size == old @floor.deck.cards.size
   claim if not is_overdue((old @ledger).entries[card].last, old @floor.now) {
     identical(self, old self)
   }
@@ -142,8 +138,6 @@ pub fn Shift.write_off(edit self, card: CardId) {
 }
 
 pub fn Shift.follow(edit self, advice: Advice) {
-  claim keeps_cards(@floor.deck, old @floor.deck)
-
   match advice {
     :replace(card) => @replace_card(card)
     :write_off(card) => @write_off(card)
