@@ -1,7 +1,7 @@
 // One kanban card, and every move that it can make. A bin has no record of its own: its parts are
 // a field of the card that it was filled for.
 import ./product { Part }
-import ./scan { Place }
+import ./scan { Place, Scan }
 
 pub type Card {
   pub readonly part: Part,
@@ -40,6 +40,16 @@ pub spec fn Card.is_found(self, was: Card, now: Int) -> Bool {
     place: if was.is_retiring { :retired } else { :store },
     since: now,
   })
+}
+
+// Whether this scan could be its last. That says where it is and when it got there, unless it has
+// been dropped since.
+pub spec fn Card.fits(self, scan: Scan) -> Bool {
+  if @place == :lost {
+    scan.part == @part and scan.place.is_loose() and scan.time <= @since
+  } else {
+    scan.part == @part and scan.place == @place and scan.time == @since
+  }
 }
 
 // A new card is printed at the supermarket, where it's good for one bin.

@@ -1,11 +1,21 @@
 // Every card that has been issued. Only this file moves them, and it scans each one as it does.
 import ./card { Card }
 import ./product { Part }
-import ./scan { CardId, Place, Scan }
+import ./scan { CardId, Place, Scan, latest_scan }
 
 // A card's id is its position, and its place is one of its fields, so it can't be in two places
 // or in none. Cards that are lost or retired stay in the list.
-pub type Deck { pub readonly cards: List<Card>, scans: List<Scan> = [] }
+pub type Deck {
+  pub readonly cards: List<Card>,
+  // The scans that the console hasn't heard yet.
+  pub readonly scans: List<Scan> = [],
+}
+  // They're of real cards, and say where those are.
+  claim every scan in @scans { scan.card < @cards.size }
+  claim every id, card in @cards {
+    if latest_scan(@scans, id) is some(scan) { card.fits(scan) }
+  }
+  claim every method except [take_scans] { scans_moves(self, old self) }
   claim every method { keeps_cards(self, old self) }
   claim every method except [issue, retire] { same_cards(self, old self) }
 
@@ -22,6 +32,23 @@ pub spec fn same_cards(now: Deck, was: Deck) -> Bool {
   keeps_cards(now, was)
     and now.cards.size == was.cards.size
     and every id in 0..was.cards.size { now.cards[id].is_retiring == was.cards[id].is_retiring }
+}
+
+// Whether every card that has been issued or has moved, other than by being dropped, has a scan
+// that the console is still to hear.
+pub spec fn scans_moves(now: Deck, was: Deck) -> Bool {
+  every id, card in now.cards {
+    if latest_scan(now.scans, id) is none {
+      id < was.cards.size and latest_scan(was.scans, id) is none and every scan: Scan {
+        if was.cards[id].fits(scan) { card.fits(scan) }
+      }
+    }
+  }
+}
+
+// Whether no card has moved later than this.
+pub spec fn Deck.is_as_of(self, time: Int) -> Bool {
+  every card in @cards { card.since <= time }
 }
 
 // The cards in a place, starting with the one that has been there longest.
@@ -53,15 +80,16 @@ pub fn Deck.issue(edit self, part: Part, now: Int) -> CardId {
   claim result == old @cards.size and @cards == old @cards + [Card(part, now)]
 
   @cards.push(Card(part, now))
-  @scan(@cards.size - 1)
+  @scans.push(scan_of(@cards, @cards.size - 1))
   @cards.size - 1
 }
 
 pub fn Deck.move_on(edit self, id: CardId, now: Int) {
   claim every other in 0..@cards.size { other == id or @cards[other] == old @cards[other] }
+  claim @cards[id].since == now
 
   @cards[id].move_on(now)
-  @scan(id)
+  @scans.push(scan_of(@cards, id))
 }
 
 pub fn Deck.move_all(edit self, ids: [CardId], now: Int) {
@@ -72,7 +100,7 @@ pub fn Deck.move_all(edit self, ids: [CardId], now: Int) {
 pub fn Deck.use_part(edit self, part: Part, now: Int) -> Bool {
   id = @queue_of(part, :rack).first() else return false
   @cards[id].use_part(now)
-  if @cards[id].place != :rack { @scan(id) }
+  if @cards[id].place != :rack { @scans.push(scan_of(@cards, id)) }
   true
 }
 
@@ -84,6 +112,8 @@ pub fn Deck.retire(edit self, id: CardId) {
 
 // Drops one of a part's loose cards, and returns false if there's none to drop.
 pub fn Deck.lose(edit self, part: Part, now: Int) -> Bool {
+  proved require @is_as_of(now)
+
   // Nothing tells the console.
   claim @scans == old @scans
 
@@ -100,14 +130,18 @@ pub fn Deck.sweep(edit self, now: Int) {
 
   for id in @queue(:lost) {
     @cards[id].hand_in(now)
-    @scan(id)
+    @scans.push(scan_of(@cards, id))
   }
 }
 
 // The scans that have been made since this was last called.
-pub fn Deck.take_scans(edit self) -> List<Scan> { replace(edit @scans, []) }
+pub fn Deck.take_scans(edit self) -> List<Scan> {
+  claim result == old @scans and @scans.is_empty() and @cards == old @cards
 
-fn Deck.scan(edit self, id: CardId) {
-  card = @cards[id]
-  @scans.push(Scan { card: id, part: card.part, place: card.place, time: card.since })
+  replace(edit @scans, [])
+}
+
+fn scan_of(cards: [Card], id: CardId) -> Scan {
+  card = cards[id]
+  Scan { card: id, part: card.part, place: card.place, time: card.since }
 }

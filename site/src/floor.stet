@@ -1,9 +1,10 @@
 // The factory floor as it really is: the cards, the line, the tugger and the supermarket.
 import ./clock { tick }
-import ./deck { Deck, same_cards }
+import ./deck { Deck, same_cards, scans_moves }
 import ./line { Line }
 import ./plan { Plan }
 import ./product { Part }
+import ./scan { latest_scan }
 import ./tugger { Carts, Tugger }
 
 // The supermarket's one picker fills a bin this often, in seconds.
@@ -13,8 +14,15 @@ pub data Floor { now: Int, plan: Plan, deck: Deck, line: Line, tugger: Tugger }
 
 // A floor with a full bin at its station for each card listed.
 pub fn Floor.new(now: Int, plan: Plan, cards: [Part], carts: Carts) -> Floor {
+  claim result.now == now and result.deck.is_as_of(now)
+  claim every id, card in result.deck.cards {
+    not card.is_retiring and latest_scan(result.deck.scans, id) is not none
+  }
+
   var deck = Deck()
   for part in cards {
+    invariant deck.is_as_of(now)
+
     id = deck.issue(part, now)
     while deck.cards[id].can_move() { deck.move_on(id, now) }
   }
@@ -25,6 +33,9 @@ pub fn Floor.new(now: Int, plan: Plan, cards: [Part], carts: Carts) -> Floor {
 pub fn Floor.step(edit self) {
   // The passing of time never makes a card, and never destroys one.
   claim same_cards(@deck, old @deck)
+  claim scans_moves(@deck, old @deck)
+  claim @now == old @now + tick
+  claim if (old @deck).is_as_of(old @now) { @deck.is_as_of(@now) }
 
   @now += tick
   if @now % picking_time == 0 and @deck.queue(:store).first() is some(id) {

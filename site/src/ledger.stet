@@ -40,6 +40,8 @@ pub fn Ledger.record(edit self, scan: Scan) {
   claim @entries.size == max(old @entries.size, scan.card + 1)
   claim @entries[scan.card].last == scan
   claim every id, entry in old @entries { id == scan.card or identical(@entries[id], entry) }
+  claim @entries[scan.card].is_retiring
+    == (scan.card < old @entries.size and (old @entries)[scan.card].is_retiring)
 
   if scan.card == @entries.size { @entries.push(Entry { last: scan }) }
   edit entry = @entries[scan.card]

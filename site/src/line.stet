@@ -1,6 +1,6 @@
 // The assembly line. It moves as one, so a station that's short of parts stops all five.
 import ./clock { tick }
-import ./deck { Deck, same_cards }
+import ./deck { Deck, same_cards, scans_moves }
 import ./plan { Mix, beat }
 import ./product { Model, Part, parts_per_bike, station_count }
 
@@ -32,7 +32,8 @@ fn Line.parts_for_beat(self) -> List<Part> {
 
 // Works for one tick. A beat starts only when every station has taken all that its bike needs.
 pub fn Line.work(edit self, edit deck: Deck, mix: Mix, now: Int) {
-  claim same_cards(deck, old deck)
+  claim same_cards(deck, old deck) and scans_moves(deck, old deck)
+  claim if (old deck).is_as_of(now) { deck.is_as_of(now) }
 
   if @worked == 0 {
     // A station takes what there is even if it's too few, or that bin would never release its card.

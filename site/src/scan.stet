@@ -25,3 +25,11 @@ pub fn card_name(card: CardId, part: Part) -> Text { "{part.initial}{card + 1}" 
 
 // Nobody scans a card as they drop it, so no scan can say that one is lost.
 pub data Scan { card: CardId, part: Part, place: Place, time: Int } where place != :lost
+
+// The last of these scans that's of the given card.
+pub spec fn latest_scan(scans: [Scan], card: Int) -> Scan? {
+  claim if result is some(scan) { scan.card == card and scans.has(scan) }
+
+  last = try scans.last()
+  if last.card == card { last } else { latest_scan(scans[..scans.size - 1], card) }
+}

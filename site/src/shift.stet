@@ -2,7 +2,7 @@
 // and carries out the supervisor's orders.
 import ./advice { Advice, advise, card_to_retire, room_for }
 import ./clock { minute, shift_end, shift_start }
-import ./deck { keeps_cards, same_cards }
+import ./deck { Deck, keeps_cards, same_cards }
 import ./floor { Floor }
 import ./forecast { Outlook, predict, readings_from }
 import ./journal { Journal }
@@ -10,7 +10,7 @@ import ./ledger { Ledger }
 import ./need { Need, need_for }
 import ./plan { Mix, hour_index }
 import ./product { Part }
-import ./scan { CardId }
+import ./scan { CardId, Scan, latest_scan }
 import ./scenario { Event, Mishap, Setup }
 import ./tally { Tally }
 import ./trip { is_overdue }
@@ -21,7 +21,7 @@ const warm_up = 85 * minute
 
 pub type Shift {
   pub readonly floor: Floor,
-  pub readonly ledger: Ledger = Ledger(),
+  pub readonly ledger: Ledger,
   pub readonly tally: Tally,
   pub readonly journal: Journal = Journal(),
   // Whether the console's advice is followed as soon as it's given.
@@ -31,17 +31,26 @@ pub type Shift {
   slipping: List<Part> = [],
   pub readonly held_until: Int = 0,
 }
+  // Every scan has reached the console, so it knows where each card is, unless that's been dropped.
+  claim @floor.deck.scans.is_empty() and @floor.deck.is_as_of(@floor.now)
+  claim is_in_step(@ledger, @floor.deck)
   claim every method { keeps_cards(@floor.deck, old @floor.deck) }
+
+// Whether the ledger has each card, with its mark and a scan that fits it.
+spec fn is_in_step(ledger: Ledger, deck: Deck) -> Bool {
+  ledger.entries.size == deck.cards.size and every id, card in deck.cards {
+    card.fits(ledger.entries[id].last) and ledger.entries[id].is_retiring == card.is_retiring
+  }
+}
 
 pub fn Shift.new(setup: Setup) -> Shift {
   var floor = Floor(shift_start - warm_up, setup.plan, setup.cards(), setup.carts)
   while floor.now < shift_start { floor.step() }
-  var shift = Shift { floor, tally: Tally(floor), events: setup.events }
-  shift.read_scans()
 
   // The night shift's scans are worth keeping, but its log isn't.
-  shift.journal = Journal()
-  shift
+  var ledger = Ledger(), night_log = Journal()
+  hear(floor.deck.take_scans(), edit ledger, edit night_log)
+  Shift { floor, ledger, tally: Tally(floor), events: setup.events }
 }
 
 pub fn Shift.now(self) -> Int { @floor.now }
@@ -59,17 +68,35 @@ pub fn Shift.step(edit self) {
   if @is_automatic and @now() % minute == 0 { @follow_all() }
 
   @floor.step()
+  hear(@floor.deck.take_scans(), edit @ledger, edit @journal)
   @play_mishaps()
-  @read_scans()
   @tally.count(@floor)
   @journal.see_tick(@now(), @ledger, @floor.line, @floor.tugger)
 }
 
-fn Shift.read_scans(edit self) {
-  for scan in @floor.deck.take_scans() {
-    @journal.see_scan(scan, @ledger.entries.get(scan.card))
-    @ledger.record(scan)
+fn hear(scans: [Scan], edit ledger: Ledger, edit journal: Journal) {
+  claim has_heard(ledger, old ledger, scans)
+
+  for done, scan in scans {
+    invariant has_heard(ledger, old ledger, scans[..done])
+
+    journal.see_scan(scan, ledger.entries.get(scan.card))
+    ledger.record(scan)
   }
+}
+
+// Whether the ledger has taken in each card's latest scan, and has no card or mark besides.
+spec fn has_heard(now: Ledger, was: Ledger, scans: [Scan]) -> Bool {
+  now.entries.size >= was.entries.size
+    and every scan in scans { scan.card < now.entries.size }
+    and every id, entry in now.entries {
+      is_known = id < was.entries.size
+      entry.is_retiring == (is_known and was.entries[id].is_retiring)
+        and match latest_scan(scans, id) {
+          some(scan) => entry.last == scan
+          none => is_known and entry.last == was.entries[id].last
+        }
+    }
 }
 
 fn Shift.play_mishaps(edit self) {
@@ -92,7 +119,7 @@ pub fn Shift.suffer(edit self, mishap: Mishap) {
     }
     :sweep => {
       @floor.deck.sweep(now)
-      @read_scans()
+      hear(@floor.deck.take_scans(), edit @ledger, edit @journal)
     }
   }
 }
@@ -153,11 +180,23 @@ fn Shift.follow_all(edit self) {
 
 fn Shift.issue(edit self, part: Part) {
   _ = @floor.deck.issue(part, @now())
-  @read_scans()
+  hear(@floor.deck.take_scans(), edit @ledger, edit @journal)
 }
 
 fn Shift.retire(edit self, card: CardId) {
   @floor.deck.retire(card)
   @ledger.note_retiring(card)
   @journal.write(@now(), "{@ledger.entries[card].name()} is marked for retirement.")
+}
+
+// A card that's still wanted can't stay lost for over 22 minutes without being suspected. And one
+// that's suspected either is lost, or really has waited that long with no bin.
+pub proof fn suspects_match_the_floor(shift: Shift, id: CardId) {
+  require id < shift.floor.deck.cards.size
+
+  spec card = shift.floor.deck.cards[id]
+  spec is_late = shift.floor.now - card.since > 22 * minute
+  spec is_suspected = shift.ledger.suspects(shift.floor.now).has(shift.ledger.entries[id])
+  claim if card.place == :lost and is_late and not card.is_retiring { is_suspected }
+  claim if is_suspected { card.units == 0 and (card.place == :lost or is_late) }
 }

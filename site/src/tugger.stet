@@ -1,6 +1,6 @@
 // The train, which follows the same timetable on every round.
 import ./clock { minute, tick }
-import ./deck { Deck, same_cards }
+import ./deck { Deck, same_cards, scans_moves }
 import ./product { Part }
 
 pub const round = 20 * minute
@@ -36,7 +36,8 @@ pub fn Tugger.release(edit self) { @is_held = false }
 
 // Drives for one tick, and serves the stop that it comes to, if any.
 pub fn Tugger.drive(edit self, edit deck: Deck, now: Int) {
-  claim same_cards(deck, old deck)
+  claim same_cards(deck, old deck) and scans_moves(deck, old deck)
+  claim if (old deck).is_as_of(now) { deck.is_as_of(now) }
 
   if @is_held { return }
   @position = (@position + tick) % round
