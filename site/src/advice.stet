@@ -82,6 +82,11 @@ pub fn room_for(part: Part, ledger: Ledger) -> Int {
 // The circulating card that can leave soonest, unless it's the part's last one.
 pub fn card_to_retire(part: Part, ledger: Ledger, now: Int) -> CardId? {
   claim (result is none) == (ledger.circulating(part, now).size <= 1)
+  claim if result is some(card) {
+    card < ledger.entries.size
+      and ledger.entries[card].last.part == part
+      and ledger.entries[card].is_circulating(now)
+  }
 
   cards = ledger.circulating(part, now)
   if cards.size <= 1 { return none }

@@ -1,6 +1,8 @@
 import widgets/shortcuts { Command }
 import widgets/tooltips
+import ./deck { Deck }
 import ./session { Speed }
+import ./shift { Shift }
 import ./views/card_table { CardTable }
 import ./views/charts { History, Tradeoff }
 import ./views/console { ConsolePanel }
@@ -9,6 +11,11 @@ import ./views/floor_panel { FloorPanel }
 import ./views/help { Help }
 import ./views/schedule { Schedule }
 import ./views/stations { Stations }
+
+// A card is issued or marked only as a shift begins, by a step of one, or by the buttons on a
+// part's tile and beside the advice.
+claim never uses Deck.issue except [Shift.new, Shift.step, stations.Stepper, console.AdviceRow]
+claim never uses Deck.retire except [Shift.step, stations.Stepper, console.AdviceRow]
 
 type Shortcut = play_or_pause | skip | speed(Speed) | help
 

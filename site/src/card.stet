@@ -101,9 +101,11 @@ pub fn Card.use_part(edit self, now: Int) {
   }
 }
 
+pub spec fn Card.marked(self) -> Card { Card { ..self, is_retiring: true } }
+
 // This only marks the card, which carries on until it's next handled without a bin.
 pub fn Card.retire(edit self) {
-  claim identical(self, Card { ..old self, is_retiring: true })
+  claim identical(self, (old self).marked())
 
   @is_retiring = true
 }

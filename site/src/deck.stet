@@ -34,6 +34,18 @@ pub spec fn same_cards(now: Deck, was: Deck) -> Bool {
     and every id in 0..was.cards.size { now.cards[id].is_retiring == was.cards[id].is_retiring }
 }
 
+// The same cards, with one of them marked for retirement.
+pub spec fn with_mark(cards: [Card], id: CardId) -> [Card] {
+  require id < cards.size
+
+  cards.with_item_at(id, cards[id].marked())
+}
+
+// Whether a part has a card that isn't marked for retirement.
+pub spec fn Deck.has_wanted_card(self, part: Part) -> Bool {
+  any card in @cards { card.part == part and not card.is_retiring }
+}
+
 // Whether every card that has been issued or has moved, other than by being dropped, has a scan
 // that the console is still to hear.
 pub spec fn scans_moves(now: Deck, was: Deck) -> Bool {
@@ -105,7 +117,7 @@ pub fn Deck.use_part(edit self, part: Part, now: Int) -> Bool {
 }
 
 pub fn Deck.retire(edit self, id: CardId) {
-  claim @cards.size == old @cards.size
+  claim @cards == with_mark(old @cards, id) and @scans == old @scans
 
   @cards[id].retire()
 }

@@ -38,7 +38,7 @@ pub type Rivals { pub readonly console: Shift, pub readonly hands_off: List<Hand
 
 pub fn Rivals.new(setup: Setup) -> Rivals {
   var console = Shift(setup)
-  console.is_automatic = true
+  console.set_automatic(true)
   hands_off = [-1, 0, 1, 2, 3, 4].map(spare_cards => HandsOff {
     extra_cards: spare_cards - setup.spare_cards,
     shift: Shift(Setup { ..copy setup, spare_cards }),

@@ -57,7 +57,7 @@ pub fn set_carts(carts: Carts) { @shift.set_carts(carts) }
 
 pub fn follow(advice: Advice) { @shift.follow(advice) }
 
-pub fn set_automatic(is_automatic: Bool) { @shift.is_automatic = is_automatic }
+pub fn set_automatic(is_automatic: Bool) { @shift.set_automatic(is_automatic) }
 
 pub fn replan(index: Int, mix: Mix) {
   @shift.replan(index, mix)

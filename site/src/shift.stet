@@ -1,8 +1,10 @@
 // A shift in progress. This joins the floor to the console, which hears only the floor's scans,
 // and carries out the supervisor's orders.
 import ./advice { Advice, advise, card_to_retire, room_for }
+import ./advised { is_advised }
+import ./card { Card }
 import ./clock { minute, shift_end, shift_start }
-import ./deck { Deck, keeps_cards, same_cards }
+import ./deck { Deck, keeps_cards, same_cards, with_mark }
 import ./floor { Floor }
 import ./forecast { Outlook, predict, readings_from }
 import ./journal { Journal }
@@ -25,7 +27,7 @@ pub type Shift {
   pub readonly tally: Tally,
   pub readonly journal: Journal = Journal(),
   // Whether the console's advice is followed as soon as it's given.
-  pub is_automatic: Bool = false,
+  pub readonly is_automatic: Bool = false,
   events: List<Event>,
   // A part is listed here until one of its cards is loose, and so can be dropped.
   slipping: List<Part> = [],
@@ -35,6 +37,17 @@ pub type Shift {
   claim @floor.deck.scans.is_empty() and @floor.deck.is_as_of(@floor.now)
   claim is_in_step(@ledger, @floor.deck)
   claim every method { keeps_cards(@floor.deck, old @floor.deck) }
+  // Only orders issue a card or mark one. A step may give some, and says which.
+  claim every pub method except [add_card, retire_card, replace_card, write_off, follow, step] {
+    same_cards(@floor.deck, old @floor.deck)
+  }
+  claim every method except [set_automatic] { @is_automatic == old @is_automatic }
+  // No order takes a part's last card.
+  claim every method except [retire] {
+    every part: Part {
+      if (old @floor.deck).has_wanted_card(part) { @floor.deck.has_wanted_card(part) }
+    }
+  }
 
 // Whether the ledger has each card, with its mark and a scan that fits it.
 spec fn is_in_step(ledger: Ledger, deck: Deck) -> Bool {
@@ -64,6 +77,13 @@ pub fn Shift.advice(self) -> List<Advice> { advise(@ledger, @floor.plan, @floor.
 pub fn Shift.outlooks(self) -> List<Outlook> { predict(@ledger, readings_from(@floor)) }
 
 pub fn Shift.step(edit self) {
+  // No card is issued or marked, unless she has asked for the advice to be followed and it says so.
+  claim if old @is_automatic {
+    is_advised(@floor.deck, old @floor.deck, (old self).advice())
+  } else {
+    same_cards(@floor.deck, old @floor.deck)
+  }
+
   if @is_over() { return }
   if @is_automatic and @now() % minute == 0 { @follow_all() }
 
@@ -100,6 +120,8 @@ spec fn has_heard(now: Ledger, was: Ledger, scans: [Scan]) -> Bool {
 }
 
 fn Shift.play_mishaps(edit self) {
+  claim same_cards(@floor.deck, old @floor.deck)
+
   now = @now()
   for event in @events.filter(event => event.time == now) { @suffer(event.mishap) }
   if now >= @held_until { @floor.tugger.release() }
@@ -107,8 +129,6 @@ fn Shift.play_mishaps(edit self) {
 }
 
 pub fn Shift.suffer(edit self, mishap: Mishap) {
-  claim same_cards(@floor.deck, old @floor.deck)
-
   now = @now()
   match mishap {
     :drop_card(part) => if not @floor.deck.lose(part, now) { @slipping.push(part) }
@@ -129,14 +149,25 @@ pub fn Shift.replan(edit self, index: Int, mix: Mix) {
   if index >= hour_index(@now()) { @floor.plan.hours[index] = mix }
 }
 
+pub fn Shift.set_automatic(edit self, is_automatic: Bool) { @is_automatic = is_automatic }
+
 pub fn Shift.set_carts(edit self, carts: Carts) { @floor.tugger.carts = carts }
 
 pub fn Shift.add_card(edit self, part: Part) {
+  claim if room_for(part, old @ledger) > 0 {
+    @floor.deck.cards == old @floor.deck.cards + [Card(part, @floor.now)]
+  } else {
+    identical(self, old self)
+  }
+
   if room_for(part, @ledger) > 0 { @issue(part) }
 }
 
 pub fn Shift.retire_card(edit self, part: Part) {
-  claim @floor.deck.cards.size == old @floor.deck.cards.size
+  claim match card_to_retire(part, old @ledger, old @floor.now) {
+    some(card) => @floor.deck.cards == with_mark(old @floor.deck.cards, card)
+    none => identical(self, old self)
+  }
 
   if card_to_retire(part, @ledger, @now()) is some(card) { @retire(card) }
 }
@@ -147,6 +178,13 @@ pub fn Shift.replace_card(edit self, card: CardId) {
     identical(self, old self)
   }
 
+  spec was = old @floor.deck.cards
+  claim if (old @ledger).entries[card].is_suspect(old @floor.now) {
+    @floor.deck.cards == with_mark(was, card) + [Card(was[card].part, @floor.now)]
+  } else {
+    identical(self, old self)
+  }
+
   if not @ledger.entries[card].is_suspect(@now()) { return }
   @retire(card)
   @issue(@ledger.entries[card].last.part)
@@ -154,7 +192,7 @@ pub fn Shift.replace_card(edit self, card: CardId) {
 
 // Gives up on an overdue card without replacing it, as long as its part has another.
 pub fn Shift.write_off(edit self, card: CardId) {
-  claim @floor.deck.cards.size == old @floor.deck.cards.size
+  claim identical(self, old self) or @floor.deck.cards == with_mark(old @floor.deck.cards, card)
   claim if not is_overdue((old @ledger).entries[card].last, old @floor.now) {
     identical(self, old self)
   }
@@ -165,6 +203,8 @@ pub fn Shift.write_off(edit self, card: CardId) {
 }
 
 pub fn Shift.follow(edit self, advice: Advice) {
+  claim is_advised(@floor.deck, old @floor.deck, [advice])
+
   match advice {
     :replace(card) => @replace_card(card)
     :write_off(card) => @write_off(card)
@@ -175,7 +215,14 @@ pub fn Shift.follow(edit self, advice: Advice) {
 }
 
 fn Shift.follow_all(edit self) {
-  for advice in @advice() { @follow(advice) }
+  claim is_advised(@floor.deck, old @floor.deck, (old self).advice())
+
+  all = @advice()
+  for done, advice in all {
+    invariant is_advised(@floor.deck, old @floor.deck, all[..done])
+
+    @follow(advice)
+  }
 }
 
 fn Shift.issue(edit self, part: Part) {
@@ -184,6 +231,8 @@ fn Shift.issue(edit self, part: Part) {
 }
 
 fn Shift.retire(edit self, card: CardId) {
+  claim @floor.deck.cards == with_mark(old @floor.deck.cards, card)
+
   @floor.deck.retire(card)
   @ledger.note_retiring(card)
   @journal.write(@now(), "{@ledger.entries[card].name()} is marked for retirement.")

@@ -44,7 +44,7 @@ test "whatever is done, the ledger follows the deck, losses are noticed and noth
 test "while the tugger keeps time, only a card that's really lost is suspected" {
   setup = each(Scenario.rush, :fleet, :overstocked).setup(0)
   var shift = Shift(setup)
-  shift.is_automatic = each(true, false)
+  shift.set_automatic(each(true, false))
   while not shift.is_over() {
     shift.step()
     expect shift.suspects().all(card => shift.floor.deck.cards[card].place == :lost)
@@ -132,4 +132,24 @@ test "nothing moves after the shift, and the past can't be replanned" {
   shift.step()
   shift.replan(0, :fleet)
   expect shift == over
+}
+
+test "a shift that's left alone issues no card and retires none, however long it starves" {
+  part = each(Part.wheels, :motors, :batteries, :panniers, :crates)
+  var shift = calm()
+  shift.follow(:retire(part, rack_room))
+  marks = shift.floor.deck.cards.map(card => card.is_retiring)
+  run_until(edit shift, shift_end)
+  expect shift.tally.starved_seconds(part) > 60 * minute
+  expect shift.floor.deck.cards.map(card => card.is_retiring) == marks
+}
+
+test "an overdue card isn't written off if it's the last of its part" {
+  var shift = Shift(Setup { plan: Plan.steady(:balanced), spare_cards: -9 })
+  shift.suffer(:drop_card(:wheels))
+  run_until(edit shift, at(7, 30))
+  expect shift.suspects() == [0]
+  before = copy shift
+  shift.write_off(0)
+  expect shift == before
 }

@@ -45,7 +45,7 @@ test "the score and both charts show the shift that was played" {
   expect tab.has_text(css(".score"), "bins, {shift.floor.deck.bins_on_floor()} now")
 
   var advised = Shift(Scenario.rush.setup(0))
-  advised.is_automatic = true
+  advised.set_automatic(true)
   run_until(edit advised, at(9, 0))
   advised_y = 240.0 - 214.0 * F64(advised.floor.deck.bins_on_floor()) / 25.0
   advised_path = tab.attribute(css(".stock.advised"), "d") else ""
