@@ -34,6 +34,13 @@ pub spec fn same_cards(now: Deck, was: Deck) -> Bool {
     and every id in 0..was.cards.size { now.cards[id].is_retiring == was.cards[id].is_retiring }
 }
 
+// Whether each card that has a bin is just as it was, and no other has got one.
+pub spec fn same_bins(now: Deck, was: Deck) -> Bool {
+  same_cards(now, was) and every id, card in now.cards {
+    if card.units > 0 or was.cards[id].units > 0 { card == was.cards[id] }
+  }
+}
+
 // The same cards, with one of them marked for retirement.
 pub spec fn with_mark(cards: [Card], id: CardId) -> [Card] {
   require id < cards.size

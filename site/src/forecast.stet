@@ -2,7 +2,7 @@
 // to be. The copy's cards come from the ledger, so a loss that isn't overdue yet can't show in it.
 import ./card { Card }
 import ./clock { minute }
-import ./deck { Deck }
+import ./deck { Deck, same_bins }
 import ./floor { Floor }
 import ./ledger { Ledger }
 import ./line { Line }
@@ -27,6 +27,16 @@ pub data Readings {
 pub fn readings_from(floor: Floor) -> Readings {
   on_hand = Part.all.map(part => floor.deck.units_at_station(part))
   Readings { now: floor.now, plan: floor.plan, line: floor.line, tugger: floor.tugger, on_hand }
+}
+
+pub proof fn readings_ignore_loose_cards(a: Floor, b: Floor) {
+  require identical(a, Floor { ..b, deck: a.deck }) and same_bins(a.deck, b.deck)
+
+  claim identical(readings_from(a), readings_from(b))
+
+  prove every part: Part {
+    a.deck.units_at_station(part) == b.deck.units_at_station(part)
+  }
 }
 
 pub data Outlook {

@@ -15,8 +15,17 @@ pub type Journal { pub readonly notes: List<Note> = [], stopped_at: Int? = none 
 
 pub fn Journal.new() -> Journal { Journal {} }
 
-pub fn Journal.write(edit self, time: Int, text: Str, tone: Tone = :plain) {
+// This is private, so that the log can only say what the console has seen.
+fn Journal.write(edit self, time: Int, text: Str, tone: Tone = :plain) {
   @notes.push(Note { time, text, tone })
+}
+
+pub fn Journal.see_hold_up(edit self, now: Int) {
+  @write(now, "The aisle is blocked, and the tugger has to wait.", tone: :bad)
+}
+
+pub fn Journal.see_mark(edit self, now: Int, entry: Entry) {
+  @write(now, "{entry.name()} is marked for retirement.")
 }
 
 // `before` is the card's entry until this scan, which is none for a new card.

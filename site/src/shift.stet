@@ -3,8 +3,8 @@
 import ./advice { Advice, advise, card_to_retire, room_for }
 import ./advised { is_advised }
 import ./card { Card }
-import ./clock { minute, shift_end, shift_start }
-import ./deck { Deck, keeps_cards, same_cards, with_mark }
+import ./clock { minute, shift_end, shift_start, tick }
+import ./deck { Deck, keeps_cards, same_bins, same_cards, with_mark }
 import ./floor { Floor }
 import ./forecast { Outlook, predict, readings_from }
 import ./journal { Journal }
@@ -56,6 +56,15 @@ spec fn is_in_step(ledger: Ledger, deck: Deck) -> Bool {
   }
 }
 
+// Whether the console has the same to go on in both. Only where their loose cards are may differ.
+pub spec fn Shift.looks_like(self, other: Shift) -> Bool {
+  identical(self, Shift {
+    ..other,
+    floor: Floor { ..other.floor, deck: @floor.deck },
+    slipping: @slipping,
+  }) and same_bins(@floor.deck, other.floor.deck)
+}
+
 pub fn Shift.new(setup: Setup) -> Shift {
   var floor = Floor(shift_start - warm_up, setup.plan, setup.cards(), setup.carts)
   while floor.now < shift_start { floor.step() }
@@ -84,6 +93,12 @@ pub fn Shift.step(edit self) {
     same_cards(@floor.deck, old @floor.deck)
   }
 
+  // The console learns from the tick's scans, the line and the tugger, and not from a card that's
+  // dropped during it or was dropped before.
+  claim if not (old self).is_over() and (old self).only_drops_at(@now()) {
+    (@ledger, @journal) == watch((old self).after_own_orders(), @floor)
+  }
+
   if @is_over() { return }
   if @is_automatic and @now() % minute == 0 { @follow_all() }
 
@@ -92,6 +107,26 @@ pub fn Shift.step(edit self) {
   @play_mishaps()
   @tally.count(@floor)
   @journal.see_tick(@now(), @ledger, @floor.line, @floor.tugger)
+}
+
+// Whether all that's to go wrong at this time is that cards are dropped.
+spec fn Shift.only_drops_at(self, time: Int) -> Bool {
+  every event in @events { event.time != time or event.mishap is :drop_card(_) }
+}
+
+spec fn Shift.after_own_orders(self) -> Shift {
+  var shift = self
+  if @is_automatic and @now() % minute == 0 { shift.follow_all() }
+  shift
+}
+
+// The ledger and the log after a tick in which nothing goes wrong. They get no sight of the cards.
+spec fn watch(shift: Shift, later: Floor) -> (Ledger, Journal) {
+  var floor = shift.floor, ledger = shift.ledger, journal = shift.journal
+  floor.step()
+  hear(floor.deck.scans, edit ledger, edit journal)
+  journal.see_tick(later.now, ledger, later.line, later.tugger)
+  (ledger, journal)
 }
 
 fn hear(scans: [Scan], edit ledger: Ledger, edit journal: Journal) {
@@ -121,6 +156,10 @@ spec fn has_heard(now: Ledger, was: Ledger, scans: [Scan]) -> Bool {
 
 fn Shift.play_mishaps(edit self) {
   claim same_cards(@floor.deck, old @floor.deck)
+  claim @floor.now == old @floor.now
+  claim if (old self).only_drops_at(@floor.now) {
+    @ledger == old @ledger and @journal == old @journal
+  }
 
   now = @now()
   for event in @events.filter(event => event.time == now) { @suffer(event.mishap) }
@@ -129,12 +168,14 @@ fn Shift.play_mishaps(edit self) {
 }
 
 pub fn Shift.suffer(edit self, mishap: Mishap) {
+  claim if mishap is :drop_card(_) { @looks_like(old self) }
+
   now = @now()
   match mishap {
     :drop_card(part) => if not @floor.deck.lose(part, now) { @slipping.push(part) }
     :hold_tugger(minutes) => {
       @floor.tugger.hold()
-      @journal.write(now, "The aisle is blocked, and the tugger has to wait.", tone: :bad)
+      @journal.see_hold_up(now)
       @held_until = max(@held_until, now + minutes * minute)
     }
     :sweep => {
@@ -235,7 +276,7 @@ fn Shift.retire(edit self, card: CardId) {
 
   @floor.deck.retire(card)
   @ledger.note_retiring(card)
-  @journal.write(@now(), "{@ledger.entries[card].name()} is marked for retirement.")
+  @journal.see_mark(@now(), @ledger.entries[card])
 }
 
 // A card that's still wanted can't stay lost for over 22 minutes without being suspected. And one

@@ -3,6 +3,7 @@ import ./clock { at, tick }
 import ./helpers { Move, play, run_until }
 import ./plan { Plan }
 import ./scenario { Scenario }
+import ./wording { notices }
 
 fn Shift.suspects(self) -> List<CardId> { @ledger.suspects(@now()).map(entry => entry.last.card) }
 
@@ -62,6 +63,52 @@ test "the console can't tell that a card was dropped until its scan is overdue" 
   expect shift.advice().is_empty()
   shift.step()
   expect shift.advice() == [:replace(lost[0])]
+}
+
+fn Shift.expect_same_console(self, other: Shift) {
+  expect (@ledger, @journal, @tally) == (other.ledger, other.journal, other.tally)
+  expect notices(self) == notices(other) and @outlooks() == other.outlooks()
+}
+
+test "until a dropped card would have been scanned, the console says what it would have said" (
+  part: Part,
+  is_automatic: Bool,
+  is_held: Bool,
+  moves: List<Move>,
+) {
+  var kept = calm()
+  kept.set_automatic(is_automatic)
+  while kept.floor.deck.queue_of(part, :post).is_empty() { kept.step() }
+
+  // With the aisle blocked, the card falls overdue and can be given up in both shifts.
+  if is_held { kept.suffer(:hold_tugger(90)) }
+  var dropped = copy kept
+  dropped.suffer(:drop_card(part))
+  [card] = dropped.floor.deck.queue(:lost) else panic("expected one lost card")
+  dropped.expect_same_console(kept)
+
+  for move in moves.filter(move => move is not (:drop(_) | :sweep)) {
+    for next in [Move.wait(5), move] {
+      play(edit kept, next)
+      play(edit dropped, next)
+      if kept.ledger.entries[card].last != dropped.ledger.entries[card].last { return }
+      dropped.expect_same_console(kept)
+    }
+  }
+}
+
+test "a card that's to be dropped while none is loose goes as soon as one is, and unannounced" {
+  var shift = Shift(Setup { plan: Plan.steady(:balanced), spare_cards: -9 })
+  while shift.floor.deck.cards[0].place != :rack { shift.step() }
+  shift.suffer(:drop_card(:wheels))
+  while shift.floor.deck.cards[0].place == :rack { shift.step() }
+  expect shift.floor.deck.queue(:lost) == [0]
+  expect shift.ledger.entries[0].last.place == :post and shift.suspects().is_empty()
+
+  // It's dropped only once.
+  shift.suffer(:sweep)
+  shift.step()
+  expect shift.floor.deck.queue(:lost).is_empty()
 }
 
 test "a blocked aisle raises false alarms, which the next scans clear" {

@@ -1,6 +1,7 @@
 // Puts the console's advice into words.
 import ./advice { Advice }
 import ./clock { minutes_text, time_text }
+import ./forecast { readings_ignore_loose_cards }
 import ./ledger { Entry }
 import ./need { bins_per_round, timetabled_trip }
 import ./product { Part }
@@ -90,4 +91,17 @@ fn why_resize(part: Part, shift: Shift) -> Text {
   use = "Up to {need.hourly_use} an hour, in the {need.busiest.label} mix."
   if need.planned_trip == timetabled_trip { return use }
   "{use} A recent trip was slow, so this allows {minutes_text(need.planned_trip)}."
+}
+
+// All that the console advises and predicts is the same, whether or not a card has been dropped.
+pub proof fn drops_are_unseen(dropped: Shift, kept: Shift, part: Part) {
+  require dropped.looks_like(kept)
+
+  claim notices(dropped) == notices(kept)
+  claim dropped.need_for(part) == kept.need_for(part)
+  claim if dropped.outlooks() returns outlooks and kept.outlooks() returns others {
+    outlooks == others
+  }
+
+  readings_ignore_loose_cards(dropped.floor, kept.floor)
 }
