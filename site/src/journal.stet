@@ -11,7 +11,11 @@ pub type Tone = plain | good | bad
 
 pub data Note { time: Int, text: Text, tone: Tone }
 
-pub type Journal { pub readonly notes: List<Note> = [], stopped_at: Int? = none }
+pub type Journal {
+  pub readonly notes: List<Note> = [],
+  stopped_at: Int? = none,
+  tugger_position: Int = 0,
+}
 
 pub fn Journal.new() -> Journal { Journal {} }
 
@@ -45,7 +49,10 @@ pub fn Journal.see_tick(edit self, now: Int, ledger: Ledger, line: Line, tugger:
     if not entry.is_suspect(now - tick) { @write(now, "{entry.name()} is overdue.", tone: :bad) }
   }
 
-  if tugger.position == 0 and not tugger.is_held and tugger.left_behind > 0 {
+  // A tugger that's held as it sets off stays at the start of its round for many ticks.
+  has_set_off = tugger.position < @tugger_position
+  @tugger_position = tugger.position
+  if has_set_off and tugger.left_behind > 0 {
     @write(
       now,
       "The train is full, and leaves {tugger.left_behind.with_noun("bin", "bins")} behind.",

@@ -1,5 +1,6 @@
-import ./clock { at, time_text }
-import ./helpers { play, run_until }
+import ./clock { at, minute, time_text }
+import ./helpers { Move, play, run_until }
+import ./product { Part }
 import ./scenario { Scenario }
 import ./shift { Shift }
 
@@ -40,4 +41,66 @@ test "a full train and a card that leaves are logged" {
     "06:11 W1 leaves the loop, its bin empty.",
     "06:15 The train is full, and leaves 1 bin behind.",
   ]
+}
+
+test "a full train is logged once, even if it's held up as it sets off" {
+  var shift = Shift(Scenario.rush.setup(0))
+  shift.set_carts(2)
+  run_until(edit shift, at(6, 15))
+  shift.suffer(:hold_tugger(5))
+  run_until(edit shift, at(6, 25))
+  expect log(shift) == [
+    "06:15 The train is full, and leaves 2 bins behind.",
+    "06:15 The aisle is blocked, and the tugger has to wait.",
+  ]
+}
+
+// What there is to say of a tick, going by the ledger, the line and the tugger on each side of it.
+fn news(before: Shift, after: Shift) -> List<Text> {
+  var lines = List<Text>()
+  for id, entry in after.ledger.entries {
+    was = before.ledger.entries[id].last
+    is_loose = was.place is :post | :pouch | :store
+    unseen = after.now() - was.time
+    if entry.last == was {
+      if is_loose and unseen == 22 * minute + tick and not entry.is_retiring {
+        lines.push("{entry.name()} is overdue")
+      }
+    } else if is_loose and unseen > 22 * minute {
+      lines.push("{entry.name()} turns up")
+    } else if entry.last.place == :retired {
+      lines.push("{entry.name()} leaves the loop")
+    }
+  }
+
+  (tugger, line) = (after.floor.tugger, after.floor.line)
+  has_set_off = tugger.position < before.floor.tugger.position
+  if has_set_off and tugger.left_behind > 0 { lines.push("The train is full") }
+  if line.is_stopped() != before.floor.line.is_stopped() {
+    lines.push(if line.is_stopped() { "The line stops" } else { "The line runs again" })
+  }
+
+  lines
+}
+
+test "as time passes, the log says all that there is to say and nothing else" (
+  lost: Part,
+  moves: List<Move>,
+) {
+  var shift = Shift(Scenario.rush.setup(0))
+  for move in [Move.drop(lost), :wait(30)] + moves {
+    :wait(minutes) = move else {
+      play(edit shift, move)
+      continue
+    }
+
+    for _ in 0..minutes * minute / tick {
+      before = copy shift
+      shift.step()
+      written = shift.journal.notes[before.journal.notes.size..]
+      expected = if before.is_over() { [] } else { news(before, shift) }
+      expect written.size == expected.size
+      expect expected.all(line => written.any(note => note.text.starts_with(line)))
+    }
+  }
 }
