@@ -68,6 +68,9 @@ pub fn Card.move_on(edit self, now: Int) {
   claim (@place == :retired) == (old @is_retiring and old @units == 0)
   claim @place != :lost and @units_used == old @units_used
 
+  // It skips no place, so it can't come back for a refill without its bin being used.
+  claim @place == :retired or Int(@place) == Int(old @place) + 1
+
   @since = now
   if @is_retiring and @place.is_loose() {
     @place = :retired
@@ -85,6 +88,12 @@ pub fn Card.move_on(edit self, now: Int) {
     :dock => @place = :train
     else => @place = :rack
   }
+}
+
+pub spec fn Card.moved_on(self, now: Int) -> Card {
+  var card = self
+  if card.can_move() { card.move_on(now) }
+  card
 }
 
 // Takes one part out of its bin. The last one releases the card, or lets a retiring one leave.

@@ -18,6 +18,7 @@ pub type Deck {
   claim every method except [take_scans] { scans_moves(self, old self) }
   claim every method { keeps_cards(self, old self) }
   claim every method except [issue, retire] { same_cards(self, old self) }
+  claim every method except [lose, sweep] { same_losses(self, old self) }
 
 pub fn Deck.new(take cards: List<Card> = []) -> Deck { Deck { cards } }
 
@@ -38,6 +39,38 @@ pub spec fn same_cards(now: Deck, was: Deck) -> Bool {
 pub spec fn same_bins(now: Deck, was: Deck) -> Bool {
   same_cards(now, was) and every id, card in now.cards {
     if card.units > 0 or was.cards[id].units > 0 { card == was.cards[id] }
+  }
+}
+
+// Whether cards have only been carried about: no bin was filled, and no part was taken from one.
+pub spec fn same_parts(now: Deck, was: Deck) -> Bool {
+  every id, card in now.cards {
+    if id < was.cards.size {
+      card.units == was.cards[id].units and card.bins_filled == was.cards[id].bins_filled
+    } else {
+      card.bins_filled == 0
+    }
+  }
+}
+
+// Whether each bin that has been filled had a card waiting for it at the supermarket, and only one
+// bin was filled for that card. A card that has just been issued starts there.
+pub spec fn fills_for_cards(now: Deck, was: Deck) -> Bool {
+  every id, card in now.cards {
+    if id < was.cards.size {
+      before = was.cards[id]
+      card.bins_filled == before.bins_filled
+        or (card.bins_filled == before.bins_filled + 1 and before.place == :store)
+    } else {
+      card.bins_filled <= 1
+    }
+  }
+}
+
+// Whether no card has been dropped or found.
+pub spec fn same_losses(now: Deck, was: Deck) -> Bool {
+  every id, card in now.cards {
+    (card.place == :lost) == (id < was.cards.size and was.cards[id].place == :lost)
   }
 }
 
@@ -74,6 +107,7 @@ pub spec fn Deck.is_as_of(self, time: Int) -> Bool {
 pub fn Deck.queue(self, place: Place) -> List<CardId> {
   claim every id in result { id < @cards.size and @cards[id].place == place }
   claim every id, card in @cards { result.has(id) == (card.place == place) }
+  claim result.all_distinct(id => id)
 
   var ids = List<CardId>()
   for id, card in @cards {
@@ -92,6 +126,11 @@ pub fn Deck.units_at_station(self, part: Part) -> Int {
   @cards.sum(card => if card.part == part and card.place == :rack { card.units } else { 0 })
 }
 
+// How many of a part the line has taken so far.
+pub spec fn Deck.units_used(self, part: Part) -> Int {
+  @cards.sum(card => if card.part == part { card.units_used } else { 0 })
+}
+
 // The stock on the floor: bins that have left the supermarket's shelves and aren't empty yet.
 pub fn Deck.bins_on_floor(self) -> Int { @cards.count(card => card.units > 0) }
 
@@ -105,18 +144,30 @@ pub fn Deck.issue(edit self, part: Part, now: Int) -> CardId {
 
 pub fn Deck.move_on(edit self, id: CardId, now: Int) {
   claim every other in 0..@cards.size { other == id or @cards[other] == old @cards[other] }
-  claim @cards[id].since == now
+  claim @cards[id] == (old @cards)[id].moved_on(now) and @cards[id].since == now
 
   @cards[id].move_on(now)
   @scans.push(scan_of(@cards, id))
 }
 
 pub fn Deck.move_all(edit self, ids: [CardId], now: Int) {
+  proved require ids.all_distinct(id => id)
+  claim every id, was in old @cards {
+    @cards[id] == (if ids.has(id) { was.moved_on(now) } else { was })
+  }
+
   for id in ids { @move_on(id, now) }
 }
 
 // Takes one part from the oldest bin at its station, and returns false if there's none.
 pub fn Deck.use_part(edit self, part: Part, now: Int) -> Bool {
+  claim result == any card in old @cards { card.part == part and card.place == :rack }
+  claim every other: Part {
+    @units_used(other) == (old self).units_used(other) + Int(result and other == part)
+  }
+
+  claim every id, was in old @cards { was.place == :rack or @cards[id] == was }
+
   id = @queue_of(part, :rack).first() else return false
   @cards[id].use_part(now)
   if @cards[id].place != :rack { @scans.push(scan_of(@cards, id)) }

@@ -1,6 +1,6 @@
 // The factory floor as it really is: the cards, the line, the tugger and the supermarket.
 import ./clock { tick }
-import ./deck { Deck, same_cards, scans_moves }
+import ./deck { Deck, fills_for_cards, same_cards, same_losses, scans_moves }
 import ./line { Line }
 import ./plan { Plan }
 import ./product { Part }
@@ -33,6 +33,7 @@ pub fn Floor.new(now: Int, plan: Plan, cards: [Part], carts: Carts) -> Floor {
 pub fn Floor.step(edit self) {
   // The passing of time never makes a card, and never destroys one.
   claim same_cards(@deck, old @deck)
+  claim fills_for_cards(@deck, old @deck) and same_losses(@deck, old @deck)
   claim scans_moves(@deck, old @deck)
   claim @now == old @now + tick
   claim if (old @deck).is_as_of(old @now) { @deck.is_as_of(@now) }

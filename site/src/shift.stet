@@ -4,11 +4,12 @@ import ./advice { Advice, advise, card_to_retire, room_for }
 import ./advised { is_advised }
 import ./card { Card }
 import ./clock { minute, shift_end, shift_start, tick }
-import ./deck { Deck, keeps_cards, same_bins, same_cards, with_mark }
+import ./deck { Deck, fills_for_cards, keeps_cards, same_bins, same_cards, same_parts, with_mark }
 import ./floor { Floor }
 import ./forecast { Outlook, predict, readings_from }
 import ./journal { Journal }
 import ./ledger { Ledger }
+import ./line { Line }
 import ./need { Need, need_for }
 import ./plan { Mix, hour_index }
 import ./product { Part }
@@ -37,6 +38,8 @@ pub type Shift {
   claim @floor.deck.scans.is_empty() and @floor.deck.is_as_of(@floor.now)
   claim is_in_step(@ledger, @floor.deck)
   claim every method { keeps_cards(@floor.deck, old @floor.deck) }
+  // Bins are filled and emptied only as time passes, and never by an order or a mishap.
+  claim every method except [step] { same_parts(@floor.deck, old @floor.deck) }
   // Only orders issue a card or mark one. A step may give some, and says which.
   claim every pub method except [add_card, retire_card, replace_card, write_off, follow, step] {
     same_cards(@floor.deck, old @floor.deck)
@@ -92,6 +95,9 @@ pub fn Shift.step(edit self) {
   } else {
     same_cards(@floor.deck, old @floor.deck)
   }
+
+  claim fills_for_cards(@floor.deck, old @floor.deck)
+  claim never uses Deck.use_part except [Line.work]
 
   // The console learns from the tick's scans, the line and the tugger, and not from a card that's
   // dropped during it or was dropped before.

@@ -1,6 +1,6 @@
 // The train, which follows the same timetable on every round.
 import ./clock { minute, tick }
-import ./deck { Deck, same_cards, scans_moves }
+import ./deck { Deck, same_cards, same_losses, same_parts, scans_moves }
 import ./product { Part }
 
 pub const round = 20 * minute
@@ -38,6 +38,7 @@ pub fn Tugger.release(edit self) { @is_held = false }
 pub fn Tugger.drive(edit self, edit deck: Deck, now: Int) {
   claim same_cards(deck, old deck) and scans_moves(deck, old deck)
   claim if (old deck).is_as_of(now) { deck.is_as_of(now) }
+  claim same_parts(deck, old deck) and same_losses(deck, old deck)
 
   if @is_held { return }
   @position = (@position + tick) % round
