@@ -1,5 +1,6 @@
 // Every card that has been issued. Only this file moves them, and it scans each one as it does.
 import ./card { Card }
+import ./changes { keeps_cards, same_cards, same_losses, scans_moves }
 import ./product { Part }
 import ./scan { CardId, Place, Scan, latest_scan }
 
@@ -22,58 +23,6 @@ pub type Deck {
 
 pub fn Deck.new(take cards: List<Card> = []) -> Deck { Deck { cards } }
 
-// Whether each card that there was is still here, and hasn't been swapped for another.
-pub spec fn keeps_cards(now: Deck, was: Deck) -> Bool {
-  now.cards.size >= was.cards.size
-    and every id in 0..was.cards.size { now.cards[id].follows(was.cards[id]) }
-}
-
-// The same, and none has been issued or marked for retirement.
-pub spec fn same_cards(now: Deck, was: Deck) -> Bool {
-  keeps_cards(now, was)
-    and now.cards.size == was.cards.size
-    and every id in 0..was.cards.size { now.cards[id].is_retiring == was.cards[id].is_retiring }
-}
-
-// Whether each card that has a bin is just as it was, and no other has got one.
-pub spec fn same_bins(now: Deck, was: Deck) -> Bool {
-  same_cards(now, was) and every id, card in now.cards {
-    if card.units > 0 or was.cards[id].units > 0 { card == was.cards[id] }
-  }
-}
-
-// Whether cards have only been carried about: no bin was filled, and no part was taken from one.
-pub spec fn same_parts(now: Deck, was: Deck) -> Bool {
-  every id, card in now.cards {
-    if id < was.cards.size {
-      card.units == was.cards[id].units and card.bins_filled == was.cards[id].bins_filled
-    } else {
-      card.bins_filled == 0
-    }
-  }
-}
-
-// Whether each bin that has been filled had a card waiting for it at the supermarket, and only one
-// bin was filled for that card. A card that has just been issued starts there.
-pub spec fn fills_for_cards(now: Deck, was: Deck) -> Bool {
-  every id, card in now.cards {
-    if id < was.cards.size {
-      before = was.cards[id]
-      card.bins_filled == before.bins_filled
-        or (card.bins_filled == before.bins_filled + 1 and before.place == :store)
-    } else {
-      card.bins_filled <= 1
-    }
-  }
-}
-
-// Whether no card has been dropped or found.
-pub spec fn same_losses(now: Deck, was: Deck) -> Bool {
-  every id, card in now.cards {
-    (card.place == :lost) == (id < was.cards.size and was.cards[id].place == :lost)
-  }
-}
-
 // The same cards, with one of them marked for retirement.
 pub spec fn with_mark(cards: [Card], id: CardId) -> [Card] {
   require id < cards.size
@@ -84,18 +33,6 @@ pub spec fn with_mark(cards: [Card], id: CardId) -> [Card] {
 // Whether a part has a card that isn't marked for retirement.
 pub spec fn Deck.has_wanted_card(self, part: Part) -> Bool {
   any card in @cards { card.part == part and not card.is_retiring }
-}
-
-// Whether every card that has been issued or has moved, other than by being dropped, has a scan
-// that the console is still to hear.
-pub spec fn scans_moves(now: Deck, was: Deck) -> Bool {
-  every id, card in now.cards {
-    if latest_scan(now.scans, id) is none {
-      id < was.cards.size and latest_scan(was.scans, id) is none and every scan: Scan {
-        if was.cards[id].fits(scan) { card.fits(scan) }
-      }
-    }
-  }
 }
 
 // Whether no card has moved later than this.

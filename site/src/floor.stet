@@ -1,6 +1,7 @@
 // The factory floor as it really is: the cards, the line, the tugger and the supermarket.
+import ./changes { fills_for_cards, same_cards, same_losses, scans_moves }
 import ./clock { tick }
-import ./deck { Deck, fills_for_cards, same_cards, same_losses, scans_moves }
+import ./deck { Deck }
 import ./line { Line }
 import ./plan { Plan }
 import ./product { Part }

@@ -1,8 +1,9 @@
 // Predicts which stations will starve, by running a copy of the factory as the console believes it
 // to be. The copy's cards come from the ledger, so a loss that isn't overdue yet can't show in it.
 import ./card { Card }
+import ./changes { same_bins }
 import ./clock { minute }
-import ./deck { Deck, same_bins }
+import ./deck { Deck }
 import ./floor { Floor }
 import ./ledger { Ledger }
 import ./line { Line }

@@ -1,6 +1,7 @@
 // The assembly line. It moves as one, so a station that's short of parts stops all five.
+import ./changes { same_cards, scans_moves }
 import ./clock { tick }
-import ./deck { Deck, same_cards, scans_moves }
+import ./deck { Deck }
 import ./plan { Mix, beat }
 import ./product { Model, Part, parts_per_bike, station_count }
 

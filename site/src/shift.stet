@@ -1,10 +1,10 @@
 // A shift in progress. This joins the floor to the console, which hears only the floor's scans,
 // and carries out the supervisor's orders.
 import ./advice { Advice, advise, card_to_retire, room_for }
-import ./advised { is_advised }
 import ./card { Card }
+import ./changes { fills_for_cards, is_advised, keeps_cards, same_bins, same_cards, same_parts }
 import ./clock { minute, shift_end, shift_start, tick }
-import ./deck { Deck, fills_for_cards, keeps_cards, same_bins, same_cards, same_parts, with_mark }
+import ./deck { Deck, with_mark }
 import ./floor { Floor }
 import ./forecast { Outlook, predict, readings_from }
 import ./journal { Journal }

@@ -1,6 +1,7 @@
 // The train, which follows the same timetable on every round.
+import ./changes { same_cards, same_losses, same_parts, scans_moves }
 import ./clock { minute, tick }
-import ./deck { Deck, same_cards, same_losses, same_parts, scans_moves }
+import ./deck { Deck }
 import ./product { Part }
 
 pub const round = 20 * minute
