@@ -56,6 +56,13 @@ pub spec fn same_losses(now: Deck, was: Deck) -> Bool {
   }
 }
 
+// Whether no bin has been put on the train.
+pub spec fn carries_no_more(now: Deck, was: Deck) -> Bool {
+  now.bins_aboard() <= was.bins_aboard() and every id, card in now.cards {
+    card.place != :train or (id < was.cards.size and was.cards[id].place == :train)
+  }
+}
+
 // Whether every card that has been issued or has moved, other than by being dropped, has a scan
 // that the console is still to hear.
 pub spec fn scans_moves(now: Deck, was: Deck) -> Bool {

@@ -1,6 +1,6 @@
 // Every card that has been issued. Only this file moves them, and it scans each one as it does.
 import ./card { Card }
-import ./changes { keeps_cards, same_cards, same_losses, scans_moves }
+import ./changes { carries_no_more, keeps_cards, same_cards, same_losses, scans_moves }
 import ./product { Part }
 import ./scan { CardId, Place, Scan, latest_scan }
 
@@ -19,6 +19,10 @@ pub type Deck {
   claim every method except [take_scans] { scans_moves(self, old self) }
   claim every method { keeps_cards(self, old self) }
   claim every method except [issue, retire] { same_cards(self, old self) }
+  claim every method except [issue] {
+    every part: Part { @room_taken(part) <= (old self).room_taken(part) }
+  }
+  claim every method except [move_on, move_all] { carries_no_more(self, old self) }
   claim every method except [lose, sweep] { same_losses(self, old self) }
 
 pub fn Deck.new(take cards: List<Card> = []) -> Deck { Deck { cards } }
@@ -68,6 +72,13 @@ pub spec fn Deck.units_used(self, part: Part) -> Int {
   @cards.sum(card => if card.part == part { card.units_used } else { 0 })
 }
 
+// How many of a part's cards have a bin or will call for one.
+pub spec fn Deck.room_taken(self, part: Part) -> Int {
+  @cards.count(card => card.part == part and (card.units > 0 or not card.is_retiring))
+}
+
+pub spec fn Deck.bins_aboard(self) -> Int { @cards.count(card => card.place == :train) }
+
 // The stock on the floor: bins that have left the supermarket's shelves and aren't empty yet.
 pub fn Deck.bins_on_floor(self) -> Int { @cards.count(card => card.units > 0) }
 
@@ -88,10 +99,13 @@ pub fn Deck.move_on(edit self, id: CardId, now: Int) {
 }
 
 pub fn Deck.move_all(edit self, ids: [CardId], now: Int) {
-  proved require ids.all_distinct(id => id)
+  proved require ids.all_distinct(id => id) and ids.all(id => id < @cards.size)
   claim every id, was in old @cards {
     @cards[id] == (if ids.has(id) { was.moved_on(now) } else { was })
   }
+
+  claim @bins_aboard()
+    <= (old self).bins_aboard() + ids.count(id => (old @cards)[id].place == :dock)
 
   for id in ids { @move_on(id, now) }
 }
@@ -123,6 +137,10 @@ pub fn Deck.lose(edit self, part: Part, now: Int) -> Bool {
 
   // Nothing tells the console.
   claim @scans == old @scans
+  claim result == any card in old @cards { card.part == part and card.place.is_loose() }
+  claim every id, was in old @cards {
+    @cards[id] == was or (was.part == part and was.place.is_loose() and @cards[id].place == :lost)
+  }
 
   id = @cards.find_where(card => card.part == part and card.place.is_loose()) else return false
   @cards[id].lose(now)

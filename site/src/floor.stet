@@ -16,13 +16,14 @@ pub data Floor { now: Int, plan: Plan, deck: Deck, line: Line, tugger: Tugger }
 // A floor with a full bin at its station for each card listed.
 pub fn Floor.new(now: Int, plan: Plan, cards: [Part], carts: Carts) -> Floor {
   claim result.now == now and result.deck.is_as_of(now)
+  claim result.tugger.has_sound_load(result.deck)
   claim every id, card in result.deck.cards {
     not card.is_retiring and latest_scan(result.deck.scans, id) is not none
   }
 
   var deck = Deck()
   for part in cards {
-    invariant deck.is_as_of(now)
+    invariant deck.is_as_of(now) and every card in deck.cards { card.place != :train }
 
     id = deck.issue(part, now)
     while deck.cards[id].can_move() { deck.move_on(id, now) }
@@ -36,6 +37,8 @@ pub fn Floor.step(edit self) {
   claim same_cards(@deck, old @deck)
   claim fills_for_cards(@deck, old @deck) and same_losses(@deck, old @deck)
   claim scans_moves(@deck, old @deck)
+  claim every part: Part { @deck.room_taken(part) <= (old @deck).room_taken(part) }
+  claim if (old @tugger).has_sound_load(old @deck) { @tugger.has_sound_load(@deck) }
   claim @now == old @now + tick
   claim if (old @deck).is_as_of(old @now) { @deck.is_as_of(@now) }
 

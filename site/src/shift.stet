@@ -1,6 +1,6 @@
 // A shift in progress. This joins the floor to the console, which hears only the floor's scans,
 // and carries out the supervisor's orders.
-import ./advice { Advice, advise, card_to_retire, room_for }
+import ./advice { Advice, advise, card_to_retire, rack_room, room_for }
 import ./card { Card }
 import ./changes { fills_for_cards, is_advised, keeps_cards, same_bins, same_cards, same_parts }
 import ./clock { minute, shift_end, shift_start, tick }
@@ -37,6 +37,7 @@ pub type Shift {
   // Every scan has reached the console, so it knows where each card is, unless that's been dropped.
   claim @floor.deck.scans.is_empty() and @floor.deck.is_as_of(@floor.now)
   claim is_in_step(@ledger, @floor.deck)
+  claim @floor.tugger.has_sound_load(@floor.deck)
   claim every method { keeps_cards(@floor.deck, old @floor.deck) }
   // Bins are filled and emptied only as time passes, and never by an order or a mishap.
   claim every method except [step] { same_parts(@floor.deck, old @floor.deck) }
@@ -45,6 +46,12 @@ pub type Shift {
     same_cards(@floor.deck, old @floor.deck)
   }
   claim every method except [set_automatic] { @is_automatic == old @is_automatic }
+  // No part gets more cards, or bins, than its rack has room for.
+  claim every method except [issue] {
+    every part: Part {
+      @floor.deck.room_taken(part) <= max(rack_room, (old @floor.deck).room_taken(part))
+    }
+  }
   // No order takes a part's last card.
   claim every method except [retire] {
     every part: Part {

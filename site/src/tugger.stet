@@ -26,10 +26,17 @@ pub type Tugger {
   pub readonly left_behind: Int = 0,
   pub readonly is_held: Bool = false,
 }
+  claim 0 <= @position < round and @position % tick == 0
 
 pub fn Tugger.new(carts: Carts) -> Tugger { Tugger { carts, carts_hitched: carts } }
 
 pub fn Tugger.capacity(self) -> Int { @carts_hitched * bins_per_cart }
+
+// Whether the bins aboard fit on its carts, and it hasn't driven past the station of any of them.
+pub spec fn Tugger.has_sound_load(self, deck: Deck) -> Bool {
+  deck.bins_aboard() <= @carts_hitched * 2
+    and every card in deck.cards { card.place != :train or arrival_at(card.part) > @position }
+}
 
 pub fn Tugger.hold(edit self) { @is_held = true }
 
@@ -40,6 +47,7 @@ pub fn Tugger.drive(edit self, edit deck: Deck, now: Int) {
   claim same_cards(deck, old deck) and scans_moves(deck, old deck)
   claim if (old deck).is_as_of(now) { deck.is_as_of(now) }
   claim same_parts(deck, old deck) and same_losses(deck, old deck)
+  claim if (old self).has_sound_load(old deck) { @has_sound_load(deck) }
 
   if @is_held { return }
   @position = (@position + tick) % round
