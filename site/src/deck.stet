@@ -39,6 +39,11 @@ pub spec fn Deck.has_wanted_card(self, part: Part) -> Bool {
   any card in @cards { card.part == part and not card.is_retiring }
 }
 
+// Whether its scans alone tell of every card, since none has been marked and each has a scan.
+pub spec fn Deck.is_told_by_scans(self) -> Bool {
+  every id, card in @cards { not card.is_retiring and latest_scan(@scans, id) is not none }
+}
+
 // Whether no card has moved later than this.
 pub spec fn Deck.is_as_of(self, time: Int) -> Bool {
   every card in @cards { card.since <= time }

@@ -5,7 +5,6 @@ import ./deck { Deck }
 import ./line { Line }
 import ./plan { Plan }
 import ./product { Part }
-import ./scan { latest_scan }
 import ./tugger { Carts, Tugger }
 
 // The supermarket's one picker fills a bin this often, in seconds.
@@ -16,13 +15,13 @@ pub data Floor { now: Int, plan: Plan, deck: Deck, line: Line, tugger: Tugger }
 // A floor with a full bin at its station for each card listed.
 pub fn Floor.new(now: Int, plan: Plan, cards: [Part], carts: Carts) -> Floor {
   claim result.now == now and result.deck.is_as_of(now)
+  claim result.deck.cards.map(card => card.part) == cards
   claim result.tugger.has_sound_load(result.deck)
-  claim every id, card in result.deck.cards {
-    not card.is_retiring and latest_scan(result.deck.scans, id) is not none
-  }
+  claim result.deck.is_told_by_scans()
 
   var deck = Deck()
-  for part in cards {
+  for done, part in cards {
+    invariant deck.cards.map(card => card.part) == cards[..done]
     invariant deck.is_as_of(now) and every card in deck.cards { card.place != :train }
 
     id = deck.issue(part, now)

@@ -1,3 +1,4 @@
+import ./plan { Plan }
 import ./scenario { Scenario }
 
 fn finished(scenario: Scenario) -> Rivals {
@@ -30,4 +31,13 @@ test "a result is judged on both counts" {
   })
 
   expect verdicts == ["better better safer", "better level worse", "leaner worse worse"]
+}
+
+test "a rival gets no more cards than its racks have room for" {
+  rivals = Rivals(Setup { plan: Plan.steady(:fleet) })
+  batteries = rivals.hands_off.map(rival => {
+    rival.shift.floor.deck.cards.count(card => card.part == :batteries)
+  })
+
+  expect batteries == [6, 7, 8, 9, 10, 10]
 }

@@ -1,5 +1,6 @@
 // The shifts that can be played.
 import random
+import ./advice { rack_room }
 import ./clock { at, hour, minute, shift_hours, shift_start }
 import ./need { cards_needed, timetabled_trip }
 import ./plan { Mix, Plan }
@@ -13,16 +14,18 @@ pub data Event { time: Int, mishap: Mishap }
 
 pub data Setup {
   plan: Plan,
-  // Each part starts with the cards that the first hour needs, and this many more.
+  // Each part starts with the cards that the first hour needs, and this many more, if they fit.
   spare_cards: Int = 0,
   carts: Carts = 4,
   events: List<Event> = [],
 }
 
 pub fn Setup.cards(self) -> List<Part> {
+  claim every part: Part { 1 <= result.count_of(part) <= rack_room }
+
   Part.all.flat_map(part => {
     needed = cards_needed(@plan.hours[0].hourly_use(part), timetabled_trip, part.bin_size)
-    List.filled(max(1, needed + @spare_cards), part)
+    List.filled((needed + @spare_cards).clamp(1, rack_room), part)
   })
 }
 

@@ -76,13 +76,35 @@ pub spec fn Shift.looks_like(self, other: Shift) -> Bool {
 }
 
 pub fn Shift.new(setup: Setup) -> Shift {
+  claim every part: Part {
+    result.floor.deck.has_wanted_card(part) and result.floor.deck.room_taken(part) <= rack_room
+  }
+
+  var floor = work_night_shift(setup)
+  ledger = hand_over(edit floor.deck)
+  Shift { floor, ledger, tally: Tally(floor), events: setup.events }
+}
+
+fn work_night_shift(setup: Setup) -> Floor {
+  claim result.deck.is_as_of(result.now) and result.tugger.has_sound_load(result.deck)
+  claim result.deck.is_told_by_scans()
+  claim every part: Part {
+    result.deck.has_wanted_card(part) and result.deck.room_taken(part) <= rack_room
+  }
+
   var floor = Floor(shift_start - warm_up, setup.plan, setup.cards(), setup.carts)
   while floor.now < shift_start { floor.step() }
+  floor
+}
 
-  // The night shift's scans are worth keeping, but its log isn't.
+// The night shift's scans are worth keeping, but its log isn't.
+fn hand_over(edit deck: Deck) -> Ledger {
+  proved require deck.is_told_by_scans()
+  claim is_in_step(result, deck) and deck.scans.is_empty() and deck.cards == old deck.cards
+
   var ledger = Ledger(), night_log = Journal()
-  hear(floor.deck.take_scans(), edit ledger, edit night_log)
-  Shift { floor, ledger, tally: Tally(floor), events: setup.events }
+  hear(deck.take_scans(), edit ledger, edit night_log)
+  ledger
 }
 
 pub fn Shift.now(self) -> Int { @floor.now }
