@@ -1,6 +1,7 @@
 import widgets/shortcuts { Command }
 import widgets/tooltips
 import ./deck { Deck }
+import ./rivals { Rivals }
 import ./session { Speed }
 import ./shift { Shift }
 import ./views/card_table { CardTable }
@@ -16,6 +17,10 @@ import ./views/stations { Stations }
 // part's tile and beside the advice.
 claim never uses Deck.issue except [Shift.new, Shift.step, stations.Stepper, console.AdviceRow]
 claim never uses Deck.retire except [Shift.step, stations.Stepper, console.AdviceRow]
+
+// Only her switch has the advice followed for her, and only her menu makes trouble of its own.
+claim never uses Shift.set_automatic except [Rivals.new, ConsolePanel]
+claim never uses Shift.suffer except [Shift.step, floor_panel.TroubleMenu]
 
 type Shortcut = play_or_pause | skip | speed(Speed) | help
 

@@ -56,6 +56,13 @@ pub spec fn same_losses(now: Deck, was: Deck) -> Bool {
   }
 }
 
+// Whether each card that there was is still where it was.
+pub spec fn same_places(now: Deck, was: Deck) -> Bool {
+  every id, card in now.cards {
+    id >= was.cards.size or (card.place, card.since) == (was.cards[id].place, was.cards[id].since)
+  }
+}
+
 // Whether no bin has been put on the train.
 pub spec fn carries_no_more(now: Deck, was: Deck) -> Bool {
   now.bins_aboard() <= was.bins_aboard() and every id, card in now.cards {

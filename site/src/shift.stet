@@ -2,7 +2,10 @@
 // and carries out the supervisor's orders.
 import ./advice { Advice, advise, card_to_retire, rack_room, room_for }
 import ./card { Card }
-import ./changes { fills_for_cards, is_advised, keeps_cards, same_bins, same_cards, same_parts }
+import ./changes {
+  fills_for_cards, is_advised, keeps_cards, same_bins, same_cards, same_losses, same_parts,
+  same_places,
+}
 import ./clock { minute, shift_end, shift_start, tick }
 import ./deck { Deck, with_mark }
 import ./floor { Floor }
@@ -41,6 +44,18 @@ pub type Shift {
   claim every method { keeps_cards(@floor.deck, old @floor.deck) }
   // Bins are filled and emptied only as time passes, and never by an order or a mishap.
   claim every method except [step] { same_parts(@floor.deck, old @floor.deck) }
+  // An order moves nothing: not a card, the line, the tugger or the clock.
+  claim every method except [step, play_mishaps, suffer] {
+    (tugger, was) = (@floor.tugger, old @floor.tugger)
+    same_places(@floor.deck, old @floor.deck)
+      and (@floor.line, @floor.now, @tally) == (old @floor.line, old @floor.now, old @tally)
+      and (tugger.position, tugger.is_held) == (was.position, was.is_held)
+  }
+  // Nor does it cause a mishap, or put one off.
+  claim every method except [step, play_mishaps, suffer] {
+    same_losses(@floor.deck, old @floor.deck)
+      and (@events, @slipping, @held_until) == (old @events, old @slipping, old @held_until)
+  }
   // Only orders issue a card or mark one. A step may give some, and says which.
   claim every pub method except [add_card, retire_card, replace_card, write_off, follow, step] {
     same_cards(@floor.deck, old @floor.deck)
@@ -128,6 +143,9 @@ pub fn Shift.step(edit self) {
   claim fills_for_cards(@floor.deck, old @floor.deck)
   claim never uses Deck.use_part except [Line.work]
 
+  // No card is dropped or found but by a mishap that was due.
+  claim if (old self).has_no_mishap_at(@now()) { same_losses(@floor.deck, old @floor.deck) }
+
   // The console learns from the tick's scans, the line and the tugger, and not from a card that's
   // dropped during it or was dropped before.
   claim if not (old self).is_over() and (old self).only_drops_at(@now()) {
@@ -142,6 +160,10 @@ pub fn Shift.step(edit self) {
   @play_mishaps()
   @tally.count(@floor)
   @journal.see_tick(@now(), @ledger, @floor.line, @floor.tugger)
+}
+
+spec fn Shift.has_no_mishap_at(self, time: Int) -> Bool {
+  @slipping.is_empty() and every event in @events { event.time != time }
 }
 
 // Whether all that's to go wrong at this time is that cards are dropped.
@@ -192,6 +214,7 @@ spec fn has_heard(now: Ledger, was: Ledger, scans: [Scan]) -> Bool {
 fn Shift.play_mishaps(edit self) {
   claim same_cards(@floor.deck, old @floor.deck)
   claim @floor.now == old @floor.now
+  claim if (old self).has_no_mishap_at(@floor.now) { @floor.deck == old @floor.deck }
   claim if (old self).only_drops_at(@floor.now) {
     @ledger == old @ledger and @journal == old @journal
   }
@@ -222,6 +245,10 @@ pub fn Shift.suffer(edit self, mishap: Mishap) {
 
 // Hours that have passed can't be planned again.
 pub fn Shift.replan(edit self, index: Int, mix: Mix) {
+  claim every i, was in old @floor.plan.hours {
+    @floor.plan.hours[i] == (if i == index and i >= hour_index(@now()) { mix } else { was })
+  }
+
   if index >= hour_index(@now()) { @floor.plan.hours[index] = mix }
 }
 
@@ -268,7 +295,14 @@ pub fn Shift.replace_card(edit self, card: CardId) {
 
 // Gives up on an overdue card without replacing it, as long as its part has another.
 pub fn Shift.write_off(edit self, card: CardId) {
-  claim identical(self, old self) or @floor.deck.cards == with_mark(old @floor.deck.cards, card)
+  spec known = (old @ledger).entries[card]
+  spec others = (old @ledger).circulating(known.last.part, old @floor.now)
+  claim if known.is_suspect(old @floor.now) and not others.is_empty() {
+    @floor.deck.cards == with_mark(old @floor.deck.cards, card)
+  } else {
+    identical(self, old self)
+  }
+
   claim if not is_overdue((old @ledger).entries[card].last, old @floor.now) {
     identical(self, old self)
   }

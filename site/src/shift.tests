@@ -200,3 +200,24 @@ test "an overdue card isn't written off if it's the last of its part" {
   shift.write_off(0)
   expect shift == before
 }
+
+test "advice to add or retire is followed in full, as far as the rack and the last card allow" {
+  (part, count) = (each(Part.wheels, :crates), each(0..=rack_room))
+  var added = calm(), retired = Shift(Setup { plan: Plan.steady(:balanced), spare_cards: 9 })
+  before = added.ledger.circulating(part, added.now()).size
+  added.follow(:add(part, count))
+  retired.follow(:retire(part, count))
+  expect added.ledger.circulating(part, added.now()).size == min(before + count, 10)
+  expect retired.ledger.circulating(part, retired.now()).size == max(10 - count, 1)
+}
+
+test "a short hold-up doesn't cut a longer one short" {
+  var shift = calm()
+  shift.suffer(:hold_tugger(15))
+  shift.suffer(:hold_tugger(5))
+  position = shift.floor.tugger.position
+  run_until(edit shift, at(6, 15))
+  expect shift.floor.tugger.position == position
+  shift.step()
+  expect shift.floor.tugger.position == position + tick
+}
