@@ -48,11 +48,23 @@ fn count_cards(part: Part, ledger: Ledger, plan: Plan, now: Int) -> Count {
 }
 
 fn settle(suspect: CardId, count: Count) -> Advice {
+  // It's replaced only if its part is short without it.
+  claim (result == :replace(suspect)) == (count.circulating < count.needed)
+
   if count.circulating < count.needed { :replace(suspect) } else { :write_off(suspect) }
 }
 
 // Overdue cards aren't made up for here, since each has advice of its own.
 fn shortage(count: Count) -> Advice? {
+  // Following it brings a part up to what it needs or fills its rack, and goes beyond neither.
+  spec held = count.circulating + count.overdue
+  claim (result is none) == (held >= count.needed or count.room <= 0)
+  claim if result is some(:add(_, more)) {
+    held + more <= count.needed
+      and more <= count.room
+      and (held + more == count.needed or more == count.room)
+  }
+
   wanted = min(count.needed - count.circulating - count.overdue, count.room)
   if wanted > 0 { :add(count.part, wanted) } else { none }
 }
@@ -67,6 +79,9 @@ fn surplus(count: Count) -> Advice? {
 }
 
 fn needs_cart(tugger: Tugger, plan: Plan, now: Int) -> Bool {
+  // It never asks for a cart that can't be hitched.
+  claim if result { tugger.carts + 1 <= most_carts }
+
   was_too_short = tugger.left_behind > 0 and tugger.carts <= tugger.carts_hitched
   will_be_too_short = bins_per_round(plan, now) > F64(tugger.carts * bins_per_cart)
   tugger.carts < most_carts and (was_too_short or will_be_too_short)

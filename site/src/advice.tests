@@ -1,5 +1,8 @@
 import ./clock { at, minute }
+import ./helpers { Move, play }
 import ./scan { Scan }
+import ./scenario { Scenario }
+import ./shift { Shift }
 
 const now = at(7, 0)
 
@@ -65,4 +68,21 @@ test "the card to retire is a loose one, or else on the open bin, and never the 
   }
 
   expect card_to_retire(:crates, ledger, now) is none
+}
+
+test "following the advice leaves each part with what it needs, if its rack has room" (
+  scenario: Scenario,
+  moves: List<Move>,
+) {
+  var shift = Shift(scenario.setup(moves.size))
+  for move in moves { play(edit shift, move) }
+
+  // Replacing several cards at once can leave some to spare, which the next advice retires.
+  for _ in 0..2 { play(edit shift, :follow_advice) }
+  expect shift.ledger.suspects(shift.now()).is_empty()
+  for part in Part.all {
+    held = shift.floor.deck.cards.count(card => card.part == part and not card.is_retiring)
+    needed = shift.need_for(part).cards
+    expect held == needed or (held < needed and room_for(part, shift.ledger) == 0)
+  }
 }

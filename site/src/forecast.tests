@@ -15,6 +15,29 @@ test "if nothing goes wrong, the forecast is exactly what then happens" (
     if move is not (:drop(_) | :hold(_)) { play(edit shift, move) }
   }
 
+  expect_exact_forecast(shift)
+}
+
+test "once a lost card is overdue, the forecast is exact again, whether or not it's given up" (
+  part: Part,
+  is_given_up: Bool,
+) {
+  var shift = without_mishaps(:fleet)
+  while shift.floor.deck.queue_of(part, :post).is_empty() { shift.step() }
+  shift.suffer(:drop_card(part))
+  while shift.ledger.suspects(shift.now()).is_empty() { shift.step() }
+  if is_given_up { play(edit shift, :follow_advice) }
+  expect_exact_forecast(shift)
+}
+
+test "the forecast supposes that a hold-up is about to end" {
+  var shift = without_mishaps(:rush)
+  before = shift.outlooks()
+  shift.suffer(:hold_tugger(15))
+  expect shift.outlooks() == before
+}
+
+fn expect_exact_forecast(shift: Shift) {
   outlooks = shift.outlooks()
   var floor = copy shift.floor
   var starved_at = Map<Part, Int>()

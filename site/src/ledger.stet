@@ -17,6 +17,7 @@ pub fn Entry.name(self) -> Text { card_name(@last.card, @last.part) }
 
 pub fn Entry.presumed_place(self, now: Int) -> Place {
   claim (result == :lost) == is_overdue(@last, now)
+  claim result == :lost or result == @last.place
 
   if is_overdue(@last, now) { :lost } else { @last.place }
 }
@@ -72,15 +73,28 @@ pub fn Ledger.suspects(self, now: Int) -> List<Entry> {
 }
 
 pub fn Ledger.overdue_count(self, part: Part, now: Int) -> Int {
+  claim result == @entries.count(entry => {
+    entry.last.part == part and is_overdue(entry.last, now) and not entry.is_retiring
+  })
+
   @suspects(now).count(entry => entry.last.part == part)
 }
 
 pub fn Ledger.circulating(self, part: Part, now: Int) -> List<Entry> {
+  // A card is counted on right up until it's overdue or marked.
+  claim result == @entries.filter(entry => {
+    entry.last.part == part and not is_overdue(entry.last, now) and not entry.is_retiring
+  })
+
   @entries.filter(entry => entry.last.part == part and entry.is_circulating(now))
 }
 
 // Where the cards are, going by their last scans. One that's overdue counts as lost.
 pub fn Ledger.count_in(self, place: Place, now: Int) -> Int {
+  claim result == @entries.count(entry => {
+    if is_overdue(entry.last, now) { place == :lost } else { place == entry.last.place }
+  })
+
   @entries.count(entry => entry.presumed_place(now) == place)
 }
 

@@ -17,6 +17,9 @@ test "a round trip runs from the post to the rack, and is split by where the car
     == [(:post, 13), (:pouch, 11), (:store, 1), (:dock, 23), (:train, 5)]
   expect ledger.recent_trips(:motors, 5) == [trip]
   expect ledger.recent_trips(:wheels, 5).is_empty()
+
+  ledger.see(0, [(:post, 70), (:pouch, 71), (:store, 80), (:dock, 81), (:train, 84), (:rack, 95)])
+  expect ledger.entries[0].last_trip?.seconds() == 25 * minute
 }
 
 test "a loose card is suspected once its scan is overdue, and cleared by its next" {
@@ -52,4 +55,16 @@ test "recent trips are the latest ones, without those on which the card went mis
   ledger.see(0, [(:post, 80), (:dock, 100), (:rack, 112)])
   ledger.see(0, [(:post, 120), (:store, 143), (:dock, 144), (:rack, 160)])
   expect ledger.recent_trips(:motors, 2).map(trip => trip.seconds() / minute) == [31, 32]
+}
+
+test "a trip is no guide if its card went unseen on any loose leg, but a wait on the dock counts" {
+  (slow, is_kept) =
+    each((Place.post, false), (Place.pouch, false), (Place.store, false), (Place.dock, true))
+  var ledger = Ledger(), minutes = 0
+  for place in [Place.post, :pouch, :store, :dock, :train, :rack] {
+    ledger.see(0, [(place, minutes)])
+    minutes += if place == slow { 23 } else { 1 }
+  }
+
+  expect ledger.recent_trips(:motors, 4).size == Int(is_kept)
 }

@@ -1,4 +1,6 @@
-import ./plan { Plan }
+import ./clock { minute, tick }
+import ./helpers { Move, play }
+import ./plan { Plan, hour_index }
 import ./scenario { Scenario }
 
 fn finished(scenario: Scenario) -> Rivals {
@@ -40,4 +42,33 @@ test "a rival gets no more cards than its racks have room for" {
   })
 
   expect batteries == [6, 7, 8, 9, 10, 10]
+}
+
+type FewMoves = List<Move> where it.size <= 12
+
+test "every rival has just the shift that she would have had, with its cards and her trouble" (
+  scenario: Scenario,
+  moves: FewMoves,
+) {
+  setup = scenario.setup(moves.size)
+  var rivals = Rivals(setup)
+  var alone = [setup.spare_cards, -1, 0, 1, 2, 3, 4].map(spare_cards => {
+    Shift(Setup { ..copy setup, spare_cards })
+  })
+
+  alone[0].set_automatic(true)
+  for move in moves {
+    match move {
+      :wait(minutes) => for _ in 0..minutes * minute / tick { rivals.step() }
+      :replan(mix) => rivals.replan(hour_index(rivals.console.now()), mix)
+      :drop(part) => rivals.suffer(:drop_card(part))
+      :hold(minutes) => rivals.suffer(:hold_tugger(minutes))
+      :sweep => rivals.suffer(:sweep)
+      else => continue
+    }
+
+    for edit shift in alone { play(edit shift, move) }
+  }
+
+  expect [rivals.console] + rivals.hands_off.map(rival => rival.shift) == alone
 }

@@ -101,6 +101,7 @@ test "a card that's to be dropped while none is loose goes as soon as one is, an
   var shift = Shift(Setup { plan: Plan.steady(:balanced), spare_cards: -9 })
   while shift.floor.deck.cards[0].place != :rack { shift.step() }
   shift.suffer(:drop_card(:wheels))
+  shift.suffer(:sweep)
   while shift.floor.deck.cards[0].place == :rack { shift.step() }
   expect shift.floor.deck.queue(:lost) == [0]
   expect shift.ledger.entries[0].last.place == :post and shift.suspects().is_empty()
@@ -157,12 +158,13 @@ test "a cart is advised once the train has left bins behind, and not again until
 
 test "the tally agrees with counting the floor by hand" {
   var shift = Shift(Scenario.rush.setup(0))
-  var stopped = 0, short_of_motors = 0, bins = 0
+  var stopped = 0, short_of_motors = 0, bins = 0, starved = List<(Int, List<Part>)>()
   while not shift.is_over() {
     worked = shift.floor.line.worked
     shift.step()
     if shift.floor.line.worked == worked { stopped += tick }
     if shift.floor.line.starved().has(:motors) { short_of_motors += tick }
+    if shift.floor.line.is_stopped() { starved.push((shift.now(), shift.floor.line.starved())) }
     bins += shift.floor.deck.cards.count(card => card.place.has_bin())
   }
 
@@ -170,6 +172,9 @@ test "the tally agrees with counting the floor by hand" {
   expect shift.tally.starved_seconds(:motors) == short_of_motors
   expect shift.tally.average_bins() == F64(bins) / 2880.0
   expect shift.tally.stock.size == 481
+  expect starved == shift.tally.stops.flat_map(stop => {
+    List.filled_by(stop.seconds / tick, nth => (stop.from + (nth + 1) * tick, stop.parts))
+  })
 }
 
 test "nothing moves after the shift, and the past can't be replanned" {
