@@ -14,6 +14,8 @@ CardRow is fields.Fields
 const longest_bar = 70 * minute
 
 fn row_for(entry: Entry, now: Int) -> CardRow {
+  claim (result.status == "Overdue") == entry.is_suspect(now)
+
   CardRow {
     card: entry.last.card,
     part: entry.last.part.label,

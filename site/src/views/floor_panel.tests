@@ -1,4 +1,9 @@
-import test_tabs { css, open_tab }
+import test_tabs { BrowserTab, css, open_tab, wait }
+import ../clock { at }
+import ../helpers { run_until }
+import ../scan { card_name }
+import ../scenario { Scenario }
+import ../shift { Shift }
 
 with test_tabs
 
@@ -42,4 +47,64 @@ test "a blocked aisle makes cards overdue that aren't lost, and the console says
   expect tab.count(css(".barrier")) == 0
   expect tab.has_text(css(".advice"), "The tugger was held up, so it may only be late.")
   expect tab.count(css(".token[data-place=lost]")) == 0
+}
+
+// All the words and figures on the page, apart from those in the picture of the floor.
+fn beside_the_picture(tab: BrowserTab) -> List<Text> {
+  tab.texts(css("main > :not(.desk), .desk > :not(.floor), .floor > :not(.picture)"))
+}
+
+// Plays ten minutes with the aisle blocked, so that no loose card is due to be scanned.
+fn screens_after_dropping(tab: BrowserTab, parts: [Part]) -> List<List<Text>> {
+  tab.click("Start over")
+  for trouble in ["Block the aisle for 15 min"] + parts.map(part => "Drop a {part.label} card") {
+    tab.click("Make trouble")
+    tab.click(trouble)
+  }
+
+  at_once = beside_the_picture(tab)
+  tab.click("Start")
+  wait(5.1s)
+  tab.click("Pause")
+  expect tab.texts(css("time")) == ["06:10"]
+  [at_once, beside_the_picture(tab)]
+}
+
+test "outside the picture, the page reads the same whether or not cards have been dropped" {
+  set_time_limit(120s)
+  tab = open_tab("/")
+  tab.set_frame_rate(4)
+  tab.type("Shift", "Just in case")
+  tab.click("Reveal lost cards")
+  kept = screens_after_dropping(tab, [])
+  expect tab.count(css(".token[data-place=lost]")) == 0
+  dropped = screens_after_dropping(tab, Part.all)
+  expect tab.count(css(".token[data-place=lost]")) == 5
+  expect kept[0].any(text => text.contains("Every card, by its scans"))
+  expect dropped == kept
+}
+
+test "the picture draws each card once and in its place, with a bin just if it has one" {
+  tab = open_tab("/")
+  tab.type("Shift", "The fleet order")
+  tab.click("Reveal lost cards")
+  tab.click("Remove a cart")
+  tab.click("Make trouble")
+  tab.click("Drop a Wheels card")
+  for _ in 0..3 { tab.click("Skip 20 min") }
+  tab.click("Add a Crates card")
+
+  var shift = Shift(Scenario.fleet.setup(0))
+  shift.set_carts(3)
+  shift.suffer(:drop_card(:wheels))
+  run_until(edit shift, at(7, 0))
+  shift.add_card(:crates)
+  deck = shift.floor.deck
+  for place in Place.all.filter(place => place != :retired) {
+    names = deck.queue(place).map(id => card_name(id, deck.cards[id].part))
+    expect not names.is_empty()
+    expect tab.texts(css(".token[data-place={place.name}]")).sorted() == names.sorted()
+    bins = tab.count(css(".token[data-place={place.name}] .bin"))
+    expect bins == (if place is :dock | :train | :rack { names.size } else { 0 })
+  }
 }
