@@ -103,6 +103,13 @@ pub fn card_to_retire(part: Part, ledger: Ledger, now: Int) -> CardId? {
       and ledger.entries[card].is_circulating(now)
   }
 
+  // The part has another that isn't marked.
+  claim if result is some(card) {
+    any id, entry in ledger.entries {
+      id != card and entry.last.part == part and not entry.is_retiring
+    }
+  }
+
   cards = ledger.circulating(part, now)
   if cards.size <= 1 { return none }
   cards.min_by(entry => (leaving_order(entry.last.place), entry.last.time))?.last.card

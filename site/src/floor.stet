@@ -25,7 +25,12 @@ pub fn Floor.new(now: Int, plan: Plan, cards: [Part], carts: Carts) -> Floor {
     invariant deck.is_as_of(now) and every card in deck.cards { card.place != :train }
 
     id = deck.issue(part, now)
-    while deck.cards[id].can_move() { deck.move_on(id, now) }
+    while deck.cards[id].can_move() {
+      // Only the card that's being delivered can be on the train.
+      invariant every other in 0..id { deck.cards[other].place != :train }
+
+      deck.move_on(id, now)
+    }
   }
 
   Floor { now, plan, deck, line: Line(plan.mix_at(now)), tugger: Tugger(carts) }

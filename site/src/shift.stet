@@ -263,7 +263,15 @@ pub fn Shift.add_card(edit self, part: Part) {
     identical(self, old self)
   }
 
+  proof room_is_known(@ledger, @floor.deck, part)
   if room_for(part, @ledger) > 0 { @issue(part) }
+}
+
+// The room that the console works out from its scans is the room that there really is.
+proof fn room_is_known(ledger: Ledger, deck: Deck, part: Part) {
+  require is_in_step(ledger, deck)
+
+  claim room_for(part, ledger) == rack_room - deck.room_taken(part)
 }
 
 pub fn Shift.retire_card(edit self, part: Part) {
