@@ -29,33 +29,71 @@ Choose one of five shifts and press **Start**. Eight hours take four minutes at 
 ## The rules that it keeps
 
 **No bin is filled without a card.** A bin's parts are a field of its card, so there's no other
-kind of bin. It's proved that a card holds at most one bin, that moving it on fills a bin just when
-it's at the supermarket and isn't retiring, and that every part picked for it is still in its bin or
-was taken out at its station.
+kind of bin. It's proved that:
+
+- A card holds at most one bin, and moving it on skips no place on the loop. Every part picked for
+  it is still in its bin or was taken out at its station.
+- In a tick, a card gets at most one bin, and only if it was waiting at the supermarket and isn't
+  retiring. The tugger, the line, orders and mishaps fill none.
+- Only the line takes parts out, and in each beat it takes just what its bikes call for.
 
 **Every issued card is in exactly one place.** A card has one `place`, and lost and retired are
-places too. It's proved that the passing of time, mishaps and orders about cards never remove one
-from the deck or change its part. That the picture draws each card once is only tested.
+places too. It's proved that:
 
-**A retired card leaves only after its bin is emptied.** It's proved that a card that has left was
-marked for retirement and has no parts, that marking it changes nothing else, and that it leaves as
-its last part is taken. One that's between bins leaves when it's next handled, with no refill.
+- Nothing that's done to a shift removes a card, changes its part or winds back its counts.
+- An order moves no card, and a card is dropped or found only by a mishap.
+- Only an order issues a card or marks one for retirement. Adding issues one card of its part if
+  there's room, and retiring marks one that's circulating, unless it's the last. Replacing or
+  writing off marks just the card that's named, and replacing issues one of the same part.
+- The passing of time gives no order, unless **Follow the advice for me** is on. Then it issues
+  cards only for the parts that are advised, and no more in all than are advised, and marks only
+  advised cards or parts.
 
-**The console suspects a lost card only from overdue scans.** It's proved that the suspects are
-exactly the cards, other than those marked for retirement, that were last scanned between bins, over
-22 minutes ago. It's also proved that dropping a card makes no scan, that only overdue cards are
-advised for replacing or writing off, and that those orders do nothing if their card isn't overdue.
-That every scan reaches the console, so that each loss is noticed in time, is only tested.
+The compiler checks that, once a shift has begun, only a part's tile, the advice's buttons and the
+shift's own tick can issue or mark a card. That each button gives the right order is only tested.
+
+**A retired card leaves only after its bin is emptied.** It's proved that:
+
+- A card that has left was marked for retirement and has no parts. It never changes again.
+- Marking a card changes nothing else about it, is never undone, and ends its refills.
+- It leaves as its last part is taken. One that's between bins leaves when it's next handled.
+
+**The console suspects a lost card only from overdue scans.** It's proved that:
+
+- The suspects are exactly the cards, other than those marked for retirement, that were last scanned
+  between bins, over 22 minutes ago. The counts of circulating, overdue and missing cards go by the
+  same deadline, and so does "Overdue" in the table.
+- The console always has the true place of each card that isn't lost. So a lost card that isn't
+  marked is suspected once it has been gone for over 22 minutes, if not sooner.
+- Dropping a card makes no scan, and leaves the log, the score, each part's need, the advice, its
+  wording and the forecast as they were.
+- What a tick adds to the ledger and the log follows from its scans, the line and the tugger, and
+  from any advice that it followed first. This leaves out a tick with a planned hold-up or sweep.
+- Only overdue cards are advised for replacing or writing off, and those orders do nothing if their
+  card isn't overdue.
+
+The proofs stop short of the log's words, what an order writes there, and the views, which could
+read the deck. Those are tested, against a plain model of the log, and by playing the same shift
+with and without a drop and comparing all that the console says.
+
+**Nothing overflows or runs out of cards.** It's proved that the bins aboard fit on the carts, that
+the train never passes the station of one, and that each part starts with one to ten cards, never
+has more bins than its rack's ten, and never has all of its cards marked for retirement.
 
 It's proved too that the formula for a part's cards gives the fewest whose bins cover a given rate
-of use for a given trip, besides the open bin. Finding that rate and trip is only tested.
+of use for a given trip, besides the open bin, and that advice to add or retire never overshoots a
+given need. Finding that rate and trip, and passing the right counts to the advice, is only tested.
 
 These are also only tested:
 
-- The forecast is exactly what then happens, if nothing goes wrong. It doesn't show a loss until
-  the scan is overdue.
-- The train and the racks never overflow, and no part loses its last card to an order.
-- The timetable, the round trips, the rest of the advice, the score, and all that the page shows.
+- The forecast is exactly what then happens, if nothing more goes wrong and the overdue cards are
+  just those that are lost. It doesn't show a loss until the scan is overdue.
+- Each rival has the shift that you'd have had with its cards.
+- The timetable, the round trips, the rest of the advice, the score, and all that the page shows,
+  including that the picture draws each card once.
+
+It isn't proved that the page never panics. It checks as it runs that a card is moved only from a
+place that allows it, and that indexes and sums are in range.
 
 ## Where the brief was silent
 
@@ -65,6 +103,8 @@ These are also only tested:
 - Only a card with no bin can be dropped, so only such a card can be overdue. A blocked aisle makes
   cards overdue that aren't lost.
 - A new card is good for one bin. Replacing a card retires the old one, in case it turns up.
+- A rack has room for ten bins. No run starts with more cards of a part than that, so a rival with
+  four extra for each part may have only three extra for one.
 - The forecast reads the plan, the line, the tugger and the parts at each station, besides scans.
 - The console plans for the slowest of a part's last four ordinary trips, kept between 40 and 60
   minutes. Its advice is good but can be beaten, since it ignores the room that new bins take on
@@ -79,6 +119,7 @@ All of it is in site/src. Only session.stet, app.stet and views/ have vars or vi
 | The floor | `card`, `deck`, `line`, `tugger`, `floor`, with `product`, `plan` and `clock` |
 | The console | `scan`, `trip`, `ledger`, `need`, `advice`, `forecast`, `wording`, `journal` |
 | A shift | `scenario`, `shift`, `tally`, `rivals` |
+| Only for claims | `changes`, which names the ways in which a deck may change |
 | The page | `session`, `app`, `views/` |
 
 The page uses Stet's look, icons, data table, dialogs, menus, tooltips and shortcuts. It leaves out
