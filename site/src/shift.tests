@@ -226,3 +226,14 @@ test "a short hold-up doesn't cut a longer one short" {
   shift.step()
   expect shift.floor.tugger.position == position + tick
 }
+
+test "when two cards go missing and one was spare, the console replaces only one for her" {
+  var shift = Shift(Setup { plan: Plan.steady(:balanced), spare_cards: 1, carts: 5 })
+  for _ in 0..2 { shift.suffer(:drop_card(:wheels)) }
+  run_until(edit shift, at(6, 30))
+  issued = shift.ledger.entries.size
+  expect shift.suspects().size == 2
+  shift.set_automatic(true)
+  run_until(edit shift, at(6, 32))
+  expect shift.ledger.entries.size == issued + 1 and shift.suspects().is_empty()
+}
