@@ -1,6 +1,6 @@
 import ./advice { rack_room }
 import ./clock { at, tick }
-import ./helpers { Move, play, run_until }
+import ./helpers { Minutes, Move, play, run_until }
 import ./plan { Plan }
 import ./scenario { Scenario }
 import ./wording { notices }
@@ -236,4 +236,24 @@ test "when two cards go missing and one was spare, the console replaces only one
   shift.set_automatic(true)
   run_until(edit shift, at(6, 32))
   expect shift.ledger.entries.size == issued + 1 and shift.suspects().is_empty()
+}
+
+type Spares = Int where 0 <= it <= 4
+
+test "following its own advice, the console never issues a card that its part doesn't need" (
+  spare_cards: Spares,
+  hold: Minutes,
+  moves: List<Move>,
+) {
+  var shift = Shift(Setup { plan: Plan.steady(:balanced), spare_cards })
+  for move in [Move.hold(hold), :wait(hold)] + moves {
+    play(edit shift, move)
+    var automatic = copy shift
+    automatic.set_automatic(true)
+    automatic.step()
+    for issued in automatic.floor.deck.cards[shift.floor.deck.cards.size..] {
+      held = automatic.ledger.circulating(issued.part, shift.now()).size
+      expect held <= shift.need_for(issued.part).cards
+    }
+  }
 }
