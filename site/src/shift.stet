@@ -339,7 +339,8 @@ fn Shift.follow_all(edit self) {
   for done, advice in all {
     invariant is_advised(@floor.deck, old @floor.deck, all[..done])
 
-    @follow(advice)
+    // Replacing one of a part's missing cards may be enough, and then the rest aren't replaced.
+    if @advice().has(advice) { @follow(advice) }
   }
 }
 
