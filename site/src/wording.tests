@@ -1,5 +1,5 @@
 import ./clock { at }
-import ./helpers { run_until }
+import ./helpers { play, run_until }
 import ./scenario { Scenario }
 
 test "a hold-up is offered as the excuse for cards that it delayed, and not for old losses" {
@@ -17,4 +17,25 @@ test "a hold-up is offered as the excuse for cards that it delayed, and not for 
   }
 
   expect false_alarms > 0 and shift.ledger.suspects(shift.now()).size == false_alarms + 3
+}
+
+fn Notice.blames_hold_up(self) -> Bool { @reason.contains("may only be late") }
+
+test "a hold-up excuses the cards that it has delayed, however long it goes on" {
+  var shift = Shift(Scenario.overstocked.setup(0))
+  for _ in 0..3 {
+    play(edit shift, :hold(15))
+    play(edit shift, :wait(14))
+  }
+
+  late = notices(shift).filter(notice => notice.is_about_loss)
+  expect not late.is_empty() and shift.floor.deck.queue(:lost).is_empty()
+  expect late.all(notice => notice.blames_hold_up())
+}
+
+test "a hold-up doesn't excuse a card that was overdue before it began" {
+  var shift = Shift(Scenario.rush.setup(0))
+  run_until(edit shift, at(6, 30))
+  play(edit shift, :hold(15))
+  expect notices(shift).map(notice => notice.reason) == ["Last scanned with the driver at 06:04."]
 }
