@@ -1,5 +1,5 @@
-import ./clock { at }
-import ./helpers { play, run_until }
+import ./clock { at, minute, shift_end, tick }
+import ./helpers { Minutes, Move, play, run_until }
 import ./scenario { Scenario }
 
 test "a hold-up is offered as the excuse for cards that it delayed, and not for old losses" {
@@ -38,4 +38,35 @@ test "a hold-up doesn't excuse a card that was overdue before it began" {
   run_until(edit shift, at(6, 30))
   play(edit shift, :hold(15))
   expect notices(shift).map(notice => notice.reason) == ["Last scanned with the driver at 06:04."]
+}
+
+test "a card may only be late just if it waits for a tugger that hasn't yet driven for 22 minutes" (
+  lost: Part,
+  hold: Minutes,
+  moves: List<Move>,
+) {
+  var shift = Shift(Scenario.rush.setup(0))
+
+  // The end of each tick in which the tugger didn't move.
+  var stood_at = List<Int>()
+  for move in [Move.drop(lost), :wait(10), :hold(hold)] + moves + [Move.wait(hold)] {
+    :wait(minutes) = move else {
+      play(edit shift, move)
+      continue
+    }
+
+    for _ in 0..min(minutes * minute, shift_end - shift.now()) / tick {
+      position = shift.floor.tugger.position
+      shift.step()
+      if shift.floor.tugger.position == position { stood_at.push(shift.now()) }
+    }
+
+    for notice in notices(shift) {
+      (:replace(card) | :write_off(card)) = notice.advice else continue
+      last = shift.ledger.entries[card].last
+      driven = shift.now() - last.time - tick * stood_at.count(time => time > last.time)
+      expect notice.blames_hold_up() == (last.place != :store and driven <= 22 * minute)
+      expect notice.blames_hold_up() or shift.floor.deck.cards[card].place == :lost
+    }
+  }
 }
