@@ -10,6 +10,7 @@ import ./clock { minute, shift_end, shift_start, tick }
 import ./deck { Deck, with_mark }
 import ./floor { Floor }
 import ./forecast { Outlook, predict, readings_from }
+import ./hold_ups { HoldUps }
 import ./journal { Journal }
 import ./ledger { Ledger }
 import ./line { Line }
@@ -35,7 +36,7 @@ pub type Shift {
   events: List<Event>,
   // A part is listed here until one of its cards is loose, and so can be dropped.
   slipping: List<Part> = [],
-  pub readonly held_until: Int = 0,
+  hold_ups: HoldUps = HoldUps(),
 }
   // Every scan has reached the console, so it knows where each card is, unless that's been dropped.
   claim @floor.deck.scans.is_empty() and @floor.deck.is_as_of(@floor.now)
@@ -54,7 +55,7 @@ pub type Shift {
   // Nor does it cause a mishap, or put one off.
   claim every method except [step, play_mishaps, suffer] {
     same_losses(@floor.deck, old @floor.deck)
-      and (@events, @slipping, @held_until) == (old @events, old @slipping, old @held_until)
+      and (@events, @slipping, @hold_ups) == (old @events, old @slipping, old @hold_ups)
   }
   // Only orders issue a card or mark one. A step may give some, and says which.
   claim every pub method except [add_card, retire_card, replace_card, write_off, follow, step] {
@@ -125,6 +126,9 @@ fn hand_over(edit deck: Deck) -> Ledger {
 pub fn Shift.now(self) -> Int { @floor.now }
 
 pub fn Shift.is_over(self) -> Bool { @now() >= shift_end }
+
+// How long the tugger has been held up, in all, between then and now.
+pub fn Shift.held_since(self, time: Int) -> Int { @hold_ups.seconds_between(time, @now()) }
 
 pub fn Shift.need_for(self, part: Part) -> Need { need_for(part, @ledger, @floor.plan, @now()) }
 
@@ -221,7 +225,7 @@ fn Shift.play_mishaps(edit self) {
 
   now = @now()
   for event in @events.filter(event => event.time == now) { @suffer(event.mishap) }
-  if now >= @held_until { @floor.tugger.release() }
+  if @hold_ups.is_over(now) { @floor.tugger.release() }
   for part in replace(edit @slipping, []) { @suffer(:drop_card(part)) }
 }
 
@@ -234,7 +238,7 @@ pub fn Shift.suffer(edit self, mishap: Mishap) {
     :hold_tugger(minutes) => {
       @floor.tugger.hold()
       @journal.see_hold_up(now)
-      @held_until = max(@held_until, now + minutes * minute)
+      @hold_ups.add(now, minutes * minute)
     }
     :sweep => {
       @floor.deck.sweep(now)

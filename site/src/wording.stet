@@ -6,7 +6,7 @@ import ./ledger { Entry }
 import ./need { bins_per_round, timetabled_trip }
 import ./product { Part }
 import ./shift { Shift }
-import ./tugger { bins_per_cart, round }
+import ./tugger { bins_per_cart }
 
 pub data Notice {
   // This stays the same while the advice does, even if its numbers change.
@@ -71,9 +71,10 @@ fn about_suspect(advice: Advice, entry: Entry, verb: Str, shift: Shift) -> Notic
   }
 }
 
-// A hold-up explains a late card for a while, but not one that has been overdue for a whole round.
+// Whether it waits for the tugger, and wouldn't be overdue if there had been no hold-up.
 fn may_be_late(entry: Entry, shift: Shift) -> Bool {
-  shift.held_until > entry.last.time and not entry.is_suspect(shift.now() - round)
+  entry.last.place != :store
+    and not entry.is_suspect(shift.now() - shift.held_since(entry.last.time))
 }
 
 fn why_hitch(shift: Shift) -> Text {
