@@ -79,3 +79,20 @@ test "the log has the newest note first" {
   expect tab.texts(css(".logbook li span")) == ["06:40", "06:26"]
   expect tab.has_text(css(".logbook li:first-child"), "C20 is issued.")
 }
+
+test "a part that's short is said to be, and by how many, even if its rack has no room" {
+  tab = open_tab("/")
+  tab.type("Shift", "The fleet order")
+  for _ in 0..6 { tab.click("Add a Panniers card") }
+  skip_rounds(tab, 2)
+  for _ in 0..9 { tab.click("Retire a Panniers card") }
+  expect tab.texts(css(".part-panniers .count b")) == ["1", "4"]
+  expect tab.texts(css(".advice .part-panniers strong")) == ["Panniers: 3 cards short"]
+  expect tab.count(css(".advice .part-panniers button")) == 0
+
+  // Some of the retiring cards' bins are emptied, but too few to make room for all that it needs.
+  skip_rounds(tab, 1)
+  expect tab.texts(css(".part-panniers .count b")) == ["1", "5"]
+  expect tab.texts(css(".advice .part-panniers strong")) == ["Panniers: 4 cards short"]
+  expect tab.texts(css(".advice .part-panniers button")) == ["Add 1"]
+}
