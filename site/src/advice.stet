@@ -28,6 +28,13 @@ pub fn advise(ledger: Ledger, plan: Plan, tugger: Tugger, now: Int) -> List<Advi
     }
   }
 
+  // There's nothing to say only if no card is suspected, and each part has just what it needs.
+  claim if result.is_empty() {
+    ledger.suspects(now).is_empty() and every part: Part {
+      ledger.circulating(part, now).size == need_for(part, ledger, plan, now).cards
+    }
+  }
+
   counts = Part.all.map(part => count_cards(part, ledger, plan, now))
   var advice =
     ledger.suspects(now).map(entry => settle(entry.last.card, counts[Int(entry.last.part)]))
