@@ -15,6 +15,8 @@ pub type Advice =
   | write_off(card: CardId)
   | hitch_cart
   | add(part: Part, count: Int)
+  // The part is short, but its rack is taken up by retiring cards' bins.
+  | wait_for_room(part: Part)
   | retire(part: Part, count: Int)
 
 // The most urgent comes first.
@@ -65,15 +67,17 @@ fn settle(suspect: CardId, count: Count) -> Advice {
 fn shortage(count: Count) -> Advice? {
   // Following it brings a part up to what it needs or fills its rack, and goes beyond neither.
   spec held = count.circulating + count.overdue
-  claim (result is none) == (held >= count.needed or count.room <= 0)
+  claim (result is none) == (held >= count.needed)
+  claim (result is some(:wait_for_room(_))) == (held < count.needed and count.room <= 0)
   claim if result is some(:add(_, more)) {
     held + more <= count.needed
       and more <= count.room
       and (held + more == count.needed or more == count.room)
   }
 
-  wanted = min(count.needed - count.circulating - count.overdue, count.room)
-  if wanted > 0 { :add(count.part, wanted) } else { none }
+  short = count.needed - count.circulating - count.overdue
+  if short <= 0 { return none }
+  if count.room > 0 { :add(count.part, min(short, count.room)) } else { :wait_for_room(count.part) }
 }
 
 fn surplus(count: Count) -> Advice? {

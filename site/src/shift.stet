@@ -332,6 +332,7 @@ pub fn Shift.follow(edit self, advice: Advice) {
     :write_off(card) => @write_off(card)
     :hitch_cart => if Carts.of(@floor.tugger.carts + 1) is some(carts) { @set_carts(carts) }
     :add(part, count) => for _ in 0..count { @add_card(part) }
+    :wait_for_room(_) => {}
     :retire(part, count) => for _ in 0..count { @retire_card(part) }
   }
 }

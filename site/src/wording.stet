@@ -15,7 +15,7 @@ pub data Notice {
   part: Part?,
   title: Text,
   reason: Text,
-  button: Text,
+  button: Text?,
   is_about_loss: Bool = false,
 }
 
@@ -33,14 +33,8 @@ fn notice(advice: Advice, shift: Shift) -> Notice {
       reason: why_hitch(shift),
       button: "Hitch a cart",
     }
-    :add(part, count) => Notice {
-      id: part.name,
-      advice,
-      part,
-      title: "{part.label}: {count.with_noun("card", "cards")} short",
-      reason: why_resize(part, shift),
-      button: "Add {count}",
-    }
+    :add(part, count) => about_shortage(advice, part, count, shift)
+    :wait_for_room(part) => about_shortage(advice, part, 0, shift)
     :retire(part, count) => Notice {
       id: part.name,
       advice,
@@ -49,6 +43,25 @@ fn notice(advice: Advice, shift: Shift) -> Notice {
       reason: why_resize(part, shift),
       button: "Retire {count}",
     }
+  }
+}
+
+fn about_shortage(advice: Advice, part: Part, to_add: Int, shift: Shift) -> Notice {
+  (ledger, now) = (shift.ledger, shift.now())
+  held = ledger.circulating(part, now).size + ledger.overdue_count(part, now)
+  short = shift.need_for(part).cards - held
+  var reason = why_resize(part, shift)
+  if to_add < short {
+    reason.add(" Retiring cards' bins are taking up room on the rack.")
+  }
+
+  Notice {
+    id: part.name,
+    advice,
+    part,
+    title: "{part.label}: {short.with_noun("card", "cards")} short",
+    reason,
+    button: if to_add > 0 { "Add {to_add}" } else { none },
   }
 }
 

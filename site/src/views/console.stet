@@ -84,7 +84,7 @@ view AdviceList() {
     </ul>
     if @advice.is_empty() and session.shift.now() > shift_start {
       <p class="muted calm">
-        "Nothing to advise. Each part has the cards that it needs, and no scan is overdue."
+        "Nothing to advise. Each part has the cards that it needs, and none of them is overdue."
       </p>
     }
   </div>
@@ -115,7 +115,9 @@ view Ending() {
 view AdviceRow(notice: Notice) {
   <li class="part-{notice.part?.name else "none"}" class.missing={notice.is_about_loss}>
     <div><strong>{notice.title}</strong><small>{notice.reason}</small></div>
-    <button class="small" on.click={session.follow(notice.advice)}>{notice.button}</button>
+    if notice.button is some(label) {
+      <button class="small" on.click={session.follow(notice.advice)}>{label}</button>
+    }
   </li>
 }
 
