@@ -71,3 +71,10 @@ test "the rivals meet the same trouble, so following the console matches its mar
   for _ in 0..6 { tab.click("Skip 20 min") }
   expect tip(tab, "yours").replace("You", "Console") == tip(tab, "advised")
 }
+
+test "a stop has the same time on the chart as in the log" {
+  tab = open_tab("/")
+  for _ in 0..7 { tab.click("Skip 20 min") }
+  expect tab.texts(css(".logbook .tone-bad span"))[0] == "08:14"
+  expect tab.attribute(css(".history .stop:last-of-type"), "data-tip") == "08:14: 6 min for motors"
+}

@@ -96,3 +96,10 @@ test "a part that's short is said to be, and by how many, even if its rack has n
   expect tab.texts(css(".advice .part-panniers strong")) == ["Panniers: 4 cards short"]
   expect tab.texts(css(".advice .part-panniers button")) == ["Add 1"]
 }
+
+test "the countdown to a stop agrees with the clock" {
+  tab = open_tab("/")
+  skip_rounds(tab, 2)
+  expect tab.texts(css("time")) == ["06:40"]
+  expect tab.texts(css(".headline")) == ["Panniers will starve at 07:01, in 21 min"]
+}
