@@ -59,3 +59,27 @@ test "pressing things at random never breaks the page" {
   tab.set_frame_rate(4)
   tab.run_random_steps(60)
 }
+
+fn minute_of(time: Str) -> Int {
+  (hours, minutes) = (time[..2].to_int(), time[3..5].to_int())
+  60 * (hours else panic("no hours")) + (minutes else panic("no minutes"))
+}
+
+test "all through a shift, the clock, the countdown, the log and the chart agree on the time" {
+  set_time_limit(120s)
+  tab = open_tab("/")
+  var countdowns = 0
+  for _ in 0..23 {
+    tab.click("Skip 20 min")
+    (_, some(warning)) = tab.texts(css(".headline"))[0].cut_text("will starve at ") else continue
+    left = minute_of(warning) - minute_of(tab.texts(css("time"))[0])
+    expect warning[5..] == (if left == 0 { ", within a minute" } else { ", in {left} min" })
+    countdowns += 1
+  }
+
+  stops = tab.texts(css(".logbook li")).filter(line => line.contains("The line stops"))
+  expect countdowns > 5 and stops.size > 5
+  for line in stops {
+    expect tab.count(css(".history .stop[data-tip^='{line[..5]}']")) > 0
+  }
+}
