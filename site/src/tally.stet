@@ -5,6 +5,9 @@ import ./product { Part }
 
 pub data Stop { from: Int, seconds: Int, parts: List<Part> }
 
+// When the forecast and the log say that it began, which is at the end of its first tick.
+pub fn Stop.seen_at(self) -> Int { @from + tick }
+
 pub type Tally {
   pub readonly stops: List<Stop> = [],
   // The bins on the floor as the shift began, and at the end of each minute since.

@@ -119,7 +119,7 @@ pub view History() {
         y={top}
         width={x.at(minutes_in(stop.from + stop.seconds)) - from}
         height={bottom - top}
-        data-tip="{time_text(stop.from)}: {minutes_text(stop.seconds)} for {list_parts(stop.parts)}"
+        data-tip="{time_text(stop.seen_at())}: {minutes_text(stop.seconds)} for {list_parts(stop.parts)}"
       />
     }
   </svg>

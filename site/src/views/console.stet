@@ -1,6 +1,6 @@
 // The panel beside the floor: the score, the forecast and the advice.
 import icons { Icon }
-import ../clock { minutes_text, shift_start, time_text, whole_minutes }
+import ../clock { countdown_text, minutes_text, shift_start, time_text, whole_minutes }
 import ../forecast { first_to_starve, horizon }
 import ../product { list_parts }
 import ../session
@@ -64,7 +64,7 @@ view Headline() {
   } else if first_to_starve(session.outlooks) is some((part, time)) {
     <p class="headline warned">
       <Icon name={icons.triangle_alert}/>
-      "{part.label} will starve at {time_text(time)}, in {minutes_text(time - session.shift.now())}"
+      "{part.label} will starve at {time_text(time)}, {countdown_text(session.shift.now(), time)}"
     </p>
   } else {
     <p class="headline">
