@@ -72,3 +72,11 @@ test "every rival has just the shift that she would have had, with its cards and
 
   expect [rivals.console] + rivals.hands_off.map(rival => rival.shift) == alone
 }
+
+test "stock is judged by the figures that the report shows, even halfway between two tenths" {
+  // A shift has 2,880 ticks, so its average can be exactly 15.35 bins.
+  yours = Outcome { stopped_minutes: 10, average_bins: 44_208.0 / 2880.0 }
+  expect yours.average_bins.to_fixed(1) == "15.3"
+  expect judge(yours, Outcome { stopped_minutes: 10, average_bins: 15.3 }) == :level
+  expect judge(yours, Outcome { stopped_minutes: 10, average_bins: 15.4 }) == :better
+}
