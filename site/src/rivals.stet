@@ -22,10 +22,13 @@ pub table Verdict | title: Str                           | detail: Str {
   worse           | "The console would have done better" | "A new card takes up to half an hour to bring its first bin, so act as soon as you're warned."
 }
 
-// Stock is compared to a tenth of a bin, as it's shown.
+// Stock is compared to a tenth of a bin, as it's shown. `round_to` would settle some ties
+// otherwise.
+fn as_shown(bins: F64) -> F64 { bins.to_fixed(1).to_float() else panic("not a number") }
+
 pub fn judge(yours: Outcome, console: Outcome) -> Verdict {
   stops = yours.stopped_minutes - console.stopped_minutes
-  stock = yours.average_bins.round_to(1) - console.average_bins.round_to(1)
+  stock = as_shown(yours.average_bins) - as_shown(console.average_bins)
   if stops == 0 and stock == 0.0 { return :level }
   if stops <= 0 and stock <= 0.0 { return :better }
   if stops < 0 { :safer } else if stock < 0.0 { :leaner } else { :worse }
