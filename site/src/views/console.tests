@@ -103,3 +103,13 @@ test "the countdown to a stop agrees with the clock" {
   expect tab.texts(css("time")) == ["06:40"]
   expect tab.texts(css(".headline")) == ["Panniers will starve at 07:01, in 21 min"]
 }
+
+test "while the aisle is blocked, the forecast says that it counts on its clearing" {
+  tab = open_tab("/")
+  tab.click("Make trouble")
+  tab.click("Block the aisle for 15 min")
+  expect tab.texts(css(".headline"))
+    == ["Every station is supplied for 90 min, if the aisle clears now"]
+  skip_rounds(tab, 1)
+  expect not tab.has_text(css(".headline"), "aisle")
+}
