@@ -55,6 +55,7 @@ view Score() {
 
 view Headline() {
   starved = session.shift.floor.line.starved()
+  proviso = if session.shift.floor.tugger.is_held { ", if the aisle clears now" } else { "" }
 
   if not starved.is_empty() {
     <p class="headline stopped">
@@ -65,11 +66,12 @@ view Headline() {
     <p class="headline warned">
       <Icon name={icons.triangle_alert}/>
       "{part.label} will starve at {time_text(time)}, {countdown_text(session.shift.now(), time)}"
+      {proviso}
     </p>
   } else {
     <p class="headline">
       <Icon name={icons.circle_check}/>
-      "Every station is supplied for {minutes_text(horizon)}"
+      "Every station is supplied for {minutes_text(horizon)}{proviso}"
     </p>
   }
 }

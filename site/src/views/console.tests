@@ -110,6 +110,9 @@ test "while the aisle is blocked, the forecast says that it counts on its cleari
   tab.click("Block the aisle for 15 min")
   expect tab.texts(css(".headline"))
     == ["Every station is supplied for 90 min, if the aisle clears now"]
-  skip_rounds(tab, 1)
+  skip_rounds(tab, 2)
   expect not tab.has_text(css(".headline"), "aisle")
+  tab.click("Make trouble")
+  tab.click("Block the aisle for 15 min")
+  expect tab.has_text(css(".headline.warned"), " min, if the aisle clears now")
 }

@@ -26,7 +26,8 @@ pub view Help<T: Copy + Equal + Owned>(commands: [shortcuts.Command<T>], on.clos
     </p>
     <p>
       "Each tile's graph is the stock expected at that station, if you do nothing and nothing more "
-      "goes wrong. The whole line stops when any station starves."
+      "goes wrong. It takes every overdue card to be lost, and a blocked aisle to clear at once. The "
+      "whole line stops when any station starves."
     </p>
     <h3>"What you can do"</h3>
     <p>
