@@ -83,3 +83,10 @@ test "all through a shift, the clock, the countdown, the log and the chart agree
     expect tab.count(css(".history .stop[data-tip^='{line[..5]}']")) > 0
   }
 }
+
+test "S skips ahead after a shift has been chosen, and doesn't pick the one that starts with S" {
+  tab = open_tab("/")
+  tab.type("Shift", "The fleet order")
+  tab.press_in("Shift", "s")
+  expect tab.value("Shift") == "fleet" and tab.texts(css("time")) == ["06:20"]
+}
