@@ -90,3 +90,17 @@ test "S skips ahead after a shift has been chosen, and doesn't pick the one that
   tab.press_in("Shift", "s")
   expect tab.value("Shift") == "fleet" and tab.texts(css("time")) == ["06:20"]
 }
+
+test "the keys work whichever kind of control has the focus" {
+  tab = open_tab("/")
+  controls = [
+    "Shift", "Start over", "Slow", "Mix at 09:00", "Reveal lost cards", "Make trouble",
+    "Follow the advice for me", "Add a Wheels card", "Filter by Part",
+  ]
+  for control in controls {
+    tab.press_in(control, "p")
+    expect tab.is_visible("Pause")
+    tab.press_in(control, "p")
+    expect not tab.is_visible("Pause")
+  }
+}
