@@ -36,6 +36,12 @@ const commands: List<Command<Shortcut>> = [
 var listener = shortcuts.Listener()
 var shows_help = false
 
+fn press(event: KeyEvent) {
+  // A select counts as a text field, where S would pick an option. Only real ones have a selection.
+  key = KeyEvent { ..event, in_text_field: event.selection is not none }
+  if @listener.press(key, commands) is some(shortcut) { run(shortcut) }
+}
+
 fn run(shortcut: Shortcut) {
   match shortcut {
     :play_or_pause => session.play_or_pause()
@@ -52,10 +58,7 @@ fn open_help() {
 }
 
 view Page() {
-  <main
-    class="app dark"
-    on.keydown={if @listener.press(event, commands) is some(shortcut) { run(shortcut) }}
-  >
+  <main class="app dark" on.keydown={press(event)}>
     <Controls on.help={open_help()}/>
     <Schedule/>
     <div class="desk">
