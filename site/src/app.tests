@@ -104,3 +104,26 @@ test "the keys work whichever kind of control has the focus" {
     expect not tab.is_visible("Pause")
   }
 }
+
+test "a shift that she has begun isn't thrown away unless she agrees" {
+  tab = open_tab("/")
+  for _ in 0..3 { tab.click("Skip 20 min") }
+  tab.press_in("Shift", "down")
+  expect tab.texts(css("time")) == ["07:00"]
+  tab.click("Keep it")
+  expect tab.texts(css("time")) == ["07:00"] and tab.value("Shift") == "rush"
+
+  tab.click("Start over")
+  tab.click("Abandon it")
+  expect tab.texts(css("time")) == ["06:00"]
+}
+
+test "orders that she gave before the start are worth asking about, and an untouched shift isn't" {
+  tab = open_tab("/")
+  tab.type("Shift", "The fleet order")
+  tab.click("Start over")
+  expect tab.count(css("dialog")) == 0
+  tab.type("Mix at 12:00", "Commuter")
+  tab.click("Start over")
+  expect tab.count(css("dialog")) == 1 and tab.value("Mix at 12:00") == "commuter"
+}
