@@ -1,3 +1,4 @@
+import widgets/dialog
 import widgets/shortcuts { Command }
 import widgets/tooltips
 import ./deck { Deck }
@@ -21,6 +22,11 @@ claim never uses Deck.retire except [Shift.step, stations.Stepper, console.Advic
 // Only her switch has the advice followed for her, and only her menu makes trouble of its own.
 claim never uses Shift.set_automatic except [Rivals.new, ConsolePanel]
 claim never uses Shift.suffer except [Shift.step, floor_panel.TroubleMenu]
+
+// A shift that's under way is never thrown away unless she agrees.
+claim before session.begin(_) {
+  session.is_under_way() returned false or dialog.confirm returned true
+}
 
 type Shortcut = play_or_pause | skip | speed(Speed) | help
 

@@ -18,6 +18,7 @@ pub table Speed | label: Str | rate: F64 {
 pub var scenario = Scenario.rush
 pub var shift = Shift(Scenario.rush.setup(0))
 pub var rivals = Rivals(Scenario.rush.setup(0))
+var opening = Shift(Scenario.rush.setup(0))
 pub var is_playing = false
 pub var speed = Speed.normal
 
@@ -31,8 +32,12 @@ pub fn begin(chosen: Scenario) {
   @scenario = chosen
   setup = chosen.setup(Random.below(1_000_000))
   @shift = Shift(setup)
+  @opening = @shift
   @rivals = Rivals(setup)
 }
+
+// Whether she has done anything in this shift, and hasn't yet seen it through.
+pub fn is_under_way() -> Bool { @shift != @opening and not @shift.is_over() }
 
 pub fn play_or_pause() {
   if @is_playing { pause() } else { @is_playing = not @shift.is_over() }
