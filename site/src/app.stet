@@ -80,6 +80,7 @@ view Page() {
     if @shows_help {
       <Help commands={commands} on.close={@shows_help = false}/>
     }
+    <dialog.ConfirmDialog/>
     <tooltips.Tooltips/>
   </main>
 }

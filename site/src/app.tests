@@ -27,6 +27,7 @@ test "a new shift starts at six, paused" {
   expect tab.texts(css("time")) == ["06:20"]
   tab.click("Resume")
   tab.type("Shift", "Just in case")
+  tab.click("Abandon it")
   wait(1s)
   expect tab.texts(css("time")) == ["06:00"] and tab.is_visible("Start")
   expect tab.count(css(".token")) == 41

@@ -1,4 +1,5 @@
 // The page's state: the shift that's being played, and the clock that drives it.
+import widgets/dialog
 import ./advice { Advice }
 import ./clock { tick }
 import ./plan { Mix }
@@ -26,6 +27,24 @@ pub var speed = Speed.normal
 pub var lag = 0.0
 
 pub live outlooks = @shift.outlooks()
+
+pub action ask_to_begin(chosen: Scenario) {
+  skip if running
+
+  if is_under_way() {
+    pause()
+    is_agreed = await dialog.confirm(
+      "Abandon this shift?",
+      detail: "It isn't saved, so you can't come back to it.",
+      accept: "Abandon it",
+      decline: "Keep it",
+      is_destructive: true,
+    )
+    if not is_agreed { return }
+  }
+
+  begin(chosen)
+}
 
 pub fn begin(chosen: Scenario) {
   pause()

@@ -10,7 +10,7 @@ pub view Controls(on.help) {
   <header class="controls">
     <h1><Icon name={icons.forklift}/>"Cards, Bins and the Tugger"</h1>
     <div class="row">
-      <select aria-label="Shift" value={session.scenario} on.change={session.begin(value)}>
+      <select aria-label="Shift" value={session.scenario} on.change={session.ask_to_begin(value)}>
         for scenario in Scenario.all {
           <option value={scenario.name}>{scenario.title}</option>
         }
@@ -19,7 +19,7 @@ pub view Controls(on.help) {
         class="ghost icon"
         aria-label="Start over"
         data-tip="Start over"
-        on.click={session.begin(session.scenario)}
+        on.click={session.ask_to_begin(session.scenario)}
       >
         <Icon name={icons.rotate_ccw}/>
       </button>

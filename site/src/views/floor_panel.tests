@@ -56,7 +56,6 @@ fn beside_the_picture(tab: BrowserTab) -> List<Text> {
 
 // Plays ten minutes with the aisle blocked, so that no loose card is due to be scanned.
 fn screens_after_dropping(tab: BrowserTab, parts: [Part]) -> List<List<Text>> {
-  tab.click("Start over")
   for trouble in ["Block the aisle for 15 min"] + parts.map(part => "Drop a {part.label} card") {
     tab.click("Make trouble")
     tab.click(trouble)
@@ -78,6 +77,8 @@ test "outside the picture, the page reads the same whether or not cards have bee
   tab.click("Reveal lost cards")
   kept = screens_after_dropping(tab, [])
   expect tab.count(css(".token[data-place=lost]")) == 0
+  tab.click("Start over")
+  tab.click("Abandon it")
   dropped = screens_after_dropping(tab, Part.all)
   expect tab.count(css(".token[data-place=lost]")) == 5
   expect kept[0].any(text => text.contains("Every card, by its scans"))

@@ -19,8 +19,8 @@ pub view Report(on.close) {
     <div><Tradeoff/></div>
     <footer>
       <button class="ghost" on.click={on.close()}>"Look around"</button>
-      <button on.click={session.begin(session.scenario)}>"Try again"</button>
-      <button class="primary" on.click={session.begin(session.scenario.next())}>
+      <button on.click={session.ask_to_begin(session.scenario)}>"Try again"</button>
+      <button class="primary" on.click={session.ask_to_begin(session.scenario.next())}>
         "Next shift"
       </button>
     </footer>
