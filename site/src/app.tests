@@ -1,4 +1,4 @@
-import test_tabs { css, open_tab, wait }
+import test_tabs { BrowserTab, css, open_tab, role, wait }
 
 with test_tabs
 
@@ -127,4 +127,28 @@ test "orders that she gave before the start are worth asking about, and an untou
   tab.type("Mix at 12:00", "Commuter")
   tab.click("Start over")
   expect tab.count(css("dialog")) == 1 and tab.value("Mix at 12:00") == "commuter"
+}
+
+// The tooltip that shows when Tab brings the focus to the target.
+fn tip_by_keyboard(tab: BrowserTab, target: Str) -> List<Text> {
+  tab.focus(target)
+  tab.press("shift+tab")
+  tab.press("tab")
+  expect tab.is_focused(target)
+  wait(1s)
+  tab.texts(role(:tooltip))
+}
+
+test "the figures and reasons that are in tooltips can be read without a mouse" {
+  tab = open_tab("/")
+  tab.click("Skip 20 min")
+  tab.click("Retire a Crates card")
+  expect tip_by_keyboard(tab, css(".marker.advised")) == ["Console: 0 min stopped, 12.4 bins"]
+  expect tip_by_keyboard(tab, css(".hour:first-child .shares"))
+    == ["In every ten bikes: 7 city, 2 electric, 1 cargo"]
+  expect tip_by_keyboard(tab, "Retire a Crates card") == ["A part keeps its last card"]
+  expect tip_by_keyboard(tab, "Reveal lost cards")
+    == ["The console can't see them, even while you can"]
+  expect tip_by_keyboard(tab, css("tr:has([data-card=W1]) .legs"))[0]
+    .contains("With the driver: 13.0 min")
 }
