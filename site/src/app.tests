@@ -152,3 +152,15 @@ test "the figures and reasons that are in tooltips can be read without a mouse" 
   expect tip_by_keyboard(tab, css("tr:has([data-card=W1]) .legs"))[0]
     .contains("With the driver: 13.0 min")
 }
+
+test "everything that has a tooltip can take the focus" {
+  tab = open_tab("/")
+  for _ in 0..4 { tab.click("Skip 20 min") }
+  tab.click("Retire a Crates card")
+  for _ in 0..7 { tab.click("Add a Motors card") }
+
+  // A label shares its field's tip, and the log has what the chart's stops say.
+  reachable = "button:enabled, input, [tabindex='0'], label:has(input[data-tip]), .history .stop"
+  expect tab.count(css("[data-tip]")) > 40
+  expect tab.count(css("[data-tip]:not({reachable})")) == 0
+}
