@@ -5,7 +5,7 @@ import ../clock { minute, minutes_text, time_text, whole_minutes }
 import ../ledger { Entry }
 import ../scan { CardId, Place }
 import ../session
-import ../trip { Trip }
+import ../trip { Leg, Trip }
 
 data CardRow { card: CardId, part: Text, status: Text, place: Text, scanned: Text, trip: Int? }
 CardRow is fields.Fields
@@ -72,15 +72,20 @@ pub view CardTable() {
   </data_table.Table>
 }
 
+fn describe(leg: Leg) -> Text {
+  "{leg.place.label}: {(F64(leg.seconds) / F64(minute)).to_fixed(1)} min"
+}
+
 view TripBar(trip: Trip) {
+  tip = trip.legs().map(describe).join(" · ")
+
   <div class="trip">
     <span>{minutes_text(trip.seconds())}</span>
-    <div class="legs">
+    <div class="legs" role="img" aria-label={tip} tabindex="0" data-tip={tip}>
       for i, leg in trip.legs() key i {
         <i
           class="leg-{leg.place.name}"
           style.width="{100.0 * F64(leg.seconds) / F64(longest_bar)}%"
-          data-tip="{leg.place.label}: {(F64(leg.seconds) / F64(minute)).to_fixed(1)} min"
         ></i>
       }
     </div>

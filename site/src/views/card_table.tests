@@ -13,11 +13,10 @@ test "a card's row has its last scan, and its last trip split into legs" {
   // W1 is dropped off at 06:11, loaded at 06:15 and delivered at 06:18.
   tab.click("Skip 20 min")
   expect cells(tab, "W1")[3..5] == ["At the station", "06:18"]
-  legs = ["pouch", "train"].map(leg => {
-    tab.attribute(css("tr:has([data-card=W1]) .leg-{leg}"), "data-tip")
-  })
-
-  expect legs == ["With the driver: 13.0 min", "On the train: 3.0 min"]
+  tip = tab.attribute(css("tr:has([data-card=W1]) .legs"), "data-tip") else ""
+  legs = tip.split_text(" · ").list()
+  expect legs.size == 5
+  expect [legs[1], legs[4]] == ["With the driver: 13.0 min", "On the train: 3.0 min"]
 }
 
 test "a lost card is overdue, and is written off once it has been replaced" {

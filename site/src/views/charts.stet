@@ -34,7 +34,7 @@ pub view Tradeoff() {
   <svg
     class="tradeoff"
     viewBox="0 0 {width} {height}"
-    role="img"
+    role="group"
     aria-label="Stopped minutes against stock"
   >
     <Grid marks={minute_marks} label="Minutes stopped"/>
@@ -65,10 +65,15 @@ fn spot(outcome: Outcome, x: Scale, y: Scale) -> Text {
 }
 
 view Marker(kind: Literal, label: Str, outcome: Outcome, x: Scale, y: Scale) {
+  tip = "{label}: {outcome.stopped_minutes} min stopped, {outcome.average_bins.to_fixed(1)} bins"
+
   <g
     class="marker {kind}"
     transform="translate({spot(outcome, x, y)})"
-    data-tip="{label}: {outcome.stopped_minutes} min stopped, {outcome.average_bins.to_fixed(1)} bins"
+    role="img"
+    aria-label={tip}
+    tabindex="0"
+    data-tip={tip}
   >
     <circle/>
     if kind == "fixed" { <text x="9" y="-9">{label}</text> }

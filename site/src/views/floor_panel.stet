@@ -7,6 +7,7 @@ import ../session
 import ./picture { Picture }
 
 const hold_minutes = 15
+const reveal_tip = "The console can't see them, even while you can"
 
 pub view FloorPanel() {
   var shows_lost = false
@@ -15,8 +16,9 @@ pub view FloorPanel() {
     <Picture floor={session.shift.floor} lag={session.lag} shows_lost={@shows_lost}/>
     <footer>
       <Census/>
-      <label data-tip="The console can't see them, even while you can">
-        <input type="checkbox" role="switch" checked={edit @shows_lost}/>"Reveal lost cards"
+      <label data-tip={reveal_tip}>
+        <input type="checkbox" role="switch" data-tip={reveal_tip} checked={edit @shows_lost}/>
+        "Reveal lost cards"
       </label>
       <TroubleMenu/>
     </footer>

@@ -45,7 +45,7 @@ view Hour(index: Int, mix: Mix) {
     >
       for choice in Mix.all { <option value={choice.name}>{choice.label}</option> }
     </select>
-    <div class="shares" data-tip={describe(mix)}>
+    <div class="shares" role="img" aria-label={describe(mix)} tabindex="0" data-tip={describe(mix)}>
       for model in Model.all {
         for _ in 0..share(mix, model) { <i class="model-{model.name}"></i> }
       }

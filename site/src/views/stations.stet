@@ -24,7 +24,10 @@ view Tile(outlook: Outlook) {
     <Prospects outlook={outlook} now={session.shift.now()}/>
     <dl>
       <div><dt>"On hand"</dt><dd>{outlook.on_hand[0]}</dd></div>
-      <div data-tip="The average of the last four, from emptied to back on the rack">
+      <div
+        tabindex="0"
+        data-tip="The average of the last four ordinary trips, from emptied to back on the rack"
+      >
         <dt>"Round trip"</dt>
         <dd>{@need.average_trip().map(minutes_text) else "–"}</dd>
       </div>
@@ -39,12 +42,14 @@ view Stepper(part: Part) {
   live can_add = room_for(part, session.shift.ledger) > 0
   live can_retire = card_to_retire(part, session.shift.ledger, session.shift.now()) is not none
 
+  // A button that's off can still take the focus, to say why. The shift refuses its order.
   <div class="stepper">
     <button
       class="icon small"
       aria-label="Retire a {part.label} card"
       data-tip={if @can_retire { "Retire a card" } else { "A part keeps its last card" }}
-      disabled={session.shift.is_over() or not @can_retire}
+      disabled={session.shift.is_over()}
+      aria-disabled={not @can_retire}
       on.click={session.retire_card(part)}
     >
       <Icon name={icons.minus}/>
@@ -53,7 +58,8 @@ view Stepper(part: Part) {
       class="icon small"
       aria-label="Add a {part.label} card"
       data-tip={if @can_add { "Add a card" } else { "The rack has no room for more" }}
-      disabled={session.shift.is_over() or not @can_add}
+      disabled={session.shift.is_over()}
+      aria-disabled={not @can_add}
       on.click={session.add_card(part)}
     >
       <Icon name={icons.plus}/>
