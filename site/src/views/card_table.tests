@@ -35,3 +35,16 @@ test "a retired card is listed as retiring until it leaves" {
   tab.click("Skip 20 min")
   expect cells(tab, "W1")[2..5] == ["Retired", "Retired", "06:11"]
 }
+
+test "no cell is cut short" {
+  tab = open_tab("/")
+  for _ in 0..2 { tab.click("Skip 20 min") }
+  tab.click("Replace P14")
+  for card in ["W1", "M6", "B9", "P14", "C19", "P20"] {
+    for column in 1..=6 {
+      expect not tab.overflows_horizontally(
+        css("tr:has([data-card={card}]) td:nth-child({column})")
+      )
+    }
+  }
+}
