@@ -40,7 +40,7 @@ pub view CardTable() {
   live rows = session.shift.ledger.entries.map(entry => row_for(entry, session.shift.now()))
   live columns = [
     data_table.column("card", "Card", width: 90, cell_class: "from-start"),
-    data_table.column("part", "Part", filter: true, width: 110),
+    data_table.column("part", "Part", filter: true, width: 140),
     data_table.column("status", "Status", filter: true, width: 120),
     data_table.column("place", "Last scan", width: 170),
     data_table.column("scanned", "Time", width: 80),
