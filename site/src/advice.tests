@@ -81,7 +81,7 @@ test "following the advice leaves each part with what it needs, if its rack has 
   for _ in 0..2 { play(edit shift, :follow_advice) }
   expect shift.ledger.suspects(shift.now()).is_empty()
   for part in Part.all {
-    held = shift.floor.deck.cards.count(card => card.part == part and not card.is_retiring)
+    held = shift.true_floor().deck.cards.count(card => card.part == part and not card.is_retiring)
     needed = shift.need_for(part).cards
     expect held == needed or (held < needed and room_for(part, shift.ledger) == 0)
   }

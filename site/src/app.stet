@@ -23,6 +23,9 @@ claim never uses Deck.retire except [Shift.step, stations.Stepper, console.Advic
 claim never uses Shift.set_automatic except [Rivals.new, ConsolePanel]
 claim never uses Shift.suffer except [Shift.step, floor_panel.TroubleMenu]
 
+// Only the picture of the floor can see where the cards really are. The rest goes by their scans.
+claim never uses Shift.true_floor except [floor_panel.TrueFloor]
+
 // A shift that's under way is never thrown away unless she agrees.
 claim before session.begin(_) {
   session.is_under_way() returned false or dialog.confirm returned true

@@ -23,7 +23,7 @@ test "once a lost card is overdue, the forecast is exact again, whether or not i
   is_given_up: Bool,
 ) {
   var shift = without_mishaps(:fleet)
-  while shift.floor.deck.queue_of(part, :post).is_empty() { shift.step() }
+  while shift.true_floor().deck.queue_of(part, :post).is_empty() { shift.step() }
   shift.suffer(:drop_card(part))
   while shift.ledger.suspects(shift.now()).is_empty() { shift.step() }
   if is_given_up { play(edit shift, :follow_advice) }
@@ -39,7 +39,7 @@ test "the forecast supposes that a hold-up is about to end" {
 
 fn expect_exact_forecast(shift: Shift) {
   outlooks = shift.outlooks()
-  var floor = copy shift.floor
+  var floor = copy shift.true_floor()
   var starved_at = Map<Part, Int>()
   for elapsed in 0..=horizon by tick {
     for part in floor.line.starved() { _ = starved_at.get_or_insert(part, floor.now) }

@@ -73,10 +73,10 @@ fn news(before: Shift, after: Shift) -> List<Text> {
     }
   }
 
-  (tugger, line) = (after.floor.tugger, after.floor.line)
-  has_set_off = tugger.position < before.floor.tugger.position
+  (tugger, line) = (after.tugger(), after.line())
+  has_set_off = tugger.position < before.tugger().position
   if has_set_off and tugger.left_behind > 0 { lines.push("The train is full") }
-  if line.is_stopped() != before.floor.line.is_stopped() {
+  if line.is_stopped() != before.line().is_stopped() {
     lines.push(if line.is_stopped() { "The line stops" } else { "The line runs again" })
   }
 

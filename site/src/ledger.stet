@@ -98,6 +98,8 @@ pub fn Ledger.count_in(self, place: Place, now: Int) -> Int {
   @entries.count(entry => entry.presumed_place(now) == place)
 }
 
+pub fn Ledger.bins_on_floor(self) -> Int { @entries.count(entry => entry.last.place.has_bin()) }
+
 // A part's latest ordinary round trips, oldest first.
 pub fn Ledger.recent_trips(self, part: Part, count: Size) -> List<Trip> {
   var found = List<Trip>()

@@ -38,7 +38,7 @@ test "a result is judged on both counts" {
 test "a rival gets no more cards than its racks have room for" {
   rivals = Rivals(Setup { plan: Plan.steady(:fleet) })
   batteries = rivals.hands_off.map(rival => {
-    rival.shift.floor.deck.cards.count(card => card.part == :batteries)
+    rival.shift.true_floor().deck.cards.count(card => card.part == :batteries)
   })
 
   expect batteries == [6, 7, 8, 9, 10, 10]

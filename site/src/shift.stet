@@ -15,19 +15,20 @@ import ./journal { Journal }
 import ./ledger { Ledger }
 import ./line { Line }
 import ./need { Need, need_for }
-import ./plan { Mix, hour_index }
+import ./plan { Mix, Plan, hour_index }
 import ./product { Part }
 import ./scan { CardId, Scan, latest_scan }
 import ./scenario { Event, Mishap, Setup }
 import ./tally { Tally }
 import ./trip { is_overdue }
-import ./tugger { Carts }
+import ./tugger { Carts, Tugger }
 
 // The night shift runs for this long first, so that cards are spread round the loop at handover.
 const warm_up = 85 * minute
 
 pub type Shift {
-  pub readonly floor: Floor,
+  // This is private, since its deck shows which cards are lost.
+  floor: Floor,
   pub readonly ledger: Ledger,
   pub readonly tally: Tally,
   pub readonly journal: Journal = Journal(),
@@ -124,6 +125,15 @@ fn hand_over(edit deck: Deck) -> Ledger {
 }
 
 pub fn Shift.now(self) -> Int { @floor.now }
+
+pub fn Shift.plan(self) -> read Plan { @floor.plan }
+
+pub fn Shift.line(self) -> read Line { @floor.line }
+
+pub fn Shift.tugger(self) -> read Tugger { @floor.tugger }
+
+// The floor as it really is, lost cards and all. A claim in app.stet keeps this from the console.
+pub fn Shift.true_floor(self) -> read Floor { @floor }
 
 pub fn Shift.is_over(self) -> Bool { @now() >= shift_end }
 

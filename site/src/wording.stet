@@ -91,12 +91,12 @@ fn may_be_late(entry: Entry, shift: Shift) -> Bool {
 }
 
 fn why_hitch(shift: Shift) -> Text {
-  tugger = shift.floor.tugger
+  tugger = shift.tugger()
   if tugger.left_behind > 0 {
     return "It left {tugger.left_behind.with_noun("bin", "bins")} on the dock."
   }
 
-  load = bins_per_round(shift.floor.plan, shift.now())
+  load = bins_per_round(shift.plan(), shift.now())
   "The plan calls for {load.to_fixed(1)} bins a round, and it holds {tugger.carts * bins_per_cart}."
 }
 
@@ -117,5 +117,5 @@ pub proof fn drops_are_unseen(dropped: Shift, kept: Shift, part: Part) {
     outlooks == others
   }
 
-  readings_ignore_loose_cards(dropped.floor, kept.floor)
+  readings_ignore_loose_cards(dropped.true_floor(), kept.true_floor())
 }

@@ -8,7 +8,7 @@ test "a hold-up is offered as the excuse for cards that it delayed, and not for 
   var false_alarms = 0
   for notice in notices(shift) {
     card = match notice.advice {
-      :replace(id) | :write_off(id) => shift.floor.deck.cards[id]
+      :replace(id) | :write_off(id) => shift.true_floor().deck.cards[id]
       else => continue
     }
 
@@ -29,7 +29,7 @@ test "a hold-up excuses the cards that it has delayed, however long it goes on" 
   }
 
   late = notices(shift).filter(notice => notice.is_about_loss)
-  expect not late.is_empty() and shift.floor.deck.queue(:lost).is_empty()
+  expect not late.is_empty() and shift.true_floor().deck.queue(:lost).is_empty()
   expect late.all(notice => notice.blames_hold_up())
 }
 
@@ -56,9 +56,9 @@ test "a card may only be late just if it waits for a tugger that hasn't yet driv
     }
 
     for _ in 0..min(minutes * minute, shift_end - shift.now()) / tick {
-      position = shift.floor.tugger.position
+      position = shift.tugger().position
       shift.step()
-      if shift.floor.tugger.position == position { stood_at.push(shift.now()) }
+      if shift.tugger().position == position { stood_at.push(shift.now()) }
     }
 
     for notice in notices(shift) {
@@ -66,7 +66,7 @@ test "a card may only be late just if it waits for a tugger that hasn't yet driv
       last = shift.ledger.entries[card].last
       driven = shift.now() - last.time - tick * stood_at.count(time => time > last.time)
       expect notice.blames_hold_up() == (last.place != :store and driven <= 22 * minute)
-      expect notice.blames_hold_up() or shift.floor.deck.cards[card].place == :lost
+      expect notice.blames_hold_up() or shift.true_floor().deck.cards[card].place == :lost
     }
   }
 }

@@ -39,15 +39,15 @@ test "the score and both charts show the shift that was played" {
 
   // Three hours are three eighths of the way across, and the axis runs to 25 bins.
   expect tab.texts(css(".history .mark")).last() == "25"
-  last_y = 240.0 - 214.0 * F64(shift.floor.deck.bins_on_floor()) / 25.0
+  last_y = 240.0 - 214.0 * F64(shift.true_floor().deck.bins_on_floor()) / 25.0
   path = tab.attribute(css(".stock.yours"), "d") else ""
   expect path.ends_with("L226.0 {last_y.to_fixed(1)}")
-  expect tab.has_text(css(".score"), "bins, {shift.floor.deck.bins_on_floor()} now")
+  expect tab.has_text(css(".score"), "bins, {shift.true_floor().deck.bins_on_floor()} now")
 
   var advised = Shift(Scenario.rush.setup(0))
   advised.set_automatic(true)
   run_until(edit advised, at(9, 0))
-  advised_y = 240.0 - 214.0 * F64(advised.floor.deck.bins_on_floor()) / 25.0
+  advised_y = 240.0 - 214.0 * F64(advised.true_floor().deck.bins_on_floor()) / 25.0
   advised_path = tab.attribute(css(".stock.advised"), "d") else ""
   expect advised_path != path and advised_path.ends_with("L226.0 {advised_y.to_fixed(1)}")
 }

@@ -47,15 +47,15 @@ view Score() {
       <dt>"Average stock on the floor"</dt>
       <dd>
         <b>{tally.average_bins().to_fixed(1)}</b>
-        " bins, {session.shift.floor.deck.bins_on_floor()} now"
+        " bins, {session.shift.ledger.bins_on_floor()} now"
       </dd>
     </div>
   </dl>
 }
 
 view Headline() {
-  starved = session.shift.floor.line.starved()
-  proviso = if session.shift.floor.tugger.is_held { ", if the aisle clears now" } else { "" }
+  starved = session.shift.line().starved()
+  proviso = if session.shift.tugger().is_held { ", if the aisle clears now" } else { "" }
 
   if not starved.is_empty() {
     <p class="headline stopped">
@@ -136,8 +136,8 @@ view Logbook() {
 }
 
 view TrainLoad() {
-  live tugger = session.shift.floor.tugger
-  live aboard = session.shift.floor.deck.queue(:train).size
+  live tugger = session.shift.tugger()
+  live aboard = session.shift.ledger.count_in(:train, session.shift.now())
 
   <div class="train">
     <div>

@@ -13,7 +13,7 @@ pub view FloorPanel() {
   var shows_lost = false
 
   <section class="panel floor" aria-label="Floor">
-    <Picture floor={session.shift.floor} lag={session.lag} shows_lost={@shows_lost}/>
+    <TrueFloor shows_lost={@shows_lost}/>
     <footer>
       <Census/>
       <label data-tip={reveal_tip}>
@@ -23,6 +23,10 @@ pub view FloorPanel() {
       <TroubleMenu/>
     </footer>
   </section>
+}
+
+view TrueFloor(shows_lost: Bool) {
+  <Picture floor={session.shift.true_floor()} lag={session.lag} shows_lost={shows_lost}/>
 }
 
 view Census() {

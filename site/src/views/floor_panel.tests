@@ -100,7 +100,7 @@ test "the picture draws each card once and in its place, with a bin just if it h
   shift.suffer(:drop_card(:wheels))
   run_until(edit shift, at(7, 0))
   shift.add_card(:crates)
-  deck = shift.floor.deck
+  deck = shift.true_floor().deck
   for place in Place.all.filter(place => place != :retired) {
     names = deck.queue(place).map(id => card_name(id, deck.cards[id].part))
     expect not names.is_empty()

@@ -10,8 +10,8 @@ fn Point.distance_to(self, other: Point) -> F64 {
 test "each card that hasn't left has one spot of its own, inside the picture" (moves: List<Move>) {
   var shift = Shift(Scenario.overstocked.setup(0))
   for move in moves { play(edit shift, move) }
-  drawn = tokens(shift.floor, 0.0)
-  for id, card in shift.floor.deck.cards {
+  drawn = tokens(shift.true_floor(), 0.0)
+  for id, card in shift.true_floor().deck.cards {
     expect drawn.count(token => token.id == id) == (if card.place == :retired { 0 } else { 1 })
   }
 
@@ -23,10 +23,10 @@ test "each card that hasn't left has one spot of its own, inside the picture" (m
 
 test "the tugger never jumps, and is beside each station when it serves it" {
   var shift = Shift(Scenario.rush.setup(0))
-  var last = vehicle_pose(shift.floor.tugger, 0, 0.0).at
+  var last = vehicle_pose(shift.tugger(), 0, 0.0).at
   for _ in 0..25 * minute / tick {
     shift.step()
-    tugger = shift.floor.tugger
+    tugger = shift.tugger()
     for lag in [7.5, 5.0, 2.5, 0.0] {
       now = vehicle_pose(tugger, 0, lag).at
       expect now.distance_to(last) < 15.0

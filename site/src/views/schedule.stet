@@ -9,7 +9,7 @@ fn percent_of_shift(seconds: Int) -> F64 { 100.0 * F64(seconds) / F64(shift_end 
 pub view Schedule() {
   <section class="schedule" aria-label="Production plan">
     <div class="hours">
-      for index, mix in session.shift.floor.plan.hours key index { <Hour index={index} mix={mix}/> }
+      for index, mix in session.shift.plan().hours key index { <Hour index={index} mix={mix}/> }
     </div>
     <div class="progress" aria-hidden="true">
       <div
