@@ -70,3 +70,21 @@ test "a card may only be late just if it waits for a tugger that hasn't yet driv
     }
   }
 }
+
+test "whatever is done, each button does something, and the forecast starts from the real stock" (
+  scenario: Scenario,
+  moves: List<Move>,
+) {
+  var shift = Shift(scenario.setup(moves.size))
+  for move in moves { play(edit shift, move) }
+  expect Set.of(notices(shift).map(notice => notice.id)).size == shift.advice().size
+  for notice in notices(shift) {
+    var pressed = copy shift
+    pressed.follow(notice.advice)
+    expect (pressed != shift) == (notice.button is not none)
+  }
+
+  for outlook in shift.outlooks() {
+    expect outlook.on_hand[0] == shift.true_floor().deck.units_at_station(outlook.part)
+  }
+}
