@@ -257,3 +257,16 @@ test "following its own advice, the console never issues a card that its part do
     }
   }
 }
+
+test "cards that are issued and retired at once don't keep the others waiting at the supermarket" {
+  var shift = Shift(Scenario.overstocked.setup(0))
+  for _ in 0..80 {
+    shift.add_card(:crates)
+    shift.retire_card(:crates)
+  }
+
+  shift.add_card(:wheels)
+  run_until(edit shift, at(6, 23))
+  expect shift.suspects().is_empty()
+  expect shift.floor.deck.cards.last()?.bins_filled == 1
+}
