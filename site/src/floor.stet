@@ -47,8 +47,11 @@ pub fn Floor.step(edit self) {
   claim if (old @deck).is_as_of(old @now) { @deck.is_as_of(@now) }
 
   @now += tick
-  if @now % picking_time == 0 and @deck.queue(:store).first() is some(id) {
-    @deck.move_on(id, @now)
+  if @now % picking_time == 0 {
+    // A retiring card gets no bin, so taking it out costs the picker no time.
+    waiting = @deck.queue(:store)
+    to_fill = waiting.find_where(id => not @deck.cards[id].is_retiring)
+    @deck.move_all(waiting[..to_fill.map(at => at + 1) else waiting.size], @now)
   }
 
   @tugger.drive(edit @deck, @now)
