@@ -11,6 +11,19 @@ been tried only in Chromium.
     stet prove --thorough               # proves the claims
     stet test --thorough --scripts      # needs Node 22.15 or later, and Chromium
 
+## Questions for the owner
+
+- **Should a reload keep the shift?** Nothing is saved, so a reload or a closed tab loses it without
+  a warning. It could be kept in the browser, or the browser could ask first.
+- **Should the console know when a blocked aisle will clear?** It doesn't, so the forecast supposes
+  that it clears now, and says so. If it knew, it could warn of those stops sooner.
+- **Should a card that may only be late be replaced?** The advice and the forecast treat it as lost,
+  so **Follow the advice for me** can replace cards that are just waiting for the tugger. It could
+  wait until the hold-up no longer explains them, and would then act later on real losses.
+- **Is it all right that the "+4" rival sometimes has only three extra cards for batteries?** That
+  happens when a surprise opens on the Fleet mix, since the rack holds ten. The chart could say so,
+  or the racks could be larger.
+
 ## Using it
 
 Choose one of five shifts and press **Start**. Eight hours take four minutes at normal speed.
@@ -24,7 +37,9 @@ Choose one of five shifts and press **Start**. Eight hours take four minutes at 
 - **The charts** set your stopped minutes against your stock. Seven other runs of the same shift go
   on beside yours, and meet the same trouble. The report at 14:00 says whether you beat the console.
 
-**How it works** explains the loop and lists the keys. Nothing is saved, so a reload starts over.
+**How it works** explains the loop and lists the keys. The page asks before it abandons a shift
+that's under way. It's proved that no control skips that question, and only tested that it can tell
+which shifts are under way.
 
 ## The rules that it keeps
 
@@ -72,9 +87,10 @@ shift's own tick can issue or mark a card. That each button gives the right orde
 - Only overdue cards are advised for replacing or writing off, and those orders do nothing if their
   card isn't overdue.
 
-The proofs stop short of the log's words, what an order writes there, and the views, which could
-read the deck. Those are tested, against a plain model of the log, and by playing the same shift
-with and without a drop and comparing all that the console says.
+The compiler checks that no view but the picture of the floor can get at the real cards. The proofs
+stop short of the log's words and what an order writes there. Those are tested, against a plain model
+of the log, and by playing the same shift with and without a drop and comparing all that the console
+says.
 
 **Nothing overflows or runs out of cards.** It's proved that the bins aboard fit on the carts, that
 the train never passes the station of one, and that each part starts with one to ten cards, never
@@ -82,12 +98,18 @@ has more bins than its rack's ten, and never has all of its cards marked for ret
 
 It's proved too that the formula for a part's cards gives the fewest whose bins cover a given rate
 of use for a given trip, besides the open bin, and that advice to add or retire never overshoots a
-given need. Finding that rate and trip, and passing the right counts to the advice, is only tested.
+given need. The console has nothing to advise only if no card is suspected and each part has just
+the cards that it's reckoned to need. Finding that rate and trip, and passing the right counts to
+the advice, is only tested.
 
 These are also only tested:
 
-- The forecast is exactly what then happens, if nothing more goes wrong and the overdue cards are
-  just those that are lost. It doesn't show a loss until the scan is overdue.
+- The forecast is exactly what then happens, if the aisle is clear, no order is given, nothing more
+  goes wrong and the overdue cards are just those that are lost. It doesn't show a loss until the
+  scan is overdue.
+- A suspect that isn't really lost is always said to be perhaps only late.
+- Following its own advice, the console issues no card beyond a part's need.
+- The tugger collects and delivers at all. Its claims say only what it never does.
 - Each rival has the shift that you'd have had with its cards.
 - The timetable, the round trips, the rest of the advice, the score, and all that the page shows,
   including that the picture draws each card once.
@@ -101,10 +123,13 @@ place that allows it, and that indexes and sums are in range.
 - A round trip runs from a bin being emptied to its card being back on the rack.
 - Stock on the floor is the bins that hold parts, at the stations, on the dock and on the train.
 - Only a card with no bin can be dropped, so only such a card can be overdue. A blocked aisle makes
-  cards overdue that aren't lost.
+  cards overdue that aren't lost. The console says that one may only be late until the tugger has
+  driven for 22 minutes since its scan.
+- The supermarket fills a bin every 20 seconds. Taking out a retired card costs it no time.
 - A new card is good for one bin. Replacing a card retires the old one, in case it turns up.
 - A rack has room for ten bins. No run starts with more cards of a part than that, so a rival with
-  four extra for each part may have only three extra for one.
+  four extra for each part may have only three extra for one. A retiring card's bin takes up room
+  until it's empty, so a part can be short with no room for another card.
 - The forecast reads the plan, the line, the tugger and the parts at each station, besides scans.
 - The console plans for the slowest of a part's last four ordinary trips, kept between 40 and 60
   minutes. Its advice is good but can be beaten, since it ignores the room that new bins take on
@@ -118,7 +143,7 @@ All of it is in site/src. Only session.stet, app.stet and views/ have vars or vi
 |-|-|
 | The floor | `card`, `deck`, `line`, `tugger`, `floor`, with `product`, `plan` and `clock` |
 | The console | `scan`, `trip`, `ledger`, `need`, `advice`, `forecast`, `wording`, `journal` |
-| A shift | `scenario`, `shift`, `tally`, `rivals` |
+| A shift | `scenario`, `shift`, `hold_ups`, `tally`, `rivals` |
 | Only for claims | `changes`, which names the ways in which a deck may change |
 | The page | `session`, `app`, `views/` |
 
