@@ -13,16 +13,19 @@ been tried only in Chromium.
 
 ## Questions for the owner
 
-- **Should a reload keep the shift?** Nothing is saved, so a reload or a closed tab loses it without
-  a warning. It could be kept in the browser, or the browser could ask first.
-- **Should the console know when a blocked aisle will clear?** It doesn't, so the forecast supposes
-  that it clears now, and says so. If it knew, it could warn of those stops sooner.
-- **Should a card that may only be late be replaced?** The advice and the forecast treat it as lost,
-  so **Follow the advice for me** can replace cards that are just waiting for the tugger. It could
-  wait until the hold-up no longer explains them, and would then act later on real losses.
-- **Is it all right that the "+4" rival sometimes has only three extra cards for batteries?** That
-  happens when a surprise opens on the Fleet mix, since the rack holds ten. The chart could say so,
-  or the racks could be larger.
+- **Should the forecast stop at 14:00?** It always looks 90 minutes ahead, as it did before the
+  runner. So late in a shift, the minutes that it expects to lose, and those that a run would save,
+  can include some after 14:00, which the score never counts.
+
+## Limits
+
+- Nothing is saved, so a reload or a closed tab loses the shift without a warning.
+- The console doesn't know when a blocked aisle will clear. The forecast supposes that it clears
+  now, and says so.
+- The advice and the forecast treat a card that may only be late as lost, so it can be replaced
+  while it's just waiting for the tugger.
+- The "+4" rival has only three extra cards for batteries when a surprise opens on the Fleet mix,
+  since the rack holds ten.
 
 ## Using it
 
@@ -40,6 +43,26 @@ Choose one of five shifts and press **Start**. Eight hours take four minutes at 
 **How it works** explains the loop and lists the keys. The page asks before it abandons a shift
 that's under way. It's proved that no control skips that question, and only tested that it can tell
 which shifts are under way.
+
+## The runner
+
+- A tile's button sends him with that part's bin that has been on the dock longest, even if its card
+  is retiring. It's on its rack exactly 4 minutes later, and the line can use it at that moment. He
+  can be sent again exactly 8 minutes after he set off.
+- He collects no cards, and a blocked aisle doesn't delay him.
+- He has six runs a shift. The order changes nothing if the shift is over, no run is left, he's out,
+  or the part has no bin on the dock. The button gives the first of those reasons that applies.
+- His bin is stock on the floor, and takes up its room on the rack. Its card can't be dropped or be
+  overdue. A round trip that he finished is in the table of cards, but isn't an ordinary trip, so it
+  counts towards neither a tile's round trip nor a part's need.
+- The forecast includes a run that's under way, and supposes no others. Beside a warning or a stop,
+  it gives the minutes of the next 90 for which the line will stand still, rounded up like the score.
+- When the line is stopped, or will stop within 20 minutes, the console tries a run for each part
+  that this stop is for. It advises the one that saves the most stopped seconds, if any does, and a
+  tie goes to the earlier station. That advice comes first.
+- **Follow the advice for me** and the console's rival act on each whole minute, and send him before
+  their other orders. The hands-off rivals never send him.
+- The report gives the runs used, but its verdict goes by stops and stock alone.
 
 ## The rules that it keeps
 
@@ -121,7 +144,8 @@ place that allows it, and that indexes and sums are in range.
 
 - The line moves as one, so any starved station stops it.
 - A round trip runs from a bin being emptied to its card being back on the rack.
-- Stock on the floor is the bins that hold parts, at the stations, on the dock and on the train.
+- Stock on the floor is the bins that hold parts, at the stations, on the dock, on the train and
+  with the runner.
 - Only a card with no bin can be dropped, so only such a card can be overdue. A blocked aisle makes
   cards overdue that aren't lost. The console says that one may only be late until the tugger has
   driven for 22 minutes since its scan.
