@@ -15,6 +15,8 @@ pub type Card {
 }
   // Parts only travel in a bin that has its card, and a card has at most one bin.
   claim if @place.has_bin() { 1 <= @units <= @part.bin_size } else { @units == 0 }
+  // A bin is full until it reaches its station.
+  claim if @place is :dock | :train | :runner { @units == @part.bin_size }
   // Every part that was picked for it is still in its bin, or went into a bike. So it was never
   // refilled, and never retired, before its last bin was used up.
   claim @bins_filled * @part.bin_size == @units + @units_used
@@ -55,7 +57,7 @@ pub spec fn Card.fits(self, scan: Scan) -> Bool {
 // A new card is printed at the supermarket, where it's good for one bin.
 pub fn Card.new(part: Part, now: Int) -> Card { Card { part, place: :store, since: now } }
 
-// Whether somebody's hands can move it on. A card at a station moves when its bin runs out.
+// Whether the tugger or the picker can move it on. One at a station moves when its bin runs out.
 pub fn Card.can_move(self) -> Bool { @place is :post | :pouch | :store | :dock | :train }
 
 // Moves it to the next place on the loop. A retiring card that has no bin is taken out instead.
@@ -94,6 +96,27 @@ pub spec fn Card.moved_on(self, now: Int) -> Card {
   var card = self
   if card.can_move() { card.move_on(now) }
   card
+}
+
+// Whether this is the same card on the same bin, and has just been brought to the given place.
+pub spec fn Card.is_carried(self, was: Card, place: Place, now: Int) -> Bool {
+  identical(self, Card { ..was, place, since: now })
+}
+
+pub fn Card.give_to_runner(edit self, now: Int) {
+  require @place == :dock
+  claim @is_carried(old self, :runner, now)
+
+  @place = :runner
+  @since = now
+}
+
+pub fn Card.take_from_runner(edit self, now: Int) {
+  require @place == :runner
+  claim @is_carried(old self, :rack, now)
+
+  @place = :rack
+  @since = now
 }
 
 // Takes one part out of its bin. The last one releases the card, or lets a retiring one leave.

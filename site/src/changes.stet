@@ -56,6 +56,14 @@ pub spec fn same_losses(now: Deck, was: Deck) -> Bool {
   }
 }
 
+// Whether the runner has been given no bin, and hasn't put one down.
+pub spec fn same_run(now: Deck, was: Deck) -> Bool {
+  every id, card in now.cards {
+    (card.place == :runner) == (id < was.cards.size and was.cards[id].place == :runner)
+      and (if card.place == :runner { card.since == was.cards[id].since })
+  }
+}
+
 // Whether each card that there was is still where it was.
 pub spec fn same_places(now: Deck, was: Deck) -> Bool {
   every id, card in now.cards {

@@ -1,6 +1,6 @@
 // Every card that has been issued. Only this file moves them, and it scans each one as it does.
 import ./card { Card }
-import ./changes { carries_no_more, keeps_cards, same_cards, same_losses, scans_moves }
+import ./changes { carries_no_more, keeps_cards, same_cards, same_losses, same_run, scans_moves }
 import ./product { Part }
 import ./scan { CardId, Place, Scan, latest_scan }
 
@@ -24,6 +24,7 @@ pub type Deck {
   }
   claim every method except [move_on, move_all] { carries_no_more(self, old self) }
   claim every method except [lose, sweep] { same_losses(self, old self) }
+  claim every method except [give_to_runner, take_from_runner] { same_run(self, old self) }
 
 pub fn Deck.new(take cards: List<Card> = []) -> Deck { Deck { cards } }
 
@@ -113,6 +114,26 @@ pub fn Deck.move_all(edit self, ids: [CardId], now: Int) {
     <= (old self).bins_aboard() + ids.count(id => (old @cards)[id].place == :dock)
 
   for id in ids { @move_on(id, now) }
+}
+
+pub fn Deck.give_to_runner(edit self, id: CardId, now: Int) {
+  claim every other in 0..@cards.size { other == id or @cards[other] == old @cards[other] }
+  claim @cards[id].is_carried((old @cards)[id], :runner, now)
+
+  @cards[id].give_to_runner(now)
+  @scans.push(scan_of(@cards, id))
+}
+
+// Puts what the runner has on its rack.
+pub fn Deck.take_from_runner(edit self, now: Int) {
+  claim every id, was in old @cards {
+    if was.place == :runner { @cards[id].is_carried(was, :rack, now) } else { @cards[id] == was }
+  }
+
+  for id in @queue(:runner) {
+    @cards[id].take_from_runner(now)
+    @scans.push(scan_of(@cards, id))
+  }
 }
 
 // Takes one part from the oldest bin at its station, and returns false if there's none.

@@ -1,16 +1,19 @@
-// The factory floor as it really is: the cards, the line, the tugger and the supermarket.
+// The factory floor as it really is: the cards, the line, the tugger, the runner and the
+// supermarket.
 import ./changes { fills_for_cards, same_cards, same_losses, scans_moves }
 import ./clock { tick }
 import ./deck { Deck }
 import ./line { Line }
 import ./plan { Plan }
 import ./product { Part }
+import ./runner { Runner }
+import ./scan { CardId }
 import ./tugger { Carts, Tugger }
 
 // The supermarket's one picker fills a bin this often, in seconds.
 const picking_time = 20
 
-pub data Floor { now: Int, plan: Plan, deck: Deck, line: Line, tugger: Tugger }
+pub data Floor { now: Int, plan: Plan, deck: Deck, line: Line, tugger: Tugger, runner: Runner }
 
 // A floor with a full bin at its station for each card listed.
 pub fn Floor.new(now: Int, plan: Plan, cards: [Part], carts: Carts) -> Floor {
@@ -33,7 +36,12 @@ pub fn Floor.new(now: Int, plan: Plan, cards: [Part], carts: Carts) -> Floor {
     }
   }
 
-  Floor { now, plan, deck, line: Line(plan.mix_at(now)), tugger: Tugger(carts) }
+  Floor { now, plan, deck, line: Line(plan.mix_at(now)), tugger: Tugger(carts), runner: Runner() }
+}
+
+pub fn Floor.send_runner(edit self, card: CardId) {
+  @runner.set_off(@deck.cards[card].part, @now)
+  @deck.give_to_runner(card, @now)
 }
 
 pub fn Floor.step(edit self) {
@@ -43,6 +51,8 @@ pub fn Floor.step(edit self) {
   claim scans_moves(@deck, old @deck)
   claim every part: Part { @deck.room_taken(part) <= (old @deck).room_taken(part) }
   claim if (old @tugger).has_sound_load(old @deck) { @tugger.has_sound_load(@deck) }
+  claim if (old @runner).has_sound_load(old @deck, old @now) { @runner.has_sound_load(@deck, @now) }
+  claim @runner == old @runner
   claim @now == old @now + tick
   claim if (old @deck).is_as_of(old @now) { @deck.is_as_of(@now) }
 
@@ -55,5 +65,6 @@ pub fn Floor.step(edit self) {
   }
 
   @tugger.drive(edit @deck, @now)
+  @runner.walk(edit @deck, @now)
   @line.work(edit @deck, @plan.mix_at(@now), @now)
 }

@@ -75,3 +75,47 @@ test "a bin with too few parts for one bike is still emptied, so one card can't 
   // After its first bin, it's filled at 06:36 and then on every second round.
   expect floor.deck.cards[0].bins_filled == 1 + 6
 }
+
+// It's 06:17, the line is stopped for crates, and their only bin has just been filled.
+fn floor_with_urgent_bin() -> (Floor, CardId) {
+  var floor = floor_with([6, 6, 6, 6, 1])
+  floor.run_for(17 * minute)
+  crates = floor.deck.cards.size - 1
+  expect floor.line.starved() == [:crates] and floor.deck.cards[crates].place == :dock
+  _ = floor.deck.take_scans()
+  (floor, crates)
+}
+
+test "the runner's bin feeds the line after exactly four minutes, even if the aisle is blocked" {
+  var (floor, crates) = floor_with_urgent_bin()
+  if each(true, false) { floor.tugger.hold() }
+  floor.send_runner(crates)
+  floor.run_for(4 * minute - tick)
+  expect floor.line.is_stopped() and floor.deck.cards[crates].units == 4
+  floor.step()
+  expect not floor.line.is_stopped() and floor.deck.cards[crates].units == 3
+  trail = floor.deck.take_scans().filter(scan => scan.card == crates)
+  expect trail.map(scan => (scan.place, scan.time)) == [(:runner, at(6, 17)), (:rack, at(6, 21))]
+}
+
+test "the runner is back after exactly eight minutes, and has collected no card" {
+  // The tugger is held, so that the station's first card waits in its post.
+  var floor = floor_with([6, 6, 6, 6, 1])
+  floor.tugger.hold()
+  crates = floor.deck.issue(:crates, floor.now)
+  floor.run_for(17 * minute)
+  waiting = floor.deck.queue_of(:crates, :post)
+  floor.send_runner(crates)
+  floor.run_for(8 * minute - tick)
+  expect floor.runner.out_until(floor.now) == at(6, 25)
+  floor.step()
+  expect floor.runner.out_until(floor.now) is none and floor.runner.runs_left() == 5
+  expect not waiting.is_empty() and waiting.all(id => floor.deck.cards[id].place == :post)
+}
+
+test "the runner's bin is stock on the floor, and its card can't be dropped" {
+  var (floor, crates) = floor_with_urgent_bin()
+  stock = floor.deck.bins_on_floor()
+  floor.send_runner(crates)
+  expect floor.deck.bins_on_floor() == stock and not floor.deck.lose(:crates, floor.now)
+}

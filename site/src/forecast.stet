@@ -9,6 +9,7 @@ import ./ledger { Ledger }
 import ./line { Line }
 import ./plan { Plan }
 import ./product { Part }
+import ./runner { Runner }
 import ./scan { Scan }
 import ./trip { is_overdue }
 import ./tugger { Tugger }
@@ -21,13 +22,21 @@ pub data Readings {
   plan: Plan,
   line: Line,
   tugger: Tugger,
+  runner: Runner,
   // The parts at each station.
   on_hand: List<Int>,
 }
 
 pub fn readings_from(floor: Floor) -> Readings {
   on_hand = Part.all.map(part => floor.deck.units_at_station(part))
-  Readings { now: floor.now, plan: floor.plan, line: floor.line, tugger: floor.tugger, on_hand }
+  Readings {
+    now: floor.now,
+    plan: floor.plan,
+    line: floor.line,
+    tugger: floor.tugger,
+    runner: floor.runner,
+    on_hand,
+  }
 }
 
 pub proof fn readings_ignore_loose_cards(a: Floor, b: Floor) {
@@ -93,14 +102,27 @@ fn imagine_floor(ledger: Ledger, readings: Readings) -> Floor {
   // There's no telling how long a hold-up will last, so this hopes that it's about to end.
   var tugger = readings.tugger
   tugger.release()
-  Floor { now: readings.now, plan: readings.plan, deck, line: readings.line, tugger }
+  Floor {
+    now: readings.now,
+    plan: readings.plan,
+    deck,
+    line: readings.line,
+    tugger,
+    runner: readings.runner,
+  }
 }
 
 // A card can't be put straight in a place, so this walks a new one round the loop to get there.
 fn card_as_scanned(scan: Scan) -> Card {
   var card = Card(scan.part, scan.time)
   while card.place != scan.place {
-    if card.can_move() { card.move_on(scan.time) } else { card.use_part(scan.time) }
+    if card.place == :dock and scan.place == :runner {
+      card.give_to_runner(scan.time)
+    } else if card.can_move() {
+      card.move_on(scan.time)
+    } else {
+      card.use_part(scan.time)
+    }
   }
 
   card

@@ -36,7 +36,7 @@ test "a loose card is suspected once its scan is overdue, and cleared by its nex
 
 test "a card on a bin is never suspected, however long it stands" {
   var ledger = Ledger()
-  ledger.see(0, [(each(Place.dock, :train, :rack), 0)])
+  ledger.see(0, [(each(Place.dock, :train, :runner, :rack), 0)])
   expect ledger.suspects(5000 * minute).is_empty()
 }
 

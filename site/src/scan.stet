@@ -1,7 +1,7 @@
 // The places that a card can be in, and the scans that report it arriving at one.
 import ./product { Part }
 
-// The first six are the loop, in order.
+// The first six are the loop, in order. The runner is a short cut from the dock to the rack.
 pub table Place | label: Str {
   post          | "In the post"
   pouch         | "With the driver"
@@ -9,6 +9,7 @@ pub table Place | label: Str {
   dock          | "On the dock"
   train         | "On the train"
   rack          | "At the station"
+  runner        | "With the runner"
   lost          | "Missing"
   retired       | "Retired"
 }
@@ -16,7 +17,7 @@ pub table Place | label: Str {
 // A loose card is between bins: its last one is empty, and its next hasn't been filled.
 pub fn Place.is_loose(self) -> Bool { self is :post | :pouch | :store }
 
-pub fn Place.has_bin(self) -> Bool { self is :dock | :train | :rack }
+pub fn Place.has_bin(self) -> Bool { self is :dock | :train | :runner | :rack }
 
 // Cards are numbered in the order that they're issued, and a number is never used again.
 pub type CardId = Size

@@ -1,5 +1,5 @@
 // The train, which follows the same timetable on every round.
-import ./changes { same_cards, same_losses, same_parts, scans_moves }
+import ./changes { same_cards, same_losses, same_parts, same_run, scans_moves }
 import ./clock { minute, tick }
 import ./deck { Deck }
 import ./product { Part }
@@ -46,7 +46,7 @@ pub fn Tugger.release(edit self) { @is_held = false }
 pub fn Tugger.drive(edit self, edit deck: Deck, now: Int) {
   claim same_cards(deck, old deck) and scans_moves(deck, old deck)
   claim if (old deck).is_as_of(now) { deck.is_as_of(now) }
-  claim same_parts(deck, old deck) and same_losses(deck, old deck)
+  claim same_parts(deck, old deck) and same_losses(deck, old deck) and same_run(deck, old deck)
   claim if (old self).has_sound_load(old deck) { @has_sound_load(deck) }
 
   if @is_held { return }

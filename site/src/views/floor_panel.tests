@@ -103,7 +103,7 @@ test "the picture draws each card once and in its place, with a bin just if it h
   deck = shift.true_floor().deck
   for place in Place.all.filter(place => place != :retired) {
     names = deck.queue(place).map(id => card_name(id, deck.cards[id].part))
-    expect not names.is_empty()
+    expect names.is_empty() == (place == :runner)
     expect tab.texts(css(".token[data-place={place.name}]")).sorted() == names.sorted()
     bins = tab.count(css(".token[data-place={place.name}] .bin"))
     expect bins == (if place is :dock | :train | :rack { names.size } else { 0 })
