@@ -71,6 +71,15 @@ pub spec fn same_places(now: Deck, was: Deck) -> Bool {
   }
 }
 
+// The same, except that a bin may have gone from the dock to the runner.
+pub spec fn moves_only_to_runner(now: Deck, was: Deck) -> Bool {
+  every id, card in now.cards {
+    id >= was.cards.size
+      or (card.place, card.since) == (was.cards[id].place, was.cards[id].since)
+      or (card.place == :runner and was.cards[id].place == :dock)
+  }
+}
+
 // Whether no bin has been put on the train.
 pub spec fn carries_no_more(now: Deck, was: Deck) -> Bool {
   now.bins_aboard() <= was.bins_aboard() and every id, card in now.cards {

@@ -21,6 +21,7 @@ pub fn Floor.new(now: Int, plan: Plan, cards: [Part], carts: Carts) -> Floor {
   claim result.deck.cards.map(card => card.part) == cards
   claim result.tugger.has_sound_load(result.deck)
   claim result.deck.is_told_by_scans()
+  claim result.runner.has_sound_load(result.deck, now) and result.runner == Runner()
 
   var deck = Deck()
   for done, part in cards {

@@ -1,5 +1,5 @@
 import ./clock { at, tick }
-import ./helpers { Move, play, run_until }
+import ./helpers { Move, crowded_dock, play, run_until }
 import ./plan { Mix }
 import ./scenario { Scenario, Setup }
 import ./shift { Shift }
@@ -27,6 +27,13 @@ test "once a lost card is overdue, the forecast is exact again, whether or not i
   shift.suffer(:drop_card(part))
   while shift.ledger.suspects(shift.now()).is_empty() { shift.step() }
   if is_given_up { play(edit shift, :follow_advice) }
+  expect_exact_forecast(shift)
+}
+
+test "the forecast is exact at every point of a run, and supposes no other" {
+  var shift = crowded_dock(at(7, 20))
+  shift.send_runner(:panniers)
+  run_until(edit shift, at(7, 20) + each(0, 10, 230, 240, 250, 480))
   expect_exact_forecast(shift)
 }
 

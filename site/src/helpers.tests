@@ -1,6 +1,7 @@
-import ./clock { minute }
+import ./clock { at, minute }
 import ./plan { Mix, hour_index }
 import ./product { Part }
+import ./scenario { Scenario }
 import ./shift { Shift }
 import ./tugger { Carts }
 
@@ -8,11 +9,24 @@ pub fn run_until(edit shift: Shift, time: Int) {
   while shift.now() < time and not shift.is_over() { shift.step() }
 }
 
+// The electric rush, with so many new bins that the train leaves P12 and P16 behind at 07:15.
+pub fn crowded_dock(time: Int) -> Shift {
+  var shift = Shift(Scenario.rush.setup(0))
+  run_until(edit shift, at(6, 40))
+  shift.follow(:replace(13))
+  run_until(edit shift, at(7, 0))
+  shift.follow(:add(:motors, 3))
+  shift.follow(:add(:batteries, 2))
+  run_until(edit shift, time)
+  shift
+}
+
 // Anything that the supervisor or the floor can do.
 pub type Move =
   | wait(minutes: Minutes)
   | add(Part)
   | retire(Part)
+  | send(Part)
   | follow_advice
   | carts(Carts)
   | replan(Mix)
@@ -27,6 +41,7 @@ pub fn play(edit shift: Shift, move: Move) {
     :wait(minutes) => run_until(edit shift, shift.now() + minutes * minute)
     :add(part) => shift.add_card(part)
     :retire(part) => shift.retire_card(part)
+    :send(part) => shift.send_runner(part)
     :follow_advice => for advice in shift.advice() { shift.follow(advice) }
     :carts(carts) => shift.set_carts(carts)
     :replan(mix) => shift.replan(hour_index(shift.now()), mix)

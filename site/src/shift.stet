@@ -3,11 +3,12 @@
 import ./advice { Advice, advise, card_to_retire, rack_room, room_for }
 import ./card { Card }
 import ./changes {
-  fills_for_cards, is_advised, keeps_cards, same_bins, same_cards, same_losses, same_parts,
-  same_places,
+  fills_for_cards, is_advised, keeps_cards, moves_only_to_runner, same_bins, same_cards,
+  same_losses, same_parts, same_places,
 }
 import ./clock { minute, shift_end, shift_start, tick }
 import ./deck { Deck, with_mark }
+import ./dispatch { Dispatch, dispatch_for }
 import ./floor { Floor }
 import ./forecast { Outlook, predict, readings_from }
 import ./hold_ups { HoldUps }
@@ -17,6 +18,7 @@ import ./line { Line }
 import ./need { Need, need_for }
 import ./plan { Mix, Plan, hour_index }
 import ./product { Part }
+import ./runner { Runner }
 import ./scan { CardId, Scan, latest_scan }
 import ./scenario { Event, Mishap, Setup }
 import ./tally { Tally }
@@ -43,17 +45,24 @@ pub type Shift {
   claim @floor.deck.scans.is_empty() and @floor.deck.is_as_of(@floor.now)
   claim is_in_step(@ledger, @floor.deck)
   claim @floor.tugger.has_sound_load(@floor.deck)
+  claim @floor.runner.has_sound_load(@floor.deck, @floor.now)
   claim every method { keeps_cards(@floor.deck, old @floor.deck) }
   // Bins are filled and emptied only as time passes, and never by an order or a mishap.
   claim every method except [step] { same_parts(@floor.deck, old @floor.deck) }
-  // An order moves nothing: not a card, the line, the tugger or the clock.
+  // An order doesn't move the line, the tugger or the clock, and can move a card only to the
+  // runner.
   claim every method except [step, play_mishaps, suffer] {
     (tugger, was) = (@floor.tugger, old @floor.tugger)
-    same_places(@floor.deck, old @floor.deck)
+    moves_only_to_runner(@floor.deck, old @floor.deck)
       and (@floor.line, @floor.now, @tally) == (old @floor.line, old @floor.now, old @tally)
       and (tugger.position, tugger.is_held) == (was.position, was.is_held)
   }
-  // Nor does it cause a mishap, or put one off.
+  // Only sending him does that, or uses a run.
+  claim every method except [step, play_mishaps, suffer, send_runner] {
+    same_places(@floor.deck, old @floor.deck)
+  }
+  claim every method except [send_runner] { @floor.runner == old @floor.runner }
+  // No order causes a mishap, or puts one off.
   claim every method except [step, play_mishaps, suffer] {
     same_losses(@floor.deck, old @floor.deck)
       and (@events, @slipping, @hold_ups) == (old @events, old @slipping, old @hold_ups)
@@ -105,6 +114,7 @@ pub fn Shift.new(setup: Setup) -> Shift {
 fn work_night_shift(setup: Setup) -> Floor {
   claim result.deck.is_as_of(result.now) and result.tugger.has_sound_load(result.deck)
   claim result.deck.is_told_by_scans()
+  claim result.runner.has_sound_load(result.deck, result.now) and result.runner == Runner()
   claim every part: Part {
     result.deck.has_wanted_card(part) and result.deck.room_taken(part) <= rack_room
   }
@@ -132,6 +142,8 @@ pub fn Shift.line(self) -> read Line { @floor.line }
 
 pub fn Shift.tugger(self) -> read Tugger { @floor.tugger }
 
+pub fn Shift.runner(self) -> read Runner { @floor.runner }
+
 // The floor as it really is, lost cards and all. A claim in app.stet keeps this from the console.
 pub fn Shift.true_floor(self) -> read Floor { @floor }
 
@@ -141,6 +153,10 @@ pub fn Shift.is_over(self) -> Bool { @now() >= shift_end }
 pub fn Shift.held_since(self, time: Int) -> Int { @hold_ups.seconds_between(time, @now()) }
 
 pub fn Shift.need_for(self, part: Part) -> Need { need_for(part, @ledger, @floor.plan, @now()) }
+
+pub fn Shift.dispatch_for(self, part: Part) -> Dispatch {
+  dispatch_for(part, @ledger, @floor.runner, @now())
+}
 
 pub fn Shift.advice(self) -> List<Advice> { advise(@ledger, @floor.plan, @floor.tugger, @now()) }
 
@@ -332,6 +348,20 @@ pub fn Shift.write_off(edit self, card: CardId) {
   entry = @ledger.entries[card]
   has_others = not @ledger.circulating(entry.last.part, @now()).is_empty()
   if entry.is_suspect(@now()) and has_others { @retire(card) }
+}
+
+pub fn Shift.send_runner(edit self, part: Part) {
+  claim if (old self).dispatch_for(part) is :ready(card) {
+    @floor.runner.runs_used == old @floor.runner.runs_used + 1
+      and @floor.deck.cards[card].is_carried((old @floor.deck.cards)[card], :runner, @floor.now)
+      and every id, was in old @floor.deck.cards { id == card or @floor.deck.cards[id] == was }
+  } else {
+    identical(self, old self)
+  }
+
+  :ready(card) = @dispatch_for(part) else return
+  @floor.send_runner(card)
+  hear(@floor.deck.take_scans(), edit @ledger, edit @journal)
 }
 
 pub fn Shift.follow(edit self, advice: Advice) {

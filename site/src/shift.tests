@@ -23,6 +23,7 @@ fn Shift.expect_sound(self) {
   }
 
   expect @floor.deck.queue(:train).size <= @floor.tugger.capacity()
+  expect @floor.deck.queue(:runner).size <= 1
   for part in Part.all {
     expect cards.any(card => card.part == part and not card.is_retiring)
     expect cards.count(card => card.part == part and card.units > 0) <= rack_room

@@ -122,6 +122,7 @@ fn slot(tugger: Tugger, part: Part, place: Place, rank: Int, count: Int, lag: F6
       seat = 27.0 * F64(rank % bins_per_cart) - 13.5
       pose_on_aisle(tugger_distance(tugger, lag) - cart - seat).at
     }
+    :runner => Point { x: 880.0, y: 330.0 }
     else => Point { x: x + 10.0 - spread(rank, count, 28.0, 84.0), y: 268.0 }
   }
 }
