@@ -55,6 +55,12 @@ test "a retiring card takes up room on the rack only while it has a bin" {
   expect room_for(:crates, ledger) == 2
 }
 
+test "the runner's bin takes up room on the rack, even if its card is retiring" {
+  var ledger = stocked([0, 0, 0, 0, 8])
+  ledger.note_retiring(ledger.issue(:crates, :runner))
+  expect room_for(:crates, ledger) == 1
+}
+
 test "the card to retire is a loose one, or else on the open bin, and never the last" {
   var ledger = Ledger()
   _ = ledger.issue(:crates, :train, minutes_ago: 50)

@@ -1,5 +1,5 @@
 import ./clock { at, minute, time_text }
-import ./helpers { Move, play, run_until }
+import ./helpers { Move, crowded_dock, play, run_until }
 import ./product { Part }
 import ./scenario { Scenario }
 import ./shift { Shift }
@@ -55,6 +55,15 @@ test "a full train is logged once, even if it's held up as it sets off" {
   ]
 }
 
+test "the runner's sending and his delivery are logged, and an order that's refused isn't" {
+  var shift = crowded_dock(at(7, 20))
+  known = shift.journal.notes.size
+  for _ in 0..2 { shift.send_runner(:panniers) }
+  run_until(edit shift, at(7, 30))
+  expect log(shift)[known..]
+    == ["07:20 The runner sets off with P12.", "07:24 The runner delivers P12 to its rack."]
+}
+
 // What there is to say of a tick, going by the ledger, the line and the tugger on each side of it.
 fn news(before: Shift, after: Shift) -> List<Text> {
   var lines = List<Text>()
@@ -66,6 +75,8 @@ fn news(before: Shift, after: Shift) -> List<Text> {
       if is_loose and unseen == 22 * minute + tick and not entry.is_retiring {
         lines.push("{entry.name()} is overdue")
       }
+    } else if was.place == :runner {
+      lines.push("The runner delivers {entry.name()}")
     } else if is_loose and unseen > 22 * minute {
       lines.push("{entry.name()} turns up")
     } else if entry.last.place == :retired {

@@ -102,10 +102,15 @@ pub fn Ledger.bins_on_floor(self) -> Int { @entries.count(entry => entry.last.pl
 
 // A part's latest ordinary round trips, oldest first.
 pub fn Ledger.recent_trips(self, part: Part, count: Size) -> List<Trip> {
+  // The runner had no hand in any of them.
+  claim every trip in result {
+    every scan in trip.scans { scan.place != :runner }
+  }
+
   var found = List<Trip>()
   for _, trip in reverse @trips {
     if found.size == count { break }
-    if trip.scans[0].part == part and not trip.had_mishap() { found.push(trip) }
+    if trip.scans[0].part == part and trip.is_ordinary() { found.push(trip) }
   }
 
   found.reversed()

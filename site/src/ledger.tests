@@ -1,3 +1,5 @@
+import ./trip { Leg }
+
 // Scans a card of motors at each place, at the given minute.
 fn Ledger.see(edit self, card: CardId, sightings: [(Place, Int)]) {
   for (place, minutes) in sightings {
@@ -67,4 +69,12 @@ test "a trip is no guide if its card went unseen on any loose leg, but a wait on
   }
 
   expect ledger.recent_trips(:motors, 4).size == Int(is_kept)
+}
+
+test "a trip that the runner finished is its card's last, but isn't among the recent ones" {
+  var ledger = Ledger()
+  ledger.see(0, [(:post, 0), (:dock, 20), (:train, 24), (:rack, 30)])
+  ledger.see(0, [(:post, 40), (:dock, 60), (:runner, 85), (:rack, 89)])
+  expect ledger.entries[0].last_trip?.legs().last() == Leg { place: :runner, seconds: 4 * minute }
+  expect ledger.recent_trips(:motors, 4).map(trip => trip.seconds() / minute) == [30]
 }

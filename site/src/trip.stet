@@ -28,7 +28,8 @@ pub fn Trip.legs(self) -> List<Leg> {
   })
 }
 
-// Whether the card went unseen for too long on the way, which makes this no guide to the next trip.
-pub fn Trip.had_mishap(self) -> Bool {
-  any i in 1..@scans.size { is_overdue(@scans[i - 1], @scans[i].time) }
+// A trip is no guide to the next if the card went unseen for too long, or the runner finished it.
+pub fn Trip.is_ordinary(self) -> Bool {
+  had_mishap = any i in 1..@scans.size { is_overdue(@scans[i - 1], @scans[i].time) }
+  not had_mishap and @scans.all(scan => scan.place != :runner)
 }
