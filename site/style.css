@@ -6,6 +6,7 @@
   --font-size: 14px;
   --safety: #f5c132;
   --steel: #4d5866;
+  --runner: #5b9dff;
   --good: #4fd48a;
   --bad: #ff7070;
   --panel: #151a20;

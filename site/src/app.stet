@@ -19,6 +19,9 @@ import ./views/stations { Stations }
 claim never uses Deck.issue except [Shift.new, Shift.step, stations.Stepper, console.AdviceRow]
 claim never uses Deck.retire except [Shift.step, stations.Stepper, console.AdviceRow]
 
+// The runner is sent only by a tile's button.
+claim never uses Deck.give_to_runner except [stations.RunnerButton]
+
 // Only her switch has the advice followed for her, and only her menu makes trouble of its own.
 claim never uses Shift.set_automatic except [Rivals.new, ConsolePanel]
 claim never uses Shift.suffer except [Shift.step, floor_panel.TroubleMenu]

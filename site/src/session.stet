@@ -77,6 +77,8 @@ pub fn add_card(part: Part) { @shift.add_card(part) }
 
 pub fn retire_card(part: Part) { @shift.retire_card(part) }
 
+pub fn send_runner(part: Part) { @shift.send_runner(part) }
+
 pub fn set_carts(carts: Carts) { @shift.set_carts(carts) }
 
 pub fn follow(advice: Advice) { @shift.follow(advice) }

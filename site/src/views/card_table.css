@@ -12,3 +12,4 @@
 .leg-store { --series: #e9edf2 }
 .leg-dock { --series: #ff7070 }
 .leg-train { --series: var(--safety) }
+.leg-runner { --series: var(--runner) }

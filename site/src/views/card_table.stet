@@ -52,7 +52,7 @@ pub view CardTable() {
     <data_table.Filter table={@table} field="part"/>
     <data_table.Filter table={@table} field="status"/>
     <p class="legend">
-      for place in [Place.post, :pouch, :store, :dock, :train] {
+      for place in [Place.post, :pouch, :store, :dock, :train, :runner] {
         <span class="leg-{place.name}">{place.label}</span>
       }
     </p>

@@ -1,4 +1,5 @@
 import test_tabs { BrowserTab, css, open_tab }
+import ./helpers { open_crowded_dock }
 
 with test_tabs
 
@@ -17,6 +18,17 @@ test "a card's row has its last scan, and its last trip split into legs" {
   legs = tip.split_text(" · ").list()
   expect legs.size == 5
   expect [legs[1], legs[4]] == ["With the driver: 13.0 min", "On the train: 3.0 min"]
+}
+
+test "a trip that the runner finished has his leg" {
+  tab = open_crowded_dock()
+  tab.click("Send the runner for Panniers")
+  expect cells(tab, "P12")[2..5] == ["Circulating", "With the runner", "07:20"]
+  tab.click("Skip 20 min")
+  expect cells(tab, "P12")[3..] == ["At the station", "07:24", "33 min"]
+  tip = tab.attribute(css("tr:has([data-card=P12]) .legs"), "data-tip") else ""
+  expect tip.ends_with(" · With the runner: 4.0 min")
+  expect tab.texts(css(".legend .leg-runner")) == ["With the runner"]
 }
 
 test "a lost card is overdue, and is written off once it has been replaced" {

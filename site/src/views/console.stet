@@ -19,6 +19,7 @@ pub view ConsolePanel() {
     }
     <Logbook/>
     <footer>
+      <RunnerStatus/>
       <TrainLoad/>
       <label>
         <input
@@ -133,6 +134,20 @@ view Logbook() {
       }
     </ol>
   }
+}
+
+view RunnerStatus() {
+  runner = session.shift.runner()
+
+  <div class="runs">
+    <strong>"Runner: {runner.runs_left().with_noun("run", "runs")} left"</strong>
+    <small>
+      match runner.out_until(session.shift.now()) {
+        some(time) => "Out, and back at {time_text(time)}"
+        none => "At the dock"
+      }
+    </small>
+  </div>
 }
 
 view TrainLoad() {

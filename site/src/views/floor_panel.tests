@@ -4,6 +4,7 @@ import ../helpers { run_until }
 import ../scan { card_name }
 import ../scenario { Scenario }
 import ../shift { Shift }
+import ./helpers as page_helpers { open_crowded_dock }
 
 with test_tabs
 
@@ -16,6 +17,14 @@ test "the census counts each card once, where the picture shows it" {
   expect tab.count(css(".token[data-place=pouch]")) == 3
   expect tab.count(css(".token[data-place=train] .bin")) == 4
   expect tab.count(css(".token[data-place=rack] .bin")) == 8
+}
+
+test "the census counts the runner's card, and still adds up" {
+  tab = open_crowded_dock()
+  tab.click("Send the runner for Panniers")
+  counts = tab.texts(css(".census span"))
+  expect counts.has("1 with the runner") and tab.texts(css(".census b")) == ["25 cards issued"]
+  expect counts.sum(count => count.cut(' ').0.to_int() else panic("no number")) == 25
 }
 
 test "a dropped card vanishes, and the console learns of it only when its scan is overdue" {
@@ -94,18 +103,20 @@ test "the picture draws each card once and in its place, with a bin just if it h
   tab.click("Drop a Wheels card")
   for _ in 0..3 { tab.click("Skip 20 min") }
   tab.click("Add a Crates card")
+  tab.click("Send the runner for Crates")
 
   var shift = Shift(Scenario.fleet.setup(0))
   shift.set_carts(3)
   shift.suffer(:drop_card(:wheels))
   run_until(edit shift, at(7, 0))
   shift.add_card(:crates)
+  shift.send_runner(:crates)
   deck = shift.true_floor().deck
   for place in Place.all.filter(place => place != :retired) {
     names = deck.queue(place).map(id => card_name(id, deck.cards[id].part))
-    expect names.is_empty() == (place == :runner)
+    expect not names.is_empty()
     expect tab.texts(css(".token[data-place={place.name}]")).sorted() == names.sorted()
     bins = tab.count(css(".token[data-place={place.name}] .bin"))
-    expect bins == (if place is :dock | :train | :rack { names.size } else { 0 })
+    expect bins == (if place is :dock | :train | :runner | :rack { names.size } else { 0 })
   }
 }

@@ -27,6 +27,9 @@ test "the clock stops at two, and a shift left alone is reported as doing nothin
     expect tab.is_disabled(control)
   }
 
+  expect tab.is_disabled("Send the runner for Wheels")
+  expect tab.texts(css(".runner small")) == List.filled(5, "The shift is over")
+
   tab.click("See the report")
   tab.click("Next shift")
   expect tab.texts(css("time")) == ["06:00"] and tab.texts(css(".briefing h2")) == ["Surprise me"]

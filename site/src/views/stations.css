@@ -27,3 +27,6 @@ path { vector-effect: non-scaling-stroke }
 
 dl { display: flex; justify-content: space-between; gap: 4px; margin: 0; padding-top: 5px; border-top: 1px solid #252c35; white-space: nowrap }
 dd { margin: 0; font-variant-numeric: tabular-nums }
+
+.runner { display: grid; gap: 2px; text-align: center }
+.runner small { color: var(--muted-foreground); font-size: 11px }

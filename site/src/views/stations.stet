@@ -2,9 +2,11 @@
 import icons { Icon }
 import ../advice { card_to_retire, room_for }
 import ../clock { minute, minutes_text, time_text }
+import ../dispatch { Dispatch }
 import ../forecast { Outlook, horizon }
 import ../need { Need }
 import ../product { Part }
+import ../scan { card_name }
 import ../session
 import ./plot { Scale, area_under, line_through }
 
@@ -35,6 +37,7 @@ view Tile(outlook: Outlook) {
         <dt>"Starved"</dt><dd>{minutes_text(session.shift.tally.starved_seconds(@part))}</dd>
       </div>
     </dl>
+    <RunnerButton part={@part}/>
   </section>
 }
 
@@ -65,6 +68,33 @@ view Stepper(part: Part) {
       <Icon name={icons.plus}/>
     </button>
   </div>
+}
+
+view RunnerButton(part: Part) {
+  live dispatch = session.shift.dispatch_for(part)
+
+  <div class="runner">
+    <button
+      class="small"
+      aria-label="Send the runner for {part.label}"
+      aria-describedby="dispatch-{part.name}"
+      aria-disabled={@dispatch is not :ready(_)}
+      on.click={session.send_runner(part)}
+    >
+      <Icon name={icons.footprints}/>"Send the runner"
+    </button>
+    <small id="dispatch-{part.name}">{describe(@dispatch, part)}</small>
+  </div>
+}
+
+fn describe(dispatch: Dispatch, part: Part) -> Text {
+  match dispatch {
+    :ready(card) => "He'd take {card_name(card, part)}"
+    :shift_over => "The shift is over"
+    :no_run_left => "No run is left"
+    :out(until) => "He's out until {time_text(until)}"
+    :no_bin => "No bin is on the dock"
+  }
 }
 
 view CardCount(part: Part, need: Need) {

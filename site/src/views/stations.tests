@@ -1,4 +1,5 @@
 import test_tabs { css, open_tab, wait }
+import ./helpers { open_crowded_dock, play_until }
 
 with test_tabs
 
@@ -82,4 +83,47 @@ test "the station that's predicted to starve does so, at the time given" {
   wait(1s)
   expect tab.texts(css(".tile dl div:last-child dd"))
     == ["0 min", "6 min", "0 min", "3 min", "0 min"]
+}
+
+test "a tile sends the runner, or says why it can't, and the console says when he's back" {
+  tab = open_crowded_dock()
+  expect tab.texts(css(".runs > *")) == ["Runner: 6 runs left", "At the dock"]
+  expect tab.texts(css(".part-wheels .runner small")) == ["No bin is on the dock"]
+  expect tab.is_disabled("Send the runner for Wheels")
+  expect tab.texts(css(".part-panniers .runner small")) == ["He'd take P12"]
+
+  tab.click("Send the runner for Panniers")
+  expect tab.texts(css(".runs > *")) == ["Runner: 5 runs left", "Out, and back at 07:28"]
+  expect tab.texts(css(".runner small")) == List.filled(5, "He's out until 07:28")
+  expect tab.is_disabled("Send the runner for Panniers")
+  expect tab.texts(css(".headline")) == ["Every station is supplied for 90 min"]
+  expect tab.has_text(css(".score"), "bins, 17 now")
+
+  // The three minutes that it has starved were at 07:01.
+  play_until(tab, "07:24")
+  expect tab.texts(css(".tile.part-panniers dd")) == ["15", "32 min", "3 min"]
+  expect tab.has_text(css(".logbook li:first-child"), "The runner delivers P12 to its rack.")
+
+  play_until(tab, "07:28")
+  expect tab.texts(css(".runs > *")) == ["Runner: 5 runs left", "At the dock"]
+  tab.click("Send the runner for Panniers")
+  expect tab.texts(css(".token[data-place=runner]")) == ["P16"]
+}
+
+test "after six runs the buttons say that none is left, and starting over gives six again" {
+  set_time_limit(120s)
+  tab = open_tab("/")
+  for run in 0..7 {
+    if run > 0 { play_until(tab, "06:{(8 * run).zero_pad(2)}") }
+    tab.click("Add a Crates card")
+    play_until(tab, "06:{(8 * run + 1).zero_pad(2)}")
+    if run < 6 { tab.click("Send the runner for Crates") }
+  }
+
+  expect tab.texts(css(".runner small")) == List.filled(5, "No run is left")
+  expect tab.is_disabled("Send the runner for Crates")
+  expect tab.texts(css(".runs strong")) == ["Runner: 0 runs left"]
+  tab.click("Start over")
+  tab.click("Abandon it")
+  expect tab.texts(css(".runs strong")) == ["Runner: 6 runs left"]
 }

@@ -1,0 +1,23 @@
+import test_tabs { BrowserTab, css, open_tab, wait }
+
+// The electric rush at 07:20, when the train has left P12 and P16 on the dock.
+pub fn open_crowded_dock() -> BrowserTab {
+  tab = open_tab("/")
+  for _ in 0..2 { tab.click("Skip 20 min") }
+  for button in ["Replace P14", "Skip 20 min", "Add 3", "Add 2", "Skip 20 min"] {
+    tab.click(button)
+
+    // Each piece of advice takes the last one's place, where a quick press would be ignored.
+    wait(1s)
+  }
+
+  tab
+}
+
+// Plays half a minute at a time, until the clock shows the given one.
+pub fn play_until(tab: BrowserTab, time: Str) {
+  tab.set_frame_rate(4)
+  tab.press("p")
+  while tab.texts(css("time"))[0] < time { wait(250ms) }
+  tab.press("p")
+}
