@@ -23,7 +23,7 @@ test "he takes the bin that has waited longest, delivers it in four minutes and 
   expect names_in(shift, :panniers, :runner) == ["P12"]
   expect names_in(shift, :panniers, :dock) == ["P16"]
   expect shift.ledger.bins_on_floor() == 17 and shift.runner().runs_left() == 5
-  expect shift.outlooks().all(outlook => outlook.starves_at is none)
+  expect shift.forecast().outlooks.all(outlook => outlook.starves_at is none)
 
   run_until(edit shift, at(7, 24) - tick)
   expect on_hand(shift, :panniers) == 10

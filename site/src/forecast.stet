@@ -2,7 +2,7 @@
 // to be. The copy's cards come from the ledger, so a loss that isn't overdue yet can't show in it.
 import ./card { Card }
 import ./changes { same_bins }
-import ./clock { minute }
+import ./clock { minute, tick }
 import ./deck { Deck }
 import ./floor { Floor }
 import ./ledger { Ledger }
@@ -56,11 +56,14 @@ pub data Outlook {
   starves_at: Int? = none,
 }
 
-// There's an outlook for each station, supposing that nobody intervenes and nothing else goes
-// wrong.
-pub fn predict(ledger: Ledger, readings: Readings) -> List<Outlook> {
+// There's an outlook for each station. The line's stops are counted as the score will count them.
+pub data Forecast { outlooks: List<Outlook>, stopped_seconds: Int }
+
+// This supposes that nobody intervenes and nothing else goes wrong. A run that has begun goes on.
+pub fn predict(ledger: Ledger, readings: Readings) -> Forecast {
   var twin = imagine_floor(ledger, readings)
   var outlooks = Part.all.map(part => Outlook { part })
+  var stopped_seconds = 0
   loop {
     elapsed = twin.now - readings.now
     for edit outlook in outlooks {
@@ -73,8 +76,9 @@ pub fn predict(ledger: Ledger, readings: Readings) -> List<Outlook> {
       }
     }
 
-    if elapsed >= horizon { return outlooks }
+    if elapsed >= horizon { return Forecast { outlooks, stopped_seconds } }
     twin.step()
+    if twin.line.is_stopped() { stopped_seconds += tick }
   }
 }
 

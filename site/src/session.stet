@@ -26,7 +26,7 @@ pub var speed = Speed.normal
 // How many of the factory's seconds the picture is behind the simulation. It's less than a tick.
 pub var lag = 0.0
 
-pub live outlooks = @shift.outlooks()
+pub live forecast = @shift.forecast()
 
 pub action ask_to_begin(chosen: Scenario) {
   skip if running

@@ -10,7 +10,7 @@ import ./clock { minute, shift_end, shift_start, tick }
 import ./deck { Deck, with_mark }
 import ./dispatch { Dispatch, dispatch_for }
 import ./floor { Floor }
-import ./forecast { Outlook, predict, readings_from }
+import ./forecast { Forecast, predict, readings_from }
 import ./hold_ups { HoldUps }
 import ./journal { Journal }
 import ./ledger { Ledger }
@@ -160,7 +160,7 @@ pub fn Shift.dispatch_for(self, part: Part) -> Dispatch {
 
 pub fn Shift.advice(self) -> List<Advice> { advise(@ledger, @floor.plan, @floor.tugger, @now()) }
 
-pub fn Shift.outlooks(self) -> List<Outlook> { predict(@ledger, readings_from(@floor)) }
+pub fn Shift.forecast(self) -> Forecast { predict(@ledger, readings_from(@floor)) }
 
 pub fn Shift.step(edit self) {
   // No card is issued or marked, unless she has asked for the advice to be followed and it says so.

@@ -113,8 +113,8 @@ pub proof fn drops_are_unseen(dropped: Shift, kept: Shift, part: Part) {
 
   claim notices(dropped) == notices(kept)
   claim dropped.need_for(part) == kept.need_for(part)
-  claim if dropped.outlooks() returns outlooks and kept.outlooks() returns others {
-    outlooks == others
+  claim if dropped.forecast() returns forecast and kept.forecast() returns other {
+    forecast == other
   }
 
   readings_ignore_loose_cards(dropped.true_floor(), kept.true_floor())

@@ -84,7 +84,7 @@ test "whatever is done, each button does something, and the forecast starts from
     expect (pressed != shift) == (notice.button is not none)
   }
 
-  for outlook in shift.outlooks() {
+  for outlook in shift.forecast().outlooks {
     expect outlook.on_hand[0] == shift.true_floor().deck.units_at_station(outlook.part)
   }
 }

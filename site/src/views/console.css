@@ -9,6 +9,7 @@ small { display: block; color: var(--muted-foreground); font-size: 0.86rem; line
 .headline { display: flex; align-items: center; gap: 8px; padding: 9px 10px; border-radius: 8px; background: #14291f; color: var(--good); font-weight: 600 }
 .headline.warned { background: #332a0e; color: var(--safety) }
 .headline.stopped { background: #421b1e; color: #ff9c9c }
+.standstill { margin-top: -5px; padding: 0 10px; color: var(--muted-foreground); font-size: 0.86rem; line-height: 1.3 }
 
 .advice { flex: 1 1 auto; min-height: 0; overflow-y: auto; outline: none }
 ul { display: grid; gap: 6px; padding: 0; list-style: none }

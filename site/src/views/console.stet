@@ -63,18 +63,27 @@ view Headline() {
       <Icon name={icons.octagon_alert}/>
       "The line is stopped for {list_parts(starved)}"
     </p>
-  } else if first_to_starve(session.outlooks) is some((part, time)) {
+    <Standstill proviso={proviso}/>
+  } else if first_to_starve(session.forecast.outlooks) is some((part, time)) {
     <p class="headline warned">
       <Icon name={icons.triangle_alert}/>
       "{part.label} will starve at {time_text(time)}, {countdown_text(session.shift.now(), time)}"
       {proviso}
     </p>
+    <Standstill/>
   } else {
     <p class="headline">
       <Icon name={icons.circle_check}/>
       "Every station is supplied for {minutes_text(horizon)}{proviso}"
     </p>
   }
+}
+
+view Standstill(proviso: Str = "") {
+  <p class="standstill">
+    "The line is expected to stand still for {whole_minutes(session.forecast.stopped_seconds)} "
+    "of the next {whole_minutes(horizon)} minutes{proviso}."
+  </p>
 }
 
 view AdviceList() {

@@ -1,4 +1,5 @@
 import test_tabs { BrowserTab, css, open_tab }
+import ./helpers { open_crowded_dock }
 
 with test_tabs
 
@@ -14,6 +15,7 @@ test "the briefing gives way to a calm console" {
   skip_rounds(tab, 1)
   expect tab.count(css(".briefing")) == 0 and tab.count(css(".calm")) == 1
   expect tab.texts(css(".headline")) == ["Every station is supplied for 90 min"]
+  expect tab.count(css(".standstill")) == 0
 }
 
 test "a missing card is noticed, and replacing it restores the count" {
@@ -115,4 +117,21 @@ test "while the aisle is blocked, the forecast says that it counts on its cleari
   tab.click("Make trouble")
   tab.click("Block the aisle for 15 min")
   expect tab.has_text(css(".headline.warned"), " min, if the aisle clears now")
+}
+
+test "beside a warning or a stop, the console says how long the line will stand still" {
+  tab = open_crowded_dock()
+  expect tab.texts(css(".headline, .standstill")) == [
+    "Panniers will starve at 07:38, in 18 min",
+    "The line is expected to stand still for 7 of the next 90 minutes.",
+  ]
+
+  // By 07:40, two of those seven minutes have gone.
+  skip_rounds(tab, 1)
+  tab.click("Make trouble")
+  tab.click("Block the aisle for 15 min")
+  expect tab.texts(css(".headline, .standstill")) == [
+    "The line is stopped for panniers",
+    "The line is expected to stand still for 5 of the next 90 minutes, if the aisle clears now.",
+  ]
 }

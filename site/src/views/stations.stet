@@ -12,7 +12,7 @@ import ./plot { Scale, area_under, line_through }
 
 pub view Stations() {
   <div class="stations">
-    for outlook in session.outlooks key outlook.part { <Tile outlook={outlook}/> }
+    for outlook in session.forecast.outlooks key outlook.part { <Tile outlook={outlook}/> }
   </div>
 }
 
