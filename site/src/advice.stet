@@ -11,6 +11,7 @@ import ./tugger { Tugger, bins_per_cart, most_carts }
 pub const rack_room = 10
 
 pub type Advice =
+  | send_runner(part: Part, card: CardId, seconds_saved: Int)
   | replace(card: CardId)
   | write_off(card: CardId)
   | hitch_cart
@@ -19,13 +20,14 @@ pub type Advice =
   | wait_for_room(part: Part)
   | retire(part: Part, count: Int)
 
-// The most urgent comes first.
+// The advice about cards and carts, with the most urgent first.
 pub fn advise(ledger: Ledger, plan: Plan, tugger: Tugger, now: Int) -> List<Advice> {
   // A card is treated as lost only if its scan is overdue.
   claim every advice in result {
     match advice {
       :replace(card) | :write_off(card) =>
         card < ledger.entries.size and is_overdue(ledger.entries[card].last, now)
+      :send_runner(_, _, _) => false
       else => true
     }
   }

@@ -2,6 +2,7 @@ import widgets/dialog
 import widgets/shortcuts { Command }
 import widgets/tooltips
 import ./deck { Deck }
+import ./forecast { predict }
 import ./rivals { Rivals }
 import ./session { Speed }
 import ./shift { Shift }
@@ -19,8 +20,14 @@ import ./views/stations { Stations }
 claim never uses Deck.issue except [Shift.new, Shift.step, stations.Stepper, console.AdviceRow]
 claim never uses Deck.retire except [Shift.step, stations.Stepper, console.AdviceRow]
 
-// The runner is sent only by a tile's button.
-claim never uses Deck.give_to_runner except [stations.RunnerButton]
+// The runner is sent only by a step, or by the button on a tile or beside the advice. The forecast
+// sends one of its own.
+claim never uses Deck.give_to_runner except [
+  Shift.step,
+  stations.RunnerButton,
+  console.AdviceRow,
+  predict,
+]
 
 // Only her switch has the advice followed for her, and only her menu makes trouble of its own.
 claim never uses Shift.set_automatic except [Rivals.new, ConsolePanel]

@@ -1,4 +1,4 @@
-import ./clock { minute, tick }
+import ./clock { minute, tick, time_text }
 import ./helpers { Move, play }
 import ./plan { Plan, hour_index }
 import ./scenario { Scenario }
@@ -22,6 +22,26 @@ test "more cards trade stock for stops, and the console's advice beats every fix
     expect console.stopped_minutes < fixed.stopped_minutes
       or console.average_bins < fixed.average_bins
   }
+}
+
+test "the console sends the runner when it's advised, and the hands-off rivals never do" {
+  (scenario, runs, stopped, bins, untouched) = each(
+    (Scenario.rush, "P12 at 07:16, B24 at 10:21", 0, "15.0", 158),
+    (Scenario.fleet, "P15 at 07:17, C30 at 09:58, C32 at 10:06", 0, "16.5", 150),
+    (Scenario.butterfingers, "M22 at 06:24, M24 at 08:04, M22 at 09:25", 2, "13.3", 124),
+    (Scenario.overstocked, "C37 at 08:17, P29 at 11:20", 0, "15.0", 0),
+  )
+  rivals = finished(scenario)
+  sendings = rivals.console.journal.notes.filter_map(note => {
+    card = try note.text.strip_prefix("The runner sets off with ")?.strip_suffix(".")
+    "{card} at {time_text(note.time)}"
+  })
+
+  console = outcome_of(rivals.console.tally)
+  expect sendings.join(", ") == runs
+  expect (console.stopped_minutes, console.average_bins.to_fixed(1)) == (stopped, bins)
+  expect rivals.untouched().stopped_minutes == untouched
+  expect rivals.hands_off.all(rival => rival.shift.runner().runs_used == 0)
 }
 
 test "a result is judged on both counts" {

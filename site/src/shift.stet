@@ -18,6 +18,7 @@ import ./line { Line }
 import ./need { Need, need_for }
 import ./plan { Mix, Plan, hour_index }
 import ./product { Part }
+import ./rescue { advise_run }
 import ./runner { Runner }
 import ./scan { CardId, Scan, latest_scan }
 import ./scenario { Event, Mishap, Setup }
@@ -57,11 +58,13 @@ pub type Shift {
       and (@floor.line, @floor.now, @tally) == (old @floor.line, old @floor.now, old @tally)
       and (tugger.position, tugger.is_held) == (was.position, was.is_held)
   }
-  // Only sending him does that, or uses a run.
-  claim every method except [step, play_mishaps, suffer, send_runner] {
+  // Only sending him does that, or uses a run. Following advice may, and says when.
+  claim every method except [step, play_mishaps, suffer, send_runner, follow, follow_all] {
     same_places(@floor.deck, old @floor.deck)
   }
-  claim every method except [send_runner] { @floor.runner == old @floor.runner }
+  claim every method except [step, send_runner, follow, follow_all] {
+    @floor.runner == old @floor.runner
+  }
   // No order causes a mishap, or puts one off.
   claim every method except [step, play_mishaps, suffer] {
     same_losses(@floor.deck, old @floor.deck)
@@ -158,7 +161,14 @@ pub fn Shift.dispatch_for(self, part: Part) -> Dispatch {
   dispatch_for(part, @ledger, @floor.runner, @now())
 }
 
-pub fn Shift.advice(self) -> List<Advice> { advise(@ledger, @floor.plan, @floor.tugger, @now()) }
+// A run comes first, if one is advised.
+pub fn Shift.advice(self) -> List<Advice> {
+  var advice = @card_advice()
+  if advise_run(@ledger, readings_from(@floor)) is some(run) { advice.insert(0, run) }
+  advice
+}
+
+fn Shift.card_advice(self) -> List<Advice> { advise(@ledger, @floor.plan, @floor.tugger, @now()) }
 
 pub fn Shift.forecast(self) -> Forecast { predict(@ledger, readings_from(@floor)) }
 
@@ -170,8 +180,12 @@ pub fn Shift.step(edit self) {
     same_cards(@floor.deck, old @floor.deck)
   }
 
+  // Nor is the runner sent.
+  claim @floor.runner == old @floor.runner or (old @is_automatic and (old self).advises_run())
   claim fills_for_cards(@floor.deck, old @floor.deck)
-  claim never uses Deck.use_part except [Line.work]
+
+  // Only the line takes parts, apart from the forecast, which has cards of its own.
+  claim never uses Deck.use_part except [Line.work, predict]
 
   // No card is dropped or found but by a mishap that was due.
   claim if (old self).has_no_mishap_at(@now()) { same_losses(@floor.deck, old @floor.deck) }
@@ -191,6 +205,8 @@ pub fn Shift.step(edit self) {
   @tally.count(@floor)
   @journal.see_tick(@now(), @ledger, @floor.line, @floor.tugger)
 }
+
+spec fn Shift.advises_run(self) -> Bool { @advice().any(it => it is :send_runner(_, _, _)) }
 
 spec fn Shift.has_no_mishap_at(self, time: Int) -> Bool {
   @slipping.is_empty() and every event in @events { event.time != time }
@@ -366,8 +382,12 @@ pub fn Shift.send_runner(edit self, part: Part) {
 
 pub fn Shift.follow(edit self, advice: Advice) {
   claim is_advised(@floor.deck, old @floor.deck, [advice])
+  claim if advice is not :send_runner(_, _, _) {
+    same_places(@floor.deck, old @floor.deck) and @floor.runner == old @floor.runner
+  }
 
   match advice {
+    :send_runner(part, _, _) => @send_runner(part)
     :replace(card) => @replace_card(card)
     :write_off(card) => @write_off(card)
     :hitch_cart => if Carts.of(@floor.tugger.carts + 1) is some(carts) { @set_carts(carts) }
@@ -379,13 +399,14 @@ pub fn Shift.follow(edit self, advice: Advice) {
 
 fn Shift.follow_all(edit self) {
   claim is_advised(@floor.deck, old @floor.deck, (old self).advice())
+  claim @floor.runner == old @floor.runner or (old self).advises_run()
 
   all = @advice()
   for done, advice in all {
     invariant is_advised(@floor.deck, old @floor.deck, all[..done])
 
     // Replacing one of a part's missing cards may be enough, and then the rest aren't replaced.
-    if @advice().has(advice) { @follow(advice) }
+    if advice is :send_runner(_, _, _) or @card_advice().has(advice) { @follow(advice) }
   }
 }
 

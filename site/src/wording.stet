@@ -5,6 +5,7 @@ import ./forecast { readings_ignore_loose_cards }
 import ./ledger { Entry }
 import ./need { bins_per_round, timetabled_trip }
 import ./product { Part }
+import ./scan { card_name }
 import ./shift { Shift }
 import ./tugger { bins_per_cart }
 
@@ -23,6 +24,14 @@ pub fn notices(shift: Shift) -> List<Notice> { shift.advice().map(advice => noti
 
 fn notice(advice: Advice, shift: Shift) -> Notice {
   match advice {
+    :send_runner(part, card, seconds_saved) => Notice {
+      id: "runner",
+      advice,
+      part,
+      title: "Send the runner with {card_name(card, part)}",
+      reason: "Its {part.name} would save {minutes_text(seconds_saved)} of stopped time.",
+      button: "Send {card_name(card, part)}",
+    }
     :replace(card) => about_suspect(advice, shift.ledger.entries[card], "Replace", shift)
     :write_off(card) => about_suspect(advice, shift.ledger.entries[card], "Write off", shift)
     :hitch_cart => Notice {

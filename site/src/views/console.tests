@@ -135,3 +135,12 @@ test "beside a warning or a stop, the console says how long the line will stand 
     "The line is expected to stand still for 5 of the next 90 minutes, if the aisle clears now.",
   ]
 }
+
+test "a run is the first advice, and its button sends him" {
+  tab = open_crowded_dock()
+  expect advice(tab)[..2] == ["Send the runner with P12", "The train is too short"]
+  expect tab.texts(css(".advice small"))[0] == "Its panniers would save 7 min of stopped time."
+  tab.click("Send P12")
+  expect tab.texts(css(".token[data-place=runner]")) == ["P12"]
+  expect advice(tab)[0] == "The train is too short" and tab.count(css(".standstill")) == 0
+}

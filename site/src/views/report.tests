@@ -16,7 +16,7 @@ test "the clock stops at two, and a shift left alone is reported as doing nothin
   tab.click("Resume")
   wait(4s)
   expect tab.texts(css("time")) == ["14:00"]
-  expect tab.texts(css(".report h2")) == ["Steadier, but heavier"]
+  expect tab.texts(css(".report h2")) == ["The console would have done better"]
   figures = tab.texts(css(".results b"))
   expect figures[..2] == ["0", "33.5"]
     and figures[4..] == figures[..2]
@@ -42,7 +42,7 @@ test "following the console all shift draws level with it, and trying again star
   tab.click("Follow the advice for me")
   skip_rounds(tab, 24)
   expect tab.texts(css(".report h2")) == ["Level with the console"]
-  expect tab.texts(css(".results b")) == ["13", "15.4", "13", "15.4", "158", "12.4"]
+  expect tab.texts(css(".results b")) == ["0", "15.0", "0", "15.0", "158", "12.4"]
   tab.click("Try again")
   expect tab.texts(css(".score b")) == ["0", "12.0"]
     and not tab.is_checked("Follow the advice for me")
