@@ -4,7 +4,7 @@ import ../helpers { run_until }
 import ../scan { card_name }
 import ../scenario { Scenario }
 import ../shift { Shift }
-import ./helpers as page_helpers { open_crowded_dock }
+import ./helpers as page_helpers { open_crowded_dock, play_until }
 
 with test_tabs
 
@@ -25,6 +25,20 @@ test "the census counts the runner's card, and still adds up" {
   counts = tab.texts(css(".census span"))
   expect counts.has("1 with the runner") and tab.texts(css(".census b")) == ["25 cards issued"]
   expect counts.sum(count => count.cut(' ').0.to_int() else panic("no number")) == 25
+}
+
+test "the runner is drawn walking out with his bin, and back without it" {
+  tab = open_crowded_dock()
+  at_home = tab.attribute(css(".walker"), "transform")
+  tab.click("Send the runner for Panniers")
+  play_until(tab, "07:22")
+  expect tab.attribute(css(".walker"), "transform")?.ends_with(" 270.0) scale(1 1)") == true
+  expect tab.count(css(".token.part-panniers[data-place=runner] .bin")) == 1
+  play_until(tab, "07:26")
+  expect tab.attribute(css(".walker"), "transform")?.ends_with(" 270.0) scale(-1 1)") == true
+  expect tab.count(css(".token[data-place=runner]")) == 0
+  play_until(tab, "07:28")
+  expect tab.attribute(css(".walker"), "transform") == at_home
 }
 
 test "a dropped card vanishes, and the console learns of it only when its scan is overdue" {

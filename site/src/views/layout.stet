@@ -3,6 +3,7 @@ import math { pi }
 import ../card { Card }
 import ../floor { Floor }
 import ../product { Part }
+import ../runner { walking_time }
 import ../scan { CardId, Place }
 import ../tugger { Tugger, arrival_at, arrival_home, bins_per_cart }
 
@@ -21,6 +22,11 @@ const lap = 2.0 * (straight + bend)
 const parking = straight + bend + 440.0
 const cart_spacing = 64.0
 
+// The runner waits at the end of the dock, and his footpath runs inside the aisle.
+pub const runner_home = Point { x: 878.0, y: 334.0 }
+const footpath_y = 270.0
+const doorstep_y = 212.0
+
 // These are in the factory's seconds.
 const stop_time = 40.0
 const hop_time = 40.0
@@ -29,6 +35,9 @@ pub data Point { x: F64, y: F64 }
 
 // The heading is in degrees, clockwise from the right.
 pub data Pose { at: Point, heading: F64 }
+
+// `walked` is how far he is from home, along his path.
+pub data Stride { at: Point, walked: F64 = 0.0, is_returning: Bool = false }
 
 pub data Token { id: CardId, card: Card, at: Point }
 
@@ -79,6 +88,26 @@ pub fn vehicle_pose(tugger: Tugger, vehicle: Int, lag: F64) -> Pose {
   pose_on_aisle(tugger_distance(tugger, lag) - cart_spacing * F64(vehicle))
 }
 
+// He walks out at an even pace, and back the same way.
+pub fn runner_stride(floor: Floor, lag: F64) -> Stride {
+  run = floor.runner.last_run else return Stride { at: runner_home }
+  legs = ((F64(floor.now - run.left_at) - lag) / F64(walking_time)).clamp(0.0, 2.0)
+  to_path = runner_home.y - footpath_y
+  along = runner_home.x - station_x(Int(run.part))
+  walked = (1.0 - (legs - 1.0).abs()) * (along + runner_home.y - doorstep_y)
+  at = Point {
+    x: runner_home.x - (walked - to_path).clamp(0.0, along),
+    y: runner_home.y - min(walked, to_path) - max(0.0, walked - to_path - along),
+  }
+
+  Stride { at, walked, is_returning: 1.0 < legs < 2.0 }
+}
+
+fn runner_hands(floor: Floor, lag: F64) -> Point {
+  at = runner_stride(floor, lag).at
+  Point { x: at.x - 20.0, y: at.y - 3.0 }
+}
+
 // Every card that's still in the factory, and where to draw it.
 pub fn tokens(floor: Floor, lag: F64) -> List<Token> {
   var found = List<Token>()
@@ -86,7 +115,7 @@ pub fn tokens(floor: Floor, lag: F64) -> List<Token> {
     for group in groups(floor, place) {
       for rank, id in group {
         card = floor.deck.cards[id]
-        at = slot(floor.tugger, card.part, place, rank, group.size, lag)
+        at = slot(floor, card.part, place, rank, group.size, lag)
         found.push(Token { id, card, at: mid_hop(floor, card, at, lag) })
       }
     }
@@ -106,8 +135,8 @@ fn groups(floor: Floor, place: Place) -> List<List<CardId>> {
   }
 }
 
-fn slot(tugger: Tugger, part: Part, place: Place, rank: Int, count: Int, lag: F64) -> Point {
-  x = station_x(Int(part))
+fn slot(floor: Floor, part: Part, place: Place, rank: Int, count: Int, lag: F64) -> Point {
+  (tugger, x) = (floor.tugger, station_x(Int(part)))
   match place {
     :rack => Point { x: x - 68.0 + 27.0 * F64(rank % 5), y: 188.0 - 34.0 * F64(rank / 5) }
     :post => Point { x: x + 72.0, y: 194.0 - spread(rank, count, 14.0, 48.0) }
@@ -122,7 +151,7 @@ fn slot(tugger: Tugger, part: Part, place: Place, rank: Int, count: Int, lag: F6
       seat = 27.0 * F64(rank % bins_per_cart) - 13.5
       pose_on_aisle(tugger_distance(tugger, lag) - cart - seat).at
     }
-    :runner => Point { x: 880.0, y: 330.0 }
+    :runner => runner_hands(floor, lag)
     else => Point { x: x + 10.0 - spread(rank, count, 28.0, 84.0), y: 268.0 }
   }
 }
@@ -142,17 +171,19 @@ fn spread(rank: Int, count: Int, gap: F64, room: F64) -> F64 {
 fn mid_hop(floor: Floor, card: Card, to: Point, lag: F64) -> Point {
   progress = (F64(floor.now - card.since) - lag) / hop_time
   if lag == 0.0 or progress >= 1.0 { return to }
-  from = hop_start(floor.tugger, card, lag) else return to
+  from = hop_start(floor, card, lag) else return to
   Point { x: mix(from.x, to.x, progress), y: mix(from.y, to.y, progress) }
 }
 
-fn hop_start(tugger: Tugger, card: Card, lag: F64) -> Point? {
+fn hop_start(floor: Floor, card: Card, lag: F64) -> Point? {
+  (tugger, run) = (floor.tugger, floor.runner.last_run)
   match card.place {
-    :post => slot(tugger, card.part, :rack, 0, 1, lag)
-    :pouch => slot(tugger, card.part, :post, 0, 1, lag)
-    :store if tugger.position >= arrival_home => slot(tugger, card.part, :pouch, 0, 1, lag)
+    :post => slot(floor, card.part, :rack, 0, 1, lag)
+    :pouch => slot(floor, card.part, :post, 0, 1, lag)
+    :store if tugger.position >= arrival_home => slot(floor, card.part, :pouch, 0, 1, lag)
     :dock => Point { x: shelf_x(card.part), y: 330.0 }
-    :train => slot(tugger, card.part, :dock, 4, 1, lag)
+    :train | :runner => slot(floor, card.part, :dock, 4, 1, lag)
+    :rack if run?.part == card.part and run?.delivers_at() == card.since => runner_hands(floor, lag)
     :rack => vehicle_pose(tugger, 2, lag).at
     else => none
   }

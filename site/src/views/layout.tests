@@ -1,5 +1,5 @@
-import ../clock { minute, tick }
-import ../helpers { Move, play }
+import ../clock { at, minute, tick }
+import ../helpers { Move, crowded_dock, play }
 import ../scenario { Scenario }
 import ../shift { Shift }
 
@@ -35,6 +35,32 @@ test "the tugger never jumps, and is beside each station when it serves it" {
 
     for part in Part.all.filter(part => arrival_at(part) == tugger.position) {
       expect last.distance_to(Point { x: station_x(Int(part)) + 50.0, y: aisle_top }) < 4.0
+    }
+  }
+}
+
+test "the runner never jumps, holds his bin all the way to its station, and walks home" {
+  part = each(Part.wheels, :panniers, :crates)
+  var shift = crowded_dock(at(7, 20))
+  shift.add_card(part)
+  play(edit shift, :wait(1))
+  shift.send_runner(part)
+  var last = runner_home
+  for elapsed in tick..=9 * minute by tick {
+    shift.step()
+    floor = shift.true_floor()
+    for lag in [7.5, 5.0, 2.5, 0.0] {
+      now = runner_stride(floor, lag).at
+      expect now.distance_to(last) < 10.0
+      last = now
+    }
+
+    held = tokens(floor, 0.0).filter(token => token.card.place == :runner)
+    expect held.size == Int(elapsed < 4 * minute)
+    expect held.all(token => token.at.distance_to(last) < 25.0)
+    expect (last == runner_home) == (elapsed >= 8 * minute)
+    if elapsed == 4 * minute {
+      expect last.distance_to(Point { x: station_x(Int(part)), y: doorstep_y }) < 1.0
     }
   }
 }

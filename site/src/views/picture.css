@@ -31,6 +31,9 @@ text { text-anchor: middle }
 .beam { fill: var(--safety); opacity: 0.08 }
 .barrier { stroke: var(--bad); stroke-width: 7; stroke-dasharray: 8 3 }
 
+.walker circle { fill: var(--runner) }
+.walker path { fill: none; stroke: var(--runner); stroke-width: 3.5; stroke-linecap: round; stroke-linejoin: round }
+
 .bin { fill: #11151a; stroke: var(--part) }
 .level { fill: var(--part); opacity: 0.55 }
 .ticket { fill: var(--part); stroke: #11151a; stroke-width: 0.75 }

@@ -5,7 +5,7 @@ import ../product { Part }
 import ../scan { card_name }
 import ../tugger { Tugger }
 import ./bike { Bike }
-import ./layout { Pose, Token, station_x }
+import ./layout { Pose, Stride, Token, station_x }
 
 const belt_y = 72.0
 
@@ -25,6 +25,7 @@ pub view Picture(floor: Floor, lag: F64, shows_lost: Bool) {
       <Station part={part} is_starved={floor.line.is_short_of(part)}/>
     }
     <Train tugger={floor.tugger} lag={lag}/>
+    <Walker stride={layout.runner_stride(floor, lag)}/>
     for token in @tokens key token.id { <CardToken token={token}/> }
   </svg>
 }
@@ -61,6 +62,7 @@ view Supermarket() {
   }
   <rect class="bay" x="546" y="294" width="292" height="68" rx="6"/>
   <text class="caption" x="692" y="287">"Dock: full bins wait for the train"</text>
+  <text class="caption" x={layout.runner_home.x} y="365">"Runner"</text>
   <path class="flow-arrow" d="M326 322l7 6l-7 6M528 322l7 6l-7 6"/>
 }
 
@@ -122,6 +124,20 @@ view Train(tugger: Tugger, lag: F64) {
     <rect class="seat" x="-19" y="-10" width="20" height="20" rx="4"/>
     <path class="tire" d="M10 -8Q15 0 10 8"/>
     if tugger.is_held { <path class="barrier" d="M40 -20V20"/> }
+  </g>
+}
+
+// The runner, who's drawn facing left and is turned round to come back.
+view Walker(stride: Stride) {
+  swing = 5.0 * (stride.walked / 7.0).sin()
+  facing = if stride.is_returning { -1 } else { 1 }
+
+  <g
+    class="walker"
+    transform="translate({stride.at.x.to_fixed(1)} {stride.at.y.to_fixed(1)}) scale({facing} 1)"
+  >
+    <circle cy="-13" r="4.5"/>
+    <path d="M0 -7V4L{(swing - 3.0).to_fixed(1)} 15M0 4L{(3.0 - swing).to_fixed(1)} 15M0 -5L-8 0"/>
   </g>
 }
 
