@@ -43,6 +43,10 @@ test "the keys do what the help says, and opening it pauses the shift" {
   expect tab.is_visible("Pause")
   tab.click("How it works")
   expect tab.has_text(css(".help"), "goes unseen for over 22 min")
+  expect tab.has_text(
+    css(".help"),
+    "he can go again 8 min after he set off. He has 6 runs a shift.",
+  )
   tab.click("Close")
   expect tab.is_visible("Resume") and tab.count(css(".help")) == 0
 }

@@ -2,6 +2,8 @@ import widgets/dialog
 import widgets/shortcuts
 import ../clock { minutes_text }
 import ../need { longest_planned_trip, timetabled_trip }
+import ../rescue { urgent_within }
+import ../runner { runs_per_shift, walking_time }
 import ../tugger { round }
 import ../trip { allowance }
 
@@ -33,6 +35,18 @@ pub view Help<T: Copy + Equal + Owned>(commands: [shortcuts.Command<T>], on.clos
     <p>
       "Add, retire or replace cards, lengthen the train, and change the mix. A retired card is "
       "struck through, and leaves once its bin is empty."
+    </p>
+    <h3>"The runner"</h3>
+    <p>
+      "A tile's button sends him with that part's bin that has been on the dock longest. It's on the "
+      "rack in {minutes_text(walking_time)}, even if the aisle is blocked, and he can go again "
+      "{minutes_text(2 * walking_time)} after he set off. He has {runs_per_shift} runs a shift. He "
+      "collects no cards, and a trip that he finishes isn't an ordinary one."
+    </p>
+    <p>
+      "When the line is stopped, or will stop within {minutes_text(urgent_within)}, the console tries "
+      "a run in its forecast for each part that the stop is for. It advises the one that saves the "
+      "most time, and none if a run would only put the stop off."
     </p>
     <shortcuts.Sheet commands={commands}/>
     <footer><button class="primary" on.click={on.close()}>"Close"</button></footer>

@@ -1,6 +1,7 @@
 // How the shift went, once it's over.
 import widgets/dialog
 import ../rivals { Outcome, judge, outcome_of }
+import ../runner { Runner, runs_per_shift }
 import ../session
 import ./charts { Tradeoff }
 
@@ -12,8 +13,12 @@ pub view Report(on.close) {
   <dialog.Dialog class="report" aria-label="Shift report" on.close={on.close()}>
     <hgroup tabindex="-1" autofocus><h2>{verdict.title}</h2><p>{verdict.detail}</p></hgroup>
     <dl class="results">
-      <Result name="You" outcome={yours}/>
-      <Result name="Following the console" outcome={console}/>
+      <Result name="You" outcome={yours} runner={session.shift.runner()}/>
+      <Result
+        name="Following the console"
+        outcome={console}
+        runner={session.rivals.console.runner()}
+      />
       <Result name="Doing nothing" outcome={session.rivals.untouched()}/>
     </dl>
     <div><Tradeoff/></div>
@@ -27,10 +32,13 @@ pub view Report(on.close) {
   </dialog.Dialog>
 }
 
-view Result(name: Str, outcome: Outcome) {
+view Result(name: Str, outcome: Outcome, runner: Runner? = none) {
   <div>
     <dt>{name}</dt>
     <dd><b>{outcome.stopped_minutes}</b>" min stopped"</dd>
     <dd><b>{outcome.average_bins.to_fixed(1)}</b>" bins"</dd>
+    if runner?.runs_used is some(runs) {
+      <dd class="muted">"{runs} of {runs_per_shift} runs used"</dd>
+    }
   </div>
 }

@@ -21,6 +21,7 @@ test "the clock stops at two, and a shift left alone is reported as doing nothin
   expect figures[..2] == ["0", "33.5"]
     and figures[4..] == figures[..2]
     and figures[2..4] != figures[..2]
+  expect tab.texts(css(".results .muted")) == ["0 of 6 runs used", "2 of 6 runs used"]
 
   tab.click("Look around")
   for control in ["Resume", "Skip 20 min", "Add a Wheels card", "Remove a cart", "Make trouble"] {
@@ -43,6 +44,7 @@ test "following the console all shift draws level with it, and trying again star
   skip_rounds(tab, 24)
   expect tab.texts(css(".report h2")) == ["Level with the console"]
   expect tab.texts(css(".results b")) == ["0", "15.0", "0", "15.0", "158", "12.4"]
+  expect tab.texts(css(".results .muted")) == ["2 of 6 runs used", "2 of 6 runs used"]
   tab.click("Try again")
   expect tab.texts(css(".score b")) == ["0", "12.0"]
     and not tab.is_checked("Follow the advice for me")
