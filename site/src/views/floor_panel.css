@@ -1,4 +1,5 @@
 .floor { overflow: hidden }
+.scroller { overflow-x: auto }
 footer { display: flex; flex-wrap: wrap; align-items: center; gap: 6px 14px; padding: 5px 8px 5px 12px; border-top: 1px solid #252c35; font-size: 0.86rem }
 label { font-size: inherit; white-space: nowrap }
 
@@ -8,4 +9,9 @@ label { font-size: inherit; white-space: nowrap }
 
 @media (max-width: 700px) {
   .census { min-height: 3.9em }
+}
+
+/* On a phone, whichever way up, the floor keeps a size at which the cards' names are 11px high. */
+@media (max-width: 700px), (max-width: 1000px) and (max-height: 500px) {
+  .scroller > div { min-width: 1230px }
 }

@@ -13,7 +13,7 @@ pub view FloorPanel() {
   var shows_lost = false
 
   <section class="panel floor" aria-label="Floor">
-    <TrueFloor shows_lost={@shows_lost}/>
+    <div class="scroller"><div><TrueFloor shows_lost={@shows_lost}/></div></div>
     <footer>
       <Census/>
       <label data-tip={reveal_tip}>

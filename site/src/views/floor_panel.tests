@@ -74,7 +74,7 @@ test "a blocked aisle makes cards overdue that aren't lost, and the console says
 
 // All the words and figures on the page, apart from those in the picture of the floor.
 fn beside_the_picture(tab: BrowserTab) -> List<Text> {
-  tab.texts(css("main > :not(.desk), .desk > :not(.floor), .floor > :not(.picture)"))
+  tab.texts(css("main > :not(.desk), .desk > :not(.floor), .floor > :not(.scroller)"))
 }
 
 // Plays ten minutes with the aisle blocked, so that no loose card is due to be scanned.
@@ -133,4 +133,25 @@ test "the picture draws each card once and in its place, with a bin just if it h
     bins = tab.count(css(".token[data-place={place.name}] .bin"))
     expect bins == (if place is :dock | :train | :runner | :rack { names.size } else { 0 })
   }
+}
+
+test "on a phone the cards' names are readable, and the floor scrolls but the page doesn't" {
+  tab = open_tab("/")
+  (width, height) = each((320, 640), (390, 800), (844, 390))
+  tab.resize(width, height)
+
+  // A name is 9 units high, on a ticket of 12.
+  expect tab.bounding_boxes(css(".token .ticket")).all(box => box.height * 9.0 / 12.0 >= 11.0)
+  expect tab.overflows_horizontally(css(".scroller"))
+  expect not tab.overflows_horizontally(css("html"))
+
+  tab.scroll_by(css(".scroller"), 2000.0, 0.0)
+  last_station = tab.bounding_box(css(".station.part-crates"))
+  expect 0.0 < last_station.x and last_station.x + last_station.width < F64(width)
+}
+
+test "on a wider screen the whole floor shows at once" {
+  tab = open_tab("/")
+  tab.resize(each(800, 1280), 800)
+  expect not tab.overflows_horizontally(css(".scroller"))
 }
