@@ -31,11 +31,6 @@ pub view Help<T: Copy + Equal + Owned>(commands: [shortcuts.Command<T>], on.clos
       "goes wrong. It takes every overdue card to be lost, and a blocked aisle to clear at once. The "
       "whole line stops when any station starves."
     </p>
-    <h3>"What you can do"</h3>
-    <p>
-      "Add, retire or replace cards, lengthen the train, and change the mix. A retired card is "
-      "struck through, and leaves once its bin is empty."
-    </p>
     <h3>"The runner"</h3>
     <p>
       "A tile's button sends him with that part's bin that has been on the dock longest. It's on the "
@@ -47,6 +42,11 @@ pub view Help<T: Copy + Equal + Owned>(commands: [shortcuts.Command<T>], on.clos
       "When the line is stopped, or will stop within {minutes_text(urgent_within)}, the console tries "
       "a run in its forecast for each part that the stop is for. It advises the one that saves the "
       "most time, and none if a run would only put the stop off."
+    </p>
+    <h3>"What you can do"</h3>
+    <p>
+      "Add, retire or replace cards, lengthen the train, send the runner, and change the mix. A "
+      "retired card is struck through, and leaves once its bin is empty."
     </p>
     <shortcuts.Sheet commands={commands}/>
     <footer><button class="primary" on.click={on.close()}>"Close"</button></footer>
