@@ -23,6 +23,12 @@ pub type Card {
   // It leaves only if someone retired it, and never with parts in its bin.
   claim if @place == :retired { @is_retiring and @units == 0 }
   claim every method { @follows(old self) }
+  // It comes to the runner only from the dock, and leaves him only for its rack, with all its
+  // parts.
+  claim every method {
+    (if @place == :runner { old @place is :dock | :runner })
+      and (if old @place == :runner { @place is :runner | :rack and @units == old @units })
+  }
 
 // Whether this could be the same card, later on. Its counts never go back, and a mark for
 // retirement is never taken off and ends its refills. Once it has left, it stays exactly as it

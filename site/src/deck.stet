@@ -119,6 +119,8 @@ pub fn Deck.move_all(edit self, ids: [CardId], now: Int) {
 pub fn Deck.give_to_runner(edit self, id: CardId, now: Int) {
   claim every other in 0..@cards.size { other == id or @cards[other] == old @cards[other] }
   claim @cards[id].is_carried((old @cards)[id], :runner, now)
+  claim @scans == old @scans + [Scan { card: id, part: @cards[id].part, place: :runner, time: now }]
+  claim every part: Part { @units_at_station(part) == (old self).units_at_station(part) }
 
   @cards[id].give_to_runner(now)
   @scans.push(scan_of(@cards, id))

@@ -1,7 +1,7 @@
 // The factory floor as it really is: the cards, the line, the tugger, the runner and the
 // supermarket.
 import ./changes { fills_for_cards, same_cards, same_losses, scans_moves }
-import ./clock { tick }
+import ./clock { minute, tick }
 import ./deck { Deck }
 import ./line { Line }
 import ./plan { Plan }
@@ -41,7 +41,7 @@ pub fn Floor.new(now: Int, plan: Plan, cards: [Part], carts: Carts) -> Floor {
 }
 
 pub fn Floor.send_runner(edit self, card: CardId) {
-  @runner.set_off(@deck.cards[card].part, @now)
+  @runner = @runner.sent(@deck.cards[card].part, @now)
   @deck.give_to_runner(card, @now)
 }
 
@@ -54,6 +54,15 @@ pub fn Floor.step(edit self) {
   claim if (old @tugger).has_sound_load(old @deck) { @tugger.has_sound_load(@deck) }
   claim if (old @runner).has_sound_load(old @deck, old @now) { @runner.has_sound_load(@deck, @now) }
   claim @runner == old @runner
+
+  // He's given no bin as time passes, and keeps the one that he has for exactly four minutes.
+  claim if (old @runner).has_sound_load(old @deck, old @now) {
+    every id, was in old @deck.cards {
+      (@deck.cards[id].place == :runner)
+        == (was.place == :runner and @now != was.since + 4 * minute)
+    }
+  }
+
   claim @now == old @now + tick
   claim if (old @deck).is_as_of(old @now) { @deck.is_as_of(@now) }
 

@@ -58,6 +58,12 @@ pub fn Ledger.record(edit self, scan: Scan) {
   }
 }
 
+pub fn Ledger.with_scan(self, scan: Scan) -> Ledger {
+  var ledger = copy self
+  ledger.record(scan)
+  ledger
+}
+
 pub fn Ledger.note_retiring(edit self, card: CardId) { @entries[card].is_retiring = true }
 
 // The cards that may be lost.

@@ -1,5 +1,5 @@
 // The assembly line. It moves as one, so a station that's short of parts stops all five.
-import ./changes { carries_no_more, same_cards, scans_moves }
+import ./changes { carries_no_more, same_cards, same_run, scans_moves }
 import ./clock { tick }
 import ./deck { Deck }
 import ./plan { Mix, beat }
@@ -41,7 +41,7 @@ fn Line.parts_for_beat(self) -> List<Part> {
 pub fn Line.work(edit self, edit deck: Deck, mix: Mix, now: Int) {
   claim same_cards(deck, old deck) and scans_moves(deck, old deck)
   claim if (old deck).is_as_of(now) { deck.is_as_of(now) }
-  claim carries_no_more(deck, old deck)
+  claim carries_no_more(deck, old deck) and same_run(deck, old deck)
 
   // It touches only the bins at its stations, and takes just what its bikes call for.
   claim every id, was in old deck.cards {

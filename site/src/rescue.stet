@@ -40,14 +40,13 @@ pub spec fn is_helpful_run(advice: Advice, ledger: Ledger, readings: Readings) -
   :send_runner(part, card, saved) = advice else return false
   dispatch_for(part, ledger, readings.runner, readings.now) == :ready(card)
     and saved > 0
+    and predict_run(part, card, ledger, readings) returns _
     and predict_run(part, card, ledger, readings).stopped_seconds + saved
       == predict(ledger, readings).stopped_seconds
 }
 
 // The forecast that there would be if he set off now with this card's bin.
-fn predict_run(part: Part, card: CardId, ledger: Ledger, readings: Readings) -> Forecast {
-  var scanned = copy ledger, runner = readings.runner
-  scanned.record(Scan { card, part, place: :runner, time: readings.now })
-  runner.set_off(part, readings.now)
-  predict(scanned, Readings { ..readings, runner })
+pub fn predict_run(part: Part, card: CardId, ledger: Ledger, readings: Readings) -> Forecast {
+  scanned = ledger.with_scan(Scan { card, part, place: :runner, time: readings.now })
+  predict(scanned, Readings { ..readings, runner: readings.runner.sent(part, readings.now) })
 }

@@ -40,11 +40,10 @@ pub spec fn Runner.has_sound_load(self, deck: Deck, now: Int) -> Bool {
   }
 }
 
-pub fn Runner.set_off(edit self, part: Part, now: Int) {
+pub fn Runner.sent(self, part: Part, now: Int) -> Runner {
   require @runs_left() > 0 and @out_until(now) is none
 
-  @runs_used += 1
-  @last_run = Run { part, left_at: now }
+  Runner { runs_used: @runs_used + 1, last_run: Run { part, left_at: now } }
 }
 
 // Puts his bin on its rack, if this is when he gets there.
@@ -53,6 +52,7 @@ pub fn Runner.walk(self, edit deck: Deck, now: Int) {
   claim if (old deck).is_as_of(now) { deck.is_as_of(now) }
   claim same_parts(deck, old deck) and same_losses(deck, old deck)
   claim carries_no_more(deck, old deck)
+  claim if @has_sound_load(old deck, now - tick) { @has_sound_load(deck, now) }
 
   // He touches no other card.
   spec is_there = @last_run is some(run) and now == run.left_at + 4 * minute

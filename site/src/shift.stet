@@ -10,7 +10,7 @@ import ./clock { minute, shift_end, shift_start, tick }
 import ./deck { Deck, with_mark }
 import ./dispatch { Dispatch, dispatch_for }
 import ./floor { Floor }
-import ./forecast { Forecast, predict, readings_from }
+import ./forecast { Forecast, Readings, predict, readings_from }
 import ./hold_ups { HoldUps }
 import ./journal { Journal }
 import ./ledger { Ledger }
@@ -18,8 +18,8 @@ import ./line { Line }
 import ./need { Need, need_for }
 import ./plan { Mix, Plan, hour_index }
 import ./product { Part }
-import ./rescue { advise_run }
-import ./runner { Runner }
+import ./rescue { advise_run, is_helpful_run, predict_run }
+import ./runner { Run, Runner }
 import ./scan { CardId, Scan, latest_scan }
 import ./scenario { Event, Mishap, Setup }
 import ./tally { Tally }
@@ -234,9 +234,12 @@ spec fn watch(shift: Shift, later: Floor) -> (Ledger, Journal) {
 
 fn hear(scans: [Scan], edit ledger: Ledger, edit journal: Journal) {
   claim has_heard(ledger, old ledger, scans)
+  claim if scans.size == 1 { identical(ledger, (old ledger).with_scan(scans[0])) }
 
   for done, scan in scans {
     invariant has_heard(ledger, old ledger, scans[..done])
+    invariant if done == 0 { identical(ledger, old ledger) }
+    invariant if done == 1 { identical(ledger, (old ledger).with_scan(scans[0])) }
 
     journal.see_scan(scan, ledger.entries.get(scan.card))
     ledger.record(scan)
@@ -433,4 +436,63 @@ pub proof fn suspects_match_the_floor(shift: Shift, id: CardId) {
   spec is_suspected = shift.ledger.suspects(shift.floor.now).has(shift.ledger.entries[id])
   claim if card.place == :lost and is_late and not card.is_retiring { is_suspected }
   claim if is_suspected { card.units == 0 and (card.place == :lost or is_late) }
+}
+
+// A run is advised only if it can be sent now. Following that advice sends the card that it names,
+// and the forecast then has less stopped time, by as much as was promised.
+pub proof fn advised_runs_help(shift: Shift, part: Part, card: CardId, saved: Int, sent: Shift) {
+  require shift.advice().has(:send_runner(part, card, saved))
+  require shift.after_sending(part) is some(it) and identical(it, sent)
+
+  claim shift.dispatch_for(part) == :ready(card) and saved > 0
+  claim if sent.forecast() returns after and shift.forecast() returns before {
+    after.stopped_seconds + saved == before.stopped_seconds
+  }
+
+  prove shift.dispatch_for(part) == :ready(card)
+  prove identical(sent.ledger, shift.ledger.with_scan(Scan {
+    card,
+    part,
+    place: :runner,
+    time: shift.now(),
+  }))
+
+  prove identical(sent.floor, Floor {
+    ..shift.floor,
+    deck: sent.floor.deck,
+    runner: sent.floor.runner,
+  })
+
+  prove sent.floor.runner.runs_used == shift.floor.runner.runs_used + 1
+  prove sent.floor.runner.last_run == some(Run { part, left_at: shift.now() })
+  prove every it: Part {
+    sent.floor.deck.units_at_station(it) == shift.floor.deck.units_at_station(it)
+  }
+
+  prove if readings_from(sent.floor) returns after and readings_from(shift.floor) returns before {
+    identical(after, Readings { ..before, runner: sent.floor.runner })
+  }
+
+  prove identical(sent.floor.runner, shift.floor.runner.sent(part, shift.now()))
+  prove if readings_from(shift.floor) returns before {
+    is_helpful_run(:send_runner(part, card, saved), shift.ledger, before)
+  }
+
+  prove if readings_from(shift.floor) returns before
+      and sent.forecast() returns after
+      and predict_run(part, card, shift.ledger, before) returns tried {
+    tried.stopped_seconds == after.stopped_seconds
+  }
+
+  prove if readings_from(shift.floor) returns before
+      and shift.forecast() returns was
+      and predict_run(part, card, shift.ledger, before) returns tried {
+    tried.stopped_seconds + saved == was.stopped_seconds
+  }
+}
+
+fn Shift.after_sending(self, part: Part) -> Shift? {
+  var shift = copy self
+  shift.send_runner(part)
+  shift
 }

@@ -120,7 +120,7 @@ fn why_resize(part: Part, shift: Shift) -> Text {
 pub proof fn drops_are_unseen(dropped: Shift, kept: Shift, part: Part) {
   require dropped.looks_like(kept)
 
-  claim notices(dropped) == notices(kept)
+  claim if notices(dropped) returns said and notices(kept) returns also_said { said == also_said }
   claim dropped.need_for(part) == kept.need_for(part)
   claim if dropped.forecast() returns forecast and kept.forecast() returns other {
     forecast == other
