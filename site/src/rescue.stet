@@ -36,7 +36,7 @@ pub fn advise_run(ledger: Ledger, readings: Readings) -> Advice? {
 }
 
 // Whether it's a run that can be sent now, and takes the time that it says off the forecast.
-pub spec fn is_helpful_run(advice: Advice, ledger: Ledger, readings: Readings) -> Bool {
+spec fn is_helpful_run(advice: Advice, ledger: Ledger, readings: Readings) -> Bool {
   :send_runner(part, card, saved) = advice else return false
   dispatch_for(part, ledger, readings.runner, readings.now) == :ready(card)
     and saved > 0
@@ -46,7 +46,7 @@ pub spec fn is_helpful_run(advice: Advice, ledger: Ledger, readings: Readings) -
 }
 
 // The forecast that there would be if he set off now with this card's bin.
-pub fn predict_run(part: Part, card: CardId, ledger: Ledger, readings: Readings) -> Forecast {
+fn predict_run(part: Part, card: CardId, ledger: Ledger, readings: Readings) -> Forecast {
   scanned = ledger.with_scan(Scan { card, part, place: :runner, time: readings.now })
   predict(scanned, Readings { ..readings, runner: readings.runner.sent(part, readings.now) })
 }

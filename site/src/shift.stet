@@ -18,7 +18,7 @@ import ./line { Line }
 import ./need { Need, need_for }
 import ./plan { Mix, Plan, hour_index }
 import ./product { Part }
-import ./rescue { advise_run, is_helpful_run, predict_run }
+import ./rescue { advise_run }
 import ./runner { Run, Runner }
 import ./scan { CardId, Scan, latest_scan }
 import ./scenario { Event, Mishap, Setup }
@@ -239,7 +239,6 @@ fn hear(scans: [Scan], edit ledger: Ledger, edit journal: Journal) {
   for done, scan in scans {
     invariant has_heard(ledger, old ledger, scans[..done])
     invariant if done == 0 { identical(ledger, old ledger) }
-    invariant if done == 1 { identical(ledger, (old ledger).with_scan(scans[0])) }
 
     journal.see_scan(scan, ledger.entries.get(scan.card))
     ledger.record(scan)
@@ -449,6 +448,7 @@ pub proof fn advised_runs_help(shift: Shift, part: Part, card: CardId, saved: In
     after.stopped_seconds + saved == before.stopped_seconds
   }
 
+  // Sending him changes the ledger and the readings just as the console supposed when it tried it.
   prove shift.dispatch_for(part) == :ready(card)
   prove identical(sent.ledger, shift.ledger.with_scan(Scan {
     card,
@@ -457,13 +457,6 @@ pub proof fn advised_runs_help(shift: Shift, part: Part, card: CardId, saved: In
     time: shift.now(),
   }))
 
-  prove identical(sent.floor, Floor {
-    ..shift.floor,
-    deck: sent.floor.deck,
-    runner: sent.floor.runner,
-  })
-
-  prove sent.floor.runner.runs_used == shift.floor.runner.runs_used + 1
   prove sent.floor.runner.last_run == some(Run { part, left_at: shift.now() })
   prove every it: Part {
     sent.floor.deck.units_at_station(it) == shift.floor.deck.units_at_station(it)
@@ -472,25 +465,9 @@ pub proof fn advised_runs_help(shift: Shift, part: Part, card: CardId, saved: In
   prove if readings_from(sent.floor) returns after and readings_from(shift.floor) returns before {
     identical(after, Readings { ..before, runner: sent.floor.runner })
   }
-
-  prove identical(sent.floor.runner, shift.floor.runner.sent(part, shift.now()))
-  prove if readings_from(shift.floor) returns before {
-    is_helpful_run(:send_runner(part, card, saved), shift.ledger, before)
-  }
-
-  prove if readings_from(shift.floor) returns before
-      and sent.forecast() returns after
-      and predict_run(part, card, shift.ledger, before) returns tried {
-    tried.stopped_seconds == after.stopped_seconds
-  }
-
-  prove if readings_from(shift.floor) returns before
-      and shift.forecast() returns was
-      and predict_run(part, card, shift.ledger, before) returns tried {
-    tried.stopped_seconds + saved == was.stopped_seconds
-  }
 }
 
+// Only the proof above calls this. To a proof, it's none if the order doesn't return.
 fn Shift.after_sending(self, part: Part) -> Shift? {
   var shift = copy self
   shift.send_runner(part)
