@@ -32,10 +32,11 @@ been tried only in Chromium.
 Choose one of five shifts and press **Start**. Eight hours take four minutes at normal speed.
 
 - **The floor** shows every card. You can make trouble there, and reveal the cards that are lost.
+  On a phone it scrolls sideways, so that their names can be read.
 - **A part's tile** has the cards that it has and needs, the sum behind that, its measured round
-  trip and its expected stock. The buttons add a card or retire one.
+  trip and its expected stock. The buttons add a card, retire one or send the runner.
 - **The console** says which station will starve and when, and advises you to add, retire, replace
-  or write off cards, or to hitch a cart. It can follow its own advice.
+  or write off cards, to hitch a cart or to send the runner. It can follow its own advice.
 - **The plan** along the top sets each hour's mix of bikes, which you can change.
 - **The charts** set your stopped minutes against your stock. Seven other runs of the same shift go
   on beside yours, and meet the same trouble. The report at 14:00 says whether you beat the console.
@@ -69,26 +70,27 @@ which shifts are under way.
 **No bin is filled without a card.** A bin's parts are a field of its card, so there's no other
 kind of bin. It's proved that:
 
-- A card holds at most one bin, and moving it on skips no place on the loop. Every part picked for
-  it is still in its bin or was taken out at its station.
+- A card holds at most one bin, and skips no place on the loop but the train, when the runner takes
+  it. Every part picked for it is still in its bin or was taken out at its station.
 - In a tick, a card gets at most one bin, and only if it was waiting at the supermarket and isn't
-  retiring. The tugger, the line, orders and mishaps fill none.
+  retiring. The tugger, the runner, the line, orders and mishaps fill none.
 - Only the line takes parts out, and in each beat it takes just what its bikes call for.
 
 **Every issued card is in exactly one place.** A card has one `place`, and lost and retired are
 places too. It's proved that:
 
 - Nothing that's done to a shift removes a card, changes its part or winds back its counts.
-- An order moves no card, and a card is dropped or found only by a mishap.
+- No order but sending the runner moves a card, and a card is dropped or found only by a mishap.
 - Only an order issues a card or marks one for retirement. Adding issues one card of its part if
   there's room, and retiring marks one that's circulating, unless it's the last. Replacing or
   writing off marks just the card that's named, and replacing issues one of the same part.
 - The passing of time gives no order, unless **Follow the advice for me** is on. Then it issues
-  cards only for the parts that are advised, and no more in all than are advised, and marks only
-  advised cards or parts.
+  cards only for the parts that are advised, and no more in all than are advised, marks only
+  advised cards or parts, and sends the runner only if a run is advised.
 
 The compiler checks that, once a shift has begun, only a part's tile, the advice's buttons and the
-shift's own tick can issue or mark a card. That each button gives the right order is only tested.
+shift's own tick can issue or mark a card, or send the runner. That each button gives the right
+order is only tested.
 
 **A retired card leaves only after its bin is emptied.** It's proved that:
 
@@ -115,6 +117,23 @@ stop short of the log's words and what an order writes there. Those are tested, 
 of the log, and by playing the same shift with and without a drop and comparing all that the console
 says.
 
+**The runner never has more than one bin. It came from the dock with its card, and reaches its own
+station as full as it left.** It's proved that:
+
+- At most one card is with him. It came from the dock on a full bin, stays for exactly 4 minutes, and
+  leaves him only for its rack, with all its parts. He moves no other card.
+- He goes just when the shift isn't over, a run is left, 8 minutes have passed since he last set off
+  and the part has a bin on the dock. That uses a run, and takes the part's bin that has been there
+  longest. Otherwise the order changes nothing.
+- His card is never dropped or suspected, and no trip that has his scan is among those that a tile's
+  round trip and a part's need go by.
+
+**The console advises a run only if it can be sent now, and the forecast has less stopped time with
+it.** It's proved that an advised run can be sent, takes the card that's named, and leaves the
+forecast with fewer stopped seconds, by just as many as the advice counted. That a run is advised
+when it should be, and that it's the best one, is only tested, against really sending him for each
+part in turn. So are the reason under a button that's off, and the line's using his bin at once.
+
 **Nothing overflows or runs out of cards.** It's proved that the bins aboard fit on the carts, that
 the train never passes the station of one, and that each part starts with one to ten cards, never
 has more bins than its rack's ten, and never has all of its cards marked for retirement.
@@ -128,8 +147,8 @@ the advice, is only tested.
 These are also only tested:
 
 - The forecast is exactly what then happens, if the aisle is clear, no order is given, nothing more
-  goes wrong and the overdue cards are just those that are lost. It doesn't show a loss until the
-  scan is overdue.
+  goes wrong and the overdue cards are just those that are lost. That includes its stopped minutes,
+  and a run that's under way. It doesn't show a loss until the scan is overdue.
 - A suspect that isn't really lost is always said to be perhaps only late.
 - Following its own advice, the console issues no card beyond a part's need.
 - The tugger collects and delivers at all. Its claims say only what it never does.
@@ -154,7 +173,8 @@ place that allows it, and that indexes and sums are in range.
 - A rack has room for ten bins. No run starts with more cards of a part than that, so a rival with
   four extra for each part may have only three extra for one. A retiring card's bin takes up room
   until it's empty, so a part can be short with no room for another card.
-- The forecast reads the plan, the line, the tugger and the parts at each station, besides scans.
+- The forecast reads the plan, the line, the tugger, the runner and the parts at each station,
+  besides scans.
 - The console plans for the slowest of a part's last four ordinary trips, kept between 40 and 60
   minutes. Its advice is good but can be beaten, since it ignores the room that new bins take on
   the train.
@@ -165,12 +185,15 @@ All of it is in site/src. Only session.stet, app.stet and views/ have vars or vi
 
 | | |
 |-|-|
-| The floor | `card`, `deck`, `line`, `tugger`, `floor`, with `product`, `plan` and `clock` |
-| The console | `scan`, `trip`, `ledger`, `need`, `advice`, `forecast`, `wording`, `journal` |
+| The floor | `card`, `deck`, `line`, `tugger`, `runner`, `floor`, with `product`, `plan` and `clock` |
+| The console | `scan`, `trip`, `ledger`, `need`, `advice`, `forecast`, `dispatch`, `rescue`, `wording`, `journal` |
 | A shift | `scenario`, `shift`, `hold_ups`, `tally`, `rivals` |
 | Only for claims | `changes`, which names the ways in which a deck may change |
 | The page | `session`, `app`, `views/` |
 
 The page uses Stet's look, icons, data table, dialogs, menus, tooltips and shortcuts. It leaves out
 toasts, since the advice and the log have to stay put while the clock runs, and tabs, since the
-charts and the table all fit on one page. Stet has no part for charts here, so those are plain SVG.
+charts and the table all fit on one page. It leaves out extra/zoomable too, whose frame keeps the
+shape of the whole picture unless it's given a height, and has to be zoomed and dragged both ways.
+On a phone the floor only needs to be wider, and to scroll as the plan above it does. Stet has no
+part for charts here, so those are plain SVG.
