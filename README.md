@@ -13,15 +13,21 @@ been tried only in Chromium.
 
 ## Questions for the owner
 
-- **Should the forecast stop at 14:00?** It always looks 90 minutes ahead, as it did before the
-  runner. So late in a shift, the minutes that it expects to lose, and those that a run would save,
-  can include some after 14:00, which the score never counts.
+- **Should the runner pick from the shelves when no card is waiting?** He doesn't, since no bin is
+  filled without a card. So an empty dock still stops him unless one of the part's cards is at the
+  supermarket. She can add a card and send him at once, if the rack has room.
+- **Should his button give away a card that was dropped at the supermarket?** It doesn't, since the
+  console learns of a loss only from an overdue scan. Until then the button still offers that card.
+  He takes the part's next one instead, and if there's none the press does nothing.
 
 ## Limits
 
 - Nothing is saved, so a reload or a closed tab loses the shift without a warning.
 - The console doesn't know when a blocked aisle will clear. The forecast supposes that it clears
   now, and says so.
+- The forecast looks 90 minutes ahead even past 14:00, since the next shift inherits the floor. So
+  late in a shift, the minutes that it expects to lose, and those that a run would save, can include
+  some that the score never counts. A bin that the runner still has at 14:00 is inherited too.
 - The advice and the forecast treat a card that may only be late as lost, so it can be replaced
   while it's just waiting for the tugger.
 - The "+4" rival has only three extra cards for batteries when a surprise opens on the Fleet mix,
@@ -50,9 +56,14 @@ which shifts are under way.
 - A tile's button sends him with that part's bin that has been on the dock longest, even if its card
   is retiring. It's on its rack exactly 4 minutes later, and the line can use it at that moment. He
   can be sent again exactly 8 minutes after he set off.
+- If the part has no bin on the dock, he picks one from the shelves, for its card that has waited
+  longest at the supermarket. A tie goes to the lower number, and a retiring card gets no bin. He
+  goes ahead of the picker, who loses no turn. The button and the log say that it's from the shelves,
+  and the rest is a run like any other.
 - He collects no cards, and a blocked aisle doesn't delay him.
 - He has six runs a shift. The order changes nothing if the shift is over, no run is left, he's out,
-  or the part has no bin on the dock. The button gives the first of those reasons that applies.
+  or the part has neither a bin on the dock nor a card to fill. The button gives the first of those
+  reasons that applies, going by the scans.
 - His bin is stock on the floor, and takes up its room on the rack. Its card can't be dropped or be
   overdue. A round trip that he finished is in the table of cards, but isn't an ordinary trip, so it
   counts towards neither a tile's round trip nor a part's need.
@@ -63,6 +74,8 @@ which shifts are under way.
   tie goes to the earlier station. That advice comes first.
 - **Follow the advice for me** and the console's rival act on each whole minute, and send him before
   their other orders. The hands-off rivals never send him.
+- Only she has him pick from the shelves. A run is advised, and advice is followed, only for a bin on
+  the dock.
 - The report gives the runs used, but its verdict goes by stops and stock alone.
 
 ## The rules that it keeps
