@@ -23,10 +23,10 @@ pub type Card {
   // It leaves only if someone retired it, and never with parts in its bin.
   claim if @place == :retired { @is_retiring and @units == 0 }
   claim every method { @follows(old self) }
-  // It comes to the runner only from the dock, and leaves him only for its rack, with all its
-  // parts.
+  // It comes to the runner only from the dock or the supermarket, and leaves him only for its rack,
+  // with all its parts.
   claim every method {
-    (if @place == :runner { old @place is :dock | :runner })
+    (if @place == :runner { old @place is :store | :dock | :runner })
       and (if old @place == :runner { @place is :runner | :rack and @units == old @units })
   }
 
@@ -65,6 +65,9 @@ pub fn Card.new(part: Part, now: Int) -> Card { Card { part, place: :store, sinc
 
 // Whether the tugger or the picker can move it on. One at a station moves when its bin runs out.
 pub fn Card.can_move(self) -> Bool { @place is :post | :pouch | :store | :dock | :train }
+
+// Whether it's waiting at the supermarket for a bin. A retiring card gets none.
+pub fn Card.is_to_fill(self) -> Bool { @place == :store and not @is_retiring }
 
 // Moves it to the next place on the loop. A retiring card that has no bin is taken out instead.
 pub fn Card.move_on(edit self, now: Int) {
@@ -115,6 +118,27 @@ pub fn Card.give_to_runner(edit self, now: Int) {
 
   @place = :runner
   @since = now
+}
+
+// Whether it was waiting for a bin, and the runner has just picked it one full one.
+pub spec fn Card.is_picked(self, was: Card, now: Int) -> Bool {
+  was.place == :store and not was.is_retiring and identical(self, Card {
+    ..was,
+    place: :runner,
+    since: now,
+    units: was.part.bin_size,
+    bins_filled: was.bins_filled + 1,
+  })
+}
+
+pub fn Card.pick_for_runner(edit self, now: Int) {
+  require @is_to_fill()
+  claim @is_picked(old self, now)
+
+  @place = :runner
+  @since = now
+  @units = @part.bin_size
+  @bins_filled += 1
 }
 
 pub fn Card.take_from_runner(edit self, now: Int) {

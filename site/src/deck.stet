@@ -24,7 +24,9 @@ pub type Deck {
   }
   claim every method except [move_on, move_all] { carries_no_more(self, old self) }
   claim every method except [lose, sweep] { same_losses(self, old self) }
-  claim every method except [give_to_runner, take_from_runner] { same_run(self, old self) }
+  claim every method except [give_to_runner, pick_for_runner, take_from_runner] {
+    same_run(self, old self)
+  }
 
 pub fn Deck.new(take cards: List<Card> = []) -> Deck { Deck { cards } }
 
@@ -67,6 +69,11 @@ pub fn Deck.queue(self, place: Place) -> List<CardId> {
 
 pub fn Deck.queue_of(self, part: Part, place: Place) -> List<CardId> {
   @queue(place).filter(id => @cards[id].part == part)
+}
+
+// The part's card that has waited longest for a bin. A tie goes to the lower number.
+pub fn Deck.next_to_fill(self, part: Part) -> CardId? {
+  @queue_of(part, :store).first_where(id => @cards[id].is_to_fill())
 }
 
 pub fn Deck.units_at_station(self, part: Part) -> Int {
@@ -123,6 +130,16 @@ pub fn Deck.give_to_runner(edit self, id: CardId, now: Int) {
   claim every part: Part { @units_at_station(part) == (old self).units_at_station(part) }
 
   @cards[id].give_to_runner(now)
+  @scans.push(scan_of(@cards, id))
+}
+
+// Fills a bin from the shelves, straight into the runner's hands.
+pub fn Deck.pick_for_runner(edit self, id: CardId, now: Int) {
+  claim every other in 0..@cards.size { other == id or @cards[other] == old @cards[other] }
+  claim @cards[id].is_picked((old @cards)[id], now)
+  claim @scans == old @scans + [Scan { card: id, part: @cards[id].part, place: :runner, time: now }]
+
+  @cards[id].pick_for_runner(now)
   @scans.push(scan_of(@cards, id))
 }
 

@@ -45,6 +45,13 @@ pub fn Floor.send_runner(edit self, card: CardId) {
   @deck.give_to_runner(card, @now)
 }
 
+// Sends him with a bin from the shelves, if one of the part's cards is there to be filled.
+pub fn Floor.send_runner_from_shelves(edit self, part: Part) {
+  card = @deck.next_to_fill(part) else return
+  @runner = @runner.sent(part, @now)
+  @deck.pick_for_runner(card, @now)
+}
+
 pub fn Floor.step(edit self) {
   // The passing of time never makes a card, and never destroys one.
   claim same_cards(@deck, old @deck)

@@ -119,3 +119,36 @@ test "the runner's bin is stock on the floor, and its card can't be dropped" {
   floor.send_runner(crates)
   expect floor.deck.bins_on_floor() == stock and not floor.deck.lose(:crates, floor.now)
 }
+
+test "the runner fills a bin for the card that has waited longest, and delivers it in four minutes" {
+  var floor = floor_with([6, 6, 6, 6, 1])
+  if each(true, false) { floor.tugger.hold() }
+  [later, oldest, tied] = [0, 10, 10].map(ago => floor.deck.issue(:motors, floor.now - ago)) else {
+    panic("expected three cards")
+  }
+
+  stock = floor.deck.bins_on_floor()
+  _ = floor.deck.take_scans()
+  floor.send_runner_from_shelves(:motors)
+  expect floor.deck.queue(:runner) == [oldest] and floor.deck.queue(:store) == [tied, later]
+  expect floor.deck.bins_on_floor() == stock + 1 and floor.runner.runs_left() == 5
+
+  floor.run_for(4 * minute)
+  trail = floor.deck.take_scans().filter(scan => scan.card == oldest)
+  expect trail.map(scan => (scan.place, scan.time)) == [(:runner, at(6, 0)), (:rack, at(6, 4))]
+  expect floor.deck.cards[oldest].units == 8 and floor.deck.cards[oldest].bins_filled == 1
+}
+
+test "the runner fills no bin for a card that's retiring or lost, or is another part's" {
+  var floor = floor_with([6, 6, 6, 6, 1])
+  _ = floor.deck.issue(:wheels, floor.now)
+  card = floor.deck.issue(:motors, floor.now)
+  if each(true, false) { floor.deck.retire(card) } else { _ = floor.deck.lose(:motors, floor.now) }
+  before = copy floor
+  floor.send_runner_from_shelves(:motors)
+  expect floor == before
+
+  next = floor.deck.issue(:motors, floor.now)
+  floor.send_runner_from_shelves(:motors)
+  expect floor.deck.queue(:runner) == [next]
+}

@@ -1,4 +1,4 @@
-// The runner, who carries one urgent bin at a time from the dock to its station, on foot.
+// The runner, who carries one urgent bin at a time from the dock or the shelves to its station.
 import ./changes { carries_no_more, same_cards, same_losses, same_parts, scans_moves }
 import ./clock { minute, tick }
 import ./deck { Deck }

@@ -1,7 +1,8 @@
 // The places that a card can be in, and the scans that report it arriving at one.
 import ./product { Part }
 
-// The first six are the loop, in order. The runner is a short cut from the dock to the rack.
+// The first six are the loop, in order. The runner is a short cut to the rack, from the supermarket
+// or the dock.
 pub table Place | label: Str {
   post          | "In the post"
   pouch         | "With the driver"
