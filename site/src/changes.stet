@@ -71,12 +71,12 @@ pub spec fn same_places(now: Deck, was: Deck) -> Bool {
   }
 }
 
-// The same, except that a bin may have gone from the dock to the runner.
+// The same, except that a card may have gone to the runner from the dock or the supermarket.
 pub spec fn moves_only_to_runner(now: Deck, was: Deck) -> Bool {
   every id, card in now.cards {
     id >= was.cards.size
       or (card.place, card.since) == (was.cards[id].place, was.cards[id].since)
-      or (card.place == :runner and was.cards[id].place == :dock)
+      or (card.place == :runner and was.cards[id].place is :dock | :store)
   }
 }
 

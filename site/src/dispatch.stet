@@ -1,19 +1,30 @@
 // Whether the runner can be sent for a part, going by the scans, and which bin he'd take.
 import ./clock { minute, shift_end }
-import ./ledger { Ledger }
+import ./ledger { Entry, Ledger }
 import ./product { Part }
 import ./runner { Runner }
 import ./scan { CardId }
 
-pub type Dispatch = ready(card: CardId) | shift_over | no_run_left | out(until: Int) | no_bin
+pub type Dispatch =
+  | from_dock(card: CardId)
+  | from_shelves(card: CardId)
+  | shift_over
+  | no_run_left
+  | out(until: Int)
+  | no_bin_or_card
+
+pub fn Dispatch.is_ready(self) -> Bool { self is :from_dock(_) | :from_shelves(_) }
 
 pub fn dispatch_for(part: Part, ledger: Ledger, runner: Runner, now: Int) -> Dispatch {
   spec is_back = if runner.last_run is some(run) { now >= run.left_at + 8 * minute }
   spec has_bin = ledger.entries.any(entry => entry.last.part == part and entry.last.place == :dock)
-  claim (result is :ready(_)) == (now < shift_end and runner.runs_used < 6 and is_back and has_bin)
+  spec has_card = ledger.entries.any(entry => is_to_fill(entry, part, now))
+  spec is_free = now < shift_end and runner.runs_used < 6 and is_back
+  claim (result is :from_dock(_)) == (is_free and has_bin)
+  claim (result is :from_shelves(_)) == (is_free and not has_bin and has_card)
 
   // None of the part's bins has been on the dock longer than the one that he'd take.
-  claim if result is :ready(card) {
+  claim if result is :from_dock(card) {
     card < ledger.entries.size
       and ledger.entries[card].last.part == part
       and ledger.entries[card].last.place == :dock
@@ -28,6 +39,16 @@ pub fn dispatch_for(part: Part, ledger: Ledger, runner: Runner, now: Int) -> Dis
   if runner.runs_left() == 0 { return :no_run_left }
   if runner.out_until(now) is some(time) { return :out(time) }
   docked = ledger.entries.filter(entry => entry.last.part == part and entry.last.place == :dock)
-  oldest = docked.min_by(entry => entry.last.time) else return :no_bin
-  :ready(oldest.last.card)
+  if docked.min_by(entry => entry.last.time) is some(oldest) { return :from_dock(oldest.last.card) }
+  waiting = ledger.circulating(part, now).filter(entry => entry.last.place == :store)
+  first = waiting.min_by(entry => entry.last.time) else return :no_bin_or_card
+  :from_shelves(first.last.card)
+}
+
+// Whether it's one of the part's cards that's at the supermarket, and isn't retiring or overdue.
+spec fn is_to_fill(entry: Entry, part: Part, now: Int) -> Bool {
+  entry.last.part == part
+    and entry.last.place == :store
+    and not entry.is_retiring
+    and now - entry.last.time <= 22 * minute
 }

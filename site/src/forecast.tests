@@ -38,6 +38,17 @@ test "the forecast is exact at every point of a run, and supposes no other" {
   expect_exact_forecast(shift)
 }
 
+test "the forecast includes a bin from the shelves, from the moment that he picks it" {
+  var shift = without_mishaps(:rush)
+  run_until(edit shift, at(6, 11))
+  shift.send_runner(:crates)
+
+  // One crate is used at 06:14:10, and his four come at 06:15.
+  expect shift.forecast().outlooks[Int(Part.crates)].on_hand[3..5] == [3, 6]
+  run_until(edit shift, at(6, 11) + each(0, 10, 230, 240, 250, 480))
+  expect_exact_forecast(shift)
+}
+
 test "the stop on the crowded dock is foreseen, and is counted down as it goes on" {
   var shift = crowded_dock(at(7, 20))
   expect first_to_starve(shift.forecast().outlooks) == (Part.panniers, at(7, 38))

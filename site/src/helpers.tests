@@ -21,6 +21,13 @@ pub fn crowded_dock(time: Int) -> Shift {
   shift
 }
 
+// The electric rush, left alone. At 06:11 the dock is empty, and the driver hands in six cards.
+pub fn rush_at(time: Int) -> Shift {
+  var shift = Shift(Scenario.rush.setup(0))
+  run_until(edit shift, time)
+  shift
+}
+
 // Anything that the supervisor or the floor can do.
 pub type Move =
   | wait(minutes: Minutes)

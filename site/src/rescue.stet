@@ -13,9 +13,11 @@ pub const urgent_within = 20 * minute
 pub fn advise_run(ledger: Ledger, readings: Readings) -> Advice? {
   claim if result is some(advice) { is_helpful_run(advice, ledger, readings) }
 
-  // A forecast is slow, and for most of a shift there's no bin that he could take.
+  // A forecast is slow, and for most of a shift there's no bin that he could take from the dock.
   (runner, now) = (readings.runner, readings.now)
-  if not Part.all.any(part => dispatch_for(part, ledger, runner, now) is :ready(_)) { return none }
+  if not Part.all.any(part => dispatch_for(part, ledger, runner, now) is :from_dock(_)) {
+    return none
+  }
 
   forecast = predict(ledger, readings)
   (_, stops_at) = try first_to_starve(forecast.outlooks)
@@ -25,7 +27,7 @@ pub fn advise_run(ledger: Ledger, readings: Readings) -> Advice? {
   for outlook in forecast.outlooks {
     part = outlook.part
     if outlook.starves_at != stops_at { continue }
-    :ready(card) = dispatch_for(part, ledger, runner, now) else continue
+    :from_dock(card) = dispatch_for(part, ledger, runner, now) else continue
     saved = forecast.stopped_seconds - predict_run(part, card, ledger, readings).stopped_seconds
     if saved > most_saved {
       (best, most_saved) = (:send_runner(part, card, saved), saved)
@@ -38,7 +40,7 @@ pub fn advise_run(ledger: Ledger, readings: Readings) -> Advice? {
 // Whether it's a run that can be sent now, and takes the time that it says off the forecast.
 spec fn is_helpful_run(advice: Advice, ledger: Ledger, readings: Readings) -> Bool {
   :send_runner(part, card, saved) = advice else return false
-  dispatch_for(part, ledger, readings.runner, readings.now) == :ready(card)
+  dispatch_for(part, ledger, readings.runner, readings.now) == :from_dock(card)
     and saved > 0
     and predict_run(part, card, ledger, readings) returns _
     and predict_run(part, card, ledger, readings).stopped_seconds + saved

@@ -1,5 +1,5 @@
 import ./clock { at, tick, time_text, whole_minutes }
-import ./helpers { Move, crowded_dock, play, run_until }
+import ./helpers { Move, crowded_dock, play, run_until, rush_at }
 import ./plan { Plan }
 import ./scenario { Scenario, Setup }
 import ./shift { Shift }
@@ -31,7 +31,7 @@ fn restart_time(take shift: Shift) -> Text {
 test "a run that only puts a stop off isn't advised, though she can still send him" {
   var shift = Shift(Scenario.fleet.setup(0))
   run_until(edit shift, at(8, 40))
-  expect shift.line().starved() == [:crates] and shift.dispatch_for(:crates) == :ready(20)
+  expect shift.line().starved() == [:crates] and shift.dispatch_for(:crates) == :from_dock(20)
   expect advised_runs(shift).is_empty()
 
   var sent = copy shift
@@ -40,7 +40,26 @@ test "a run that only puts a stop off isn't advised, though she can still send h
   expect [shift, sent].map(it => restart_time(it)) == ["08:46", "08:44"]
 }
 
-// Each run that could be sent for the next stop, with what it saves. This really sends him.
+test "a run from the shelves is her call alone, though it would end a stop five minutes sooner" {
+  shift = rush_at(at(8, 31))
+  expect shift.line().starved() == [:motors] and shift.dispatch_for(:motors) == :from_shelves(6)
+  expect advised_runs(shift).is_empty()
+
+  var sent = copy shift, followed = copy shift, automatic = copy shift
+  sent.send_runner(:motors)
+  expect sent.true_floor().deck.queue(:runner) == [6]
+  expect [shift, sent].map(it => restart_time(it)) == ["08:40", "08:35"]
+
+  // Advice whose bin has left the dock doesn't turn into a run from the shelves.
+  followed.follow(:send_runner(:motors, 6, 300))
+  expect followed == shift
+  automatic.set_automatic(true)
+  automatic.step()
+  expect automatic.runner().runs_used == 0
+}
+
+// Each run from the dock that could be sent for the next stop, with what it saves. This really
+// sends him.
 fn runs_to_weigh(shift: Shift) -> List<(Advice, Int)> {
   before = shift.forecast()
   times = before.outlooks.filter_map(outlook => outlook.starves_at)
@@ -51,7 +70,7 @@ fn runs_to_weigh(shift: Shift) -> List<(Advice, Int)> {
   for part in Part.all.filter(part => before.outlooks[Int(part)].starves_at == stop) {
     var sent = copy shift
     sent.send_runner(part)
-    if sent == shift { continue }
+    if sent == shift or shift.true_floor().deck.queue_of(part, :dock).is_empty() { continue }
     saved = before.stopped_seconds - sent.forecast().stopped_seconds
     runs.push((:send_runner(part, sent.true_floor().deck.queue(:runner)[0], saved), saved))
   }

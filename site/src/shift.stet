@@ -48,8 +48,8 @@ pub type Shift {
   claim @floor.tugger.has_sound_load(@floor.deck)
   claim @floor.runner.has_sound_load(@floor.deck, @floor.now)
   claim every method { keeps_cards(@floor.deck, old @floor.deck) }
-  // Bins are filled and emptied only as time passes, and never by an order or a mishap.
-  claim every method except [step] { same_parts(@floor.deck, old @floor.deck) }
+  // Bins are filled and emptied only as time passes, or filled by her own order to the runner.
+  claim every method except [step, send_runner] { same_parts(@floor.deck, old @floor.deck) }
   // An order doesn't move the line, the tugger or the clock, and can move a card only to the
   // runner.
   claim every method except [step, play_mishaps, suffer] {
@@ -59,10 +59,16 @@ pub type Shift {
       and (tugger.position, tugger.is_held) == (was.position, was.is_held)
   }
   // Only sending him does that, or uses a run. Following advice may, and says when.
-  claim every method except [step, play_mishaps, suffer, send_runner, follow, follow_all] {
-    same_places(@floor.deck, old @floor.deck)
-  }
-  claim every method except [step, send_runner, follow, follow_all] {
+  claim every method except [
+    step,
+    play_mishaps,
+    suffer,
+    send_runner,
+    send_from_dock,
+    follow,
+    follow_all,
+  ] { same_places(@floor.deck, old @floor.deck) }
+  claim every method except [step, send_runner, send_from_dock, follow, follow_all] {
     @floor.runner == old @floor.runner
   }
   // No order causes a mishap, or puts one off.
@@ -369,7 +375,23 @@ pub fn Shift.write_off(edit self, card: CardId) {
 }
 
 pub fn Shift.send_runner(edit self, part: Part) {
-  claim if (old self).dispatch_for(part) is :ready(card) {
+  claim if (old self).dispatch_for(part) is :from_dock(card) {
+    @floor.runner.runs_used == old @floor.runner.runs_used + 1
+      and @floor.deck.cards[card].is_carried((old @floor.deck.cards)[card], :runner, @floor.now)
+      and every id, was in old @floor.deck.cards { id == card or @floor.deck.cards[id] == was }
+  }
+
+  claim if not (old self).dispatch_for(part).is_ready() { identical(self, old self) }
+
+  if @dispatch_for(part) is not :from_shelves(_) { return @send_from_dock(part) }
+
+  // The card that the console names may have been dropped, so he goes by those that are there.
+  @floor.send_runner_from_shelves(part)
+  hear(@floor.deck.take_scans(), edit @ledger, edit @journal)
+}
+
+fn Shift.send_from_dock(edit self, part: Part) {
+  claim if (old self).dispatch_for(part) is :from_dock(card) {
     @floor.runner.runs_used == old @floor.runner.runs_used + 1
       and @floor.deck.cards[card].is_carried((old @floor.deck.cards)[card], :runner, @floor.now)
       and every id, was in old @floor.deck.cards { id == card or @floor.deck.cards[id] == was }
@@ -377,7 +399,7 @@ pub fn Shift.send_runner(edit self, part: Part) {
     identical(self, old self)
   }
 
-  :ready(card) = @dispatch_for(part) else return
+  :from_dock(card) = @dispatch_for(part) else return
   @floor.send_runner(card)
   hear(@floor.deck.take_scans(), edit @ledger, edit @journal)
 }
@@ -389,7 +411,7 @@ pub fn Shift.follow(edit self, advice: Advice) {
   }
 
   match advice {
-    :send_runner(part, _, _) => @send_runner(part)
+    :send_runner(part, _, _) => @send_from_dock(part)
     :replace(card) => @replace_card(card)
     :write_off(card) => @write_off(card)
     :hitch_cart => if Carts.of(@floor.tugger.carts + 1) is some(carts) { @set_carts(carts) }
@@ -443,13 +465,13 @@ pub proof fn advised_runs_help(shift: Shift, part: Part, card: CardId, saved: In
   require shift.advice().has(:send_runner(part, card, saved))
   require shift.after_sending(part) is some(it) and identical(it, sent)
 
-  claim shift.dispatch_for(part) == :ready(card) and saved > 0
+  claim shift.dispatch_for(part) == :from_dock(card) and saved > 0
   claim if sent.forecast() returns after and shift.forecast() returns before {
     after.stopped_seconds + saved == before.stopped_seconds
   }
 
   // Sending him changes the ledger and the readings just as the console supposed when it tried it.
-  prove shift.dispatch_for(part) == :ready(card)
+  prove shift.dispatch_for(part) == :from_dock(card)
   prove identical(sent.ledger, shift.ledger.with_scan(Scan {
     card,
     part,
@@ -470,6 +492,6 @@ pub proof fn advised_runs_help(shift: Shift, part: Part, card: CardId, saved: In
 // Only the proof above calls this. To a proof, it's none if the order doesn't return.
 fn Shift.after_sending(self, part: Part) -> Shift? {
   var shift = copy self
-  shift.send_runner(part)
+  shift.send_from_dock(part)
   shift
 }

@@ -69,6 +69,7 @@ test "the console can't tell that a card was dropped until its scan is overdue" 
 fn Shift.expect_same_console(self, other: Shift) {
   expect (@ledger, @journal, @tally) == (other.ledger, other.journal, other.tally)
   expect notices(self) == notices(other) and @forecast() == other.forecast()
+  expect Part.all.all(part => @dispatch_for(part) == other.dispatch_for(part))
 }
 
 test "until a dropped card would have been scanned, the console says what it would have said" (

@@ -78,7 +78,7 @@ view RunnerButton(part: Part) {
       class="small"
       aria-label="Send the runner for {part.label}"
       aria-describedby="dispatch-{part.name}"
-      aria-disabled={@dispatch is not :ready(_)}
+      aria-disabled={not @dispatch.is_ready()}
       on.click={session.send_runner(part)}
     >
       <Icon name={icons.footprints}/>"Send the runner"
@@ -89,11 +89,12 @@ view RunnerButton(part: Part) {
 
 fn describe(dispatch: Dispatch, part: Part) -> Text {
   match dispatch {
-    :ready(card) => "He'd take {card_name(card, part)}"
+    :from_dock(card) => "He'd take {card_name(card, part)}"
+    :from_shelves(card) => "He'd take {card_name(card, part)} from the shelves"
     :shift_over => "The shift is over"
     :no_run_left => "No run is left"
     :out(until) => "He's out until {time_text(until)}"
-    :no_bin => "No bin is on the dock"
+    :no_bin_or_card => "No bin on the dock, no card to fill"
   }
 }
 

@@ -88,7 +88,7 @@ test "the station that's predicted to starve does so, at the time given" {
 test "a tile sends the runner, or says why it can't, and the console says when he's back" {
   tab = open_crowded_dock()
   expect tab.texts(css(".runs > *")) == ["Runner: 6 runs left", "At the dock"]
-  expect tab.texts(css(".part-wheels .runner small")) == ["No bin is on the dock"]
+  expect tab.texts(css(".part-wheels .runner small")) == ["No bin on the dock, no card to fill"]
   expect tab.is_disabled("Send the runner for Wheels")
   expect tab.texts(css(".part-panniers .runner small")) == ["He'd take P12"]
 
