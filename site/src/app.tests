@@ -47,6 +47,7 @@ test "the keys do what the help says, and opening it pauses the shift" {
     css(".help"),
     "he can go again 8 min after he set off. He has 6 runs a shift.",
   )
+  expect tab.has_text(css(".help"), "no bin on the dock, he picks one from the shelves")
   tab.click("Close")
   expect tab.is_visible("Resume") and tab.count(css(".help")) == 0
 }

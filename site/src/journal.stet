@@ -36,7 +36,11 @@ pub fn Journal.see_mark(edit self, now: Int, entry: Entry) {
 pub fn Journal.see_scan(edit self, scan: Scan, before: Entry?) {
   name = card_name(scan.card, scan.part)
   entry = before else return @write(scan.time, "{name} is issued.")
-  if scan.place == :runner { return @write(scan.time, "The runner sets off with {name}.") }
+  if scan.place == :runner {
+    source = if entry.last.place == :store { " from the shelves" } else { "" }
+    return @write(scan.time, "The runner sets off with {name}{source}.")
+  }
+
   if entry.last.place == :runner {
     return @write(scan.time, "The runner delivers {name} to its rack.", tone: :good)
   }

@@ -1,5 +1,5 @@
 import ./clock { at, minute, time_text }
-import ./helpers { Move, crowded_dock, play, run_until }
+import ./helpers { Move, crowded_dock, play, run_until, rush_at }
 import ./product { Part }
 import ./scenario { Scenario }
 import ./shift { Shift }
@@ -62,6 +62,15 @@ test "the runner's sending and his delivery are logged, and an order that's refu
   run_until(edit shift, at(7, 30))
   expect log(shift)[known..]
     == ["07:20 The runner sets off with P12.", "07:24 The runner delivers P12 to its rack."]
+}
+
+test "the log speaks of the shelves only for a bin that he picked there" {
+  (seconds, note) = each((0, "W1 from the shelves."), (20, "W1."))
+  var shift = rush_at(at(6, 11) + seconds)
+  shift.send_runner(:wheels)
+  run_until(edit shift, at(6, 20))
+  expect log(shift)
+    == ["06:11 The runner sets off with {note}", "06:15 The runner delivers W1 to its rack."]
 }
 
 // What there is to say of a tick, going by the ledger, the line and the tugger on each side of it.

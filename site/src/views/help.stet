@@ -39,9 +39,16 @@ pub view Help<T: Copy + Equal + Owned>(commands: [shortcuts.Command<T>], on.clos
       "collects no cards, and a trip that he finishes isn't an ordinary one."
     </p>
     <p>
+      "If the part has no bin on the dock, he picks one from the shelves, ahead of the picker's queue. "
+      "That still takes a card: the one that has waited longest at the supermarket, and isn't "
+      "retiring. If none is there, you can add one. The button goes by the scans, so it may name a "
+      "card that has been lost. Then he takes the next one, or stays where he is."
+    </p>
+    <p>
       "When the line is stopped, or will stop within {minutes_text(urgent_within)}, the console tries "
       "a run in its forecast for each part that the stop is for. It advises the one that saves the "
-      "most time, and none if a run would only put the stop off."
+      "most time, and none if a run would only put the stop off. It advises only a bin on the dock, so "
+      "picking from the shelves is your call alone, even when the advice is followed for you."
     </p>
     <h3>"What you can do"</h3>
     <p>

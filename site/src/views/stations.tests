@@ -110,6 +110,24 @@ test "a tile sends the runner, or says why it can't, and the console says when h
   expect tab.texts(css(".token[data-place=runner]")) == ["P16"]
 }
 
+test "with an empty dock, the button and the log say that his bin is from the shelves" {
+  tab = open_tab("/")
+  expect tab.is_disabled("Send the runner for Crates")
+  tab.click("Add a Crates card")
+  expect tab.texts(css(".runner small"))
+    == List<Text>.filled(4, "No bin on the dock, no card to fill")
+      + ["He'd take C20 from the shelves"]
+  expect tab.has_text(css(".score"), "bins, 12 now")
+
+  tab.click("Send the runner for Crates")
+  expect tab.texts(css(".logbook li"))[0] == "06:00 The runner sets off with C20 from the shelves."
+  expect tab.texts(css(".runs > *")) == ["Runner: 5 runs left", "Out, and back at 06:08"]
+  expect tab.texts(css(".token[data-place=runner]:has(.bin)")) == ["C20"]
+  expect tab.has_text(css(".score"), "bins, 13 now")
+  play_until(tab, "06:04")
+  expect tab.texts(css(".tile.part-crates dd"))[0] == "8"
+}
+
 test "after six runs the buttons say that none is left, and starting over gives six again" {
   set_time_limit(120s)
   tab = open_tab("/")
