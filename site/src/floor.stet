@@ -48,7 +48,7 @@ pub fn Floor.send_runner(edit self, card: CardId) {
 // Sends him with a bin from the shelves, if one of the part's cards is there to be filled.
 pub fn Floor.send_runner_from_shelves(edit self, part: Part) {
   card = @deck.next_to_fill(part) else return
-  @runner = @runner.sent(part, @now)
+  @runner = @runner.sent(part, @now, is_from_shelves: true)
   @deck.pick_for_runner(card, @now)
 }
 

@@ -8,7 +8,7 @@ import ./product { Part }
 pub const walking_time = 4 * minute
 pub const runs_per_shift = 6
 
-pub data Run { part: Part, left_at: Int }
+pub data Run { part: Part, left_at: Int, is_from_shelves: Bool = false }
 
 pub fn Run.delivers_at(self) -> Int { @left_at + walking_time }
 
@@ -32,7 +32,7 @@ pub fn Runner.out_until(self, now: Int) -> Int? {
 pub spec fn Runner.has_sound_load(self, deck: Deck, now: Int) -> Bool {
   every id, card in deck.cards {
     if card.place == :runner {
-      @last_run == some(Run { part: card.part, left_at: card.since })
+      @last_run.map(run => (run.part, run.left_at)) == some((card.part, card.since))
         and now < card.since + 4 * minute
         and (now - card.since) % tick == 0
         and every other in 0..id { deck.cards[other].place != :runner }
@@ -40,10 +40,10 @@ pub spec fn Runner.has_sound_load(self, deck: Deck, now: Int) -> Bool {
   }
 }
 
-pub fn Runner.sent(self, part: Part, now: Int) -> Runner {
+pub fn Runner.sent(self, part: Part, now: Int, is_from_shelves: Bool = false) -> Runner {
   require @runs_left() > 0 and @out_until(now) is none
 
-  Runner { runs_used: @runs_used + 1, last_run: Run { part, left_at: now } }
+  Runner { runs_used: @runs_used + 1, last_run: Run { part, left_at: now, is_from_shelves } }
 }
 
 // Puts his bin on its rack, if this is when he gets there.

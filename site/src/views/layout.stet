@@ -177,11 +177,13 @@ fn mid_hop(floor: Floor, card: Card, to: Point, lag: F64) -> Point {
 
 fn hop_start(floor: Floor, card: Card, lag: F64) -> Point? {
   (tugger, run) = (floor.tugger, floor.runner.last_run)
+  shelf = Point { x: shelf_x(card.part), y: 330.0 }
   match card.place {
     :post => slot(floor, card.part, :rack, 0, 1, lag)
     :pouch => slot(floor, card.part, :post, 0, 1, lag)
     :store if tugger.position >= arrival_home => slot(floor, card.part, :pouch, 0, 1, lag)
-    :dock => Point { x: shelf_x(card.part), y: 330.0 }
+    :dock => shelf
+    :runner if run?.is_from_shelves == true => shelf
     :train | :runner => slot(floor, card.part, :dock, 4, 1, lag)
     :rack if run?.part == card.part and run?.delivers_at() == card.since => runner_hands(floor, lag)
     :rack => vehicle_pose(tugger, 2, lag).at

@@ -1,5 +1,5 @@
 import ../clock { at, minute, tick }
-import ../helpers { Move, crowded_dock, play }
+import ../helpers { Move, crowded_dock, play, rush_at }
 import ../scenario { Scenario }
 import ../shift { Shift }
 
@@ -63,4 +63,16 @@ test "the runner never jumps, holds his bin all the way to its station, and walk
       expect last.distance_to(Point { x: station_x(Int(part)), y: doorstep_y }) < 1.0
     }
   }
+}
+
+test "his bin is drawn coming from the shelf or the dock, whichever he took it from" {
+  (seconds, from_x) = each((0, shelf_x(:wheels)), (20, 622.0))
+  var shift = rush_at(at(6, 11) + seconds)
+  shift.send_runner(:wheels)
+  shift.step()
+  [held] = tokens(shift.true_floor(), 9.9).filter(token => token.card.place == :runner) else {
+    panic("expected one bin")
+  }
+
+  expect (held.at.x - from_x).abs() < 1.0
 }
