@@ -1,6 +1,7 @@
 import widgets/dialog
 import widgets/shortcuts { Command }
 import widgets/tooltips
+import ./card { Card }
 import ./deck { Deck }
 import ./forecast { predict }
 import ./rivals { Rivals }
@@ -28,6 +29,9 @@ claim never uses Deck.give_to_runner except [
   console.AdviceRow,
   predict,
 ]
+
+// Only her button on a tile has him pick from the shelves, so no advice or rival ever does.
+claim never uses Card.pick_for_runner except [stations.RunnerButton]
 
 // Only her switch has the advice followed for her, and only her menu makes trouble of its own.
 claim never uses Shift.set_automatic except [Rivals.new, ConsolePanel]

@@ -73,7 +73,22 @@ pub fn Deck.queue_of(self, part: Part, place: Place) -> List<CardId> {
 
 // The part's card that has waited longest for a bin. A tie goes to the lower number.
 pub fn Deck.next_to_fill(self, part: Part) -> CardId? {
-  @queue_of(part, :store).first_where(id => @cards[id].is_to_fill())
+  claim (result is none) == every card in @cards {
+    card.part != part or card.place != :store or card.is_retiring
+  }
+
+  claim if result is some(id) {
+    id < @cards.size
+      and @cards[id].part == part
+      and @cards[id].is_to_fill()
+      and every other, card in @cards {
+        if card.part == part and card.place == :store and not card.is_retiring {
+          (@cards[id].since, id) <= (card.since, other)
+        }
+      }
+  }
+
+  @queue_of(part, :store).filter(id => @cards[id].is_to_fill()).min_by(id => (@cards[id].since, id))
 }
 
 pub fn Deck.units_at_station(self, part: Part) -> Int {

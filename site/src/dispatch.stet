@@ -35,6 +35,15 @@ pub fn dispatch_for(part: Part, ledger: Ledger, runner: Runner, now: Int) -> Dis
       }
   }
 
+  // Nor has any of its cards waited longer for a bin than the one that's named.
+  claim if result is :from_shelves(card) {
+    card < ledger.entries.size
+      and is_to_fill(ledger.entries[card], part, now)
+      and every entry in ledger.entries {
+        if is_to_fill(entry, part, now) { entry.last.time >= ledger.entries[card].last.time }
+      }
+  }
+
   if now >= shift_end { return :shift_over }
   if runner.runs_left() == 0 { return :no_run_left }
   if runner.out_until(now) is some(time) { return :out(time) }

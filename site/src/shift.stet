@@ -375,13 +375,23 @@ pub fn Shift.write_off(edit self, card: CardId) {
 }
 
 pub fn Shift.send_runner(edit self, part: Part) {
-  claim if (old self).dispatch_for(part) is :from_dock(card) {
-    @floor.runner.runs_used == old @floor.runner.runs_used + 1
-      and @floor.deck.cards[card].is_carried((old @floor.deck.cards)[card], :runner, @floor.now)
-      and every id, was in old @floor.deck.cards { id == card or @floor.deck.cards[id] == was }
+  spec cards = old @floor.deck.cards
+  claim match ((old self).dispatch_for(part), (old @floor.deck).next_to_fill(part)) {
+    (:from_dock(card), _) => @floor.deck.cards[card].is_carried(cards[card], :runner, @floor.now)
+      and runs_only_with(card, @floor, old @floor)
+    (:from_shelves(_), some(card)) => @floor.deck.cards[card].is_picked(cards[card], @floor.now)
+      and runs_only_with(card, @floor, old @floor)
+    else => identical(self, old self)
   }
 
-  claim if not (old self).dispatch_for(part).is_ready() { identical(self, old self) }
+  // He never picks from the shelves while a bin of that part is on the dock, or without a card.
+  claim every id, was in cards {
+    if @floor.deck.cards[id].bins_filled != was.bins_filled {
+      was.place == :store
+        and not was.is_retiring
+        and every other in cards { other.part != was.part or other.place != :dock }
+    }
+  }
 
   if @dispatch_for(part) is not :from_shelves(_) { return @send_from_dock(part) }
 
@@ -392,9 +402,8 @@ pub fn Shift.send_runner(edit self, part: Part) {
 
 fn Shift.send_from_dock(edit self, part: Part) {
   claim if (old self).dispatch_for(part) is :from_dock(card) {
-    @floor.runner.runs_used == old @floor.runner.runs_used + 1
-      and @floor.deck.cards[card].is_carried((old @floor.deck.cards)[card], :runner, @floor.now)
-      and every id, was in old @floor.deck.cards { id == card or @floor.deck.cards[id] == was }
+    @floor.deck.cards[card].is_carried((old @floor.deck.cards)[card], :runner, @floor.now)
+      and runs_only_with(card, @floor, old @floor)
   } else {
     identical(self, old self)
   }
@@ -402,6 +411,12 @@ fn Shift.send_from_dock(edit self, part: Part) {
   :from_dock(card) = @dispatch_for(part) else return
   @floor.send_runner(card)
   hear(@floor.deck.take_scans(), edit @ledger, edit @journal)
+}
+
+// Whether one run has been used, and no card but this one has changed.
+spec fn runs_only_with(card: CardId, now: Floor, was: Floor) -> Bool {
+  now.runner.runs_used == was.runner.runs_used + 1
+    and every id, other in was.deck.cards { id == card or now.deck.cards[id] == other }
 }
 
 pub fn Shift.follow(edit self, advice: Advice) {

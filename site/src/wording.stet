@@ -122,6 +122,7 @@ pub proof fn drops_are_unseen(dropped: Shift, kept: Shift, part: Part) {
 
   claim if notices(dropped) returns said and notices(kept) returns also_said { said == also_said }
   claim dropped.need_for(part) == kept.need_for(part)
+  claim dropped.dispatch_for(part) == kept.dispatch_for(part)
   claim if dropped.forecast() returns forecast and kept.forecast() returns other {
     forecast == other
   }
