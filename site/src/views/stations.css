@@ -29,4 +29,4 @@ dl { display: flex; justify-content: space-between; gap: 4px; margin: 0; padding
 dd { margin: 0; font-variant-numeric: tabular-nums }
 
 .runner { display: grid; gap: 2px; text-align: center }
-.runner small { color: var(--muted-foreground); font-size: 11px }
+.runner small { margin-inline: -8px; color: var(--muted-foreground); font-size: 11px }

@@ -94,7 +94,7 @@ fn describe(dispatch: Dispatch, part: Part) -> Text {
     :shift_over => "The shift is over"
     :no_run_left => "No run is left"
     :out(until) => "He's out until {time_text(until)}"
-    :no_bin_or_card => "No bin on the dock, no card to fill"
+    :no_bin_or_card => "No bin to take, no card to fill"
   }
 }
 

@@ -88,7 +88,7 @@ test "the station that's predicted to starve does so, at the time given" {
 test "a tile sends the runner, or says why it can't, and the console says when he's back" {
   tab = open_crowded_dock()
   expect tab.texts(css(".runs > *")) == ["Runner: 6 runs left", "At the dock"]
-  expect tab.texts(css(".part-wheels .runner small")) == ["No bin on the dock, no card to fill"]
+  expect tab.texts(css(".part-wheels .runner small")) == ["No bin to take, no card to fill"]
   expect tab.is_disabled("Send the runner for Wheels")
   expect tab.texts(css(".part-panniers .runner small")) == ["He'd take P12"]
 
@@ -115,8 +115,7 @@ test "with an empty dock, the button and the log say that his bin is from the sh
   expect tab.is_disabled("Send the runner for Crates")
   tab.click("Add a Crates card")
   expect tab.texts(css(".runner small"))
-    == List<Text>.filled(4, "No bin on the dock, no card to fill")
-      + ["He'd take C20 from the shelves"]
+    == List<Text>.filled(4, "No bin to take, no card to fill") + ["He'd take C20 from the shelves"]
   expect tab.has_text(css(".score"), "bins, 12 now")
 
   tab.click("Send the runner for Crates")
