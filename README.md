@@ -15,7 +15,8 @@ been tried only in Chromium.
 
 - **Should the runner pick from the shelves when no card is waiting?** He doesn't, since no bin is
   filled without a card. So an empty dock still stops him unless one of the part's cards is at the
-  supermarket. She can add a card and send him at once, if the rack has room.
+  supermarket. Left alone, The electric rush has one there for only 7 of the 129 stopped minutes in
+  which the dock has no bin. She can add a card and send him at once, if the rack has room.
 - **Should his button give away a card that was dropped at the supermarket?** It doesn't, since the
   console learns of a loss only from an overdue scan. Until then the button still offers that card.
   He takes the part's next one instead, and if there's none the press does nothing.
@@ -83,10 +84,12 @@ which shifts are under way.
 **No bin is filled without a card.** A bin's parts are a field of its card, so there's no other
 kind of bin. It's proved that:
 
-- A card holds at most one bin, and skips no place on the loop but the train, when the runner takes
-  it. Every part picked for it is still in its bin or was taken out at its station.
+- A card holds at most one bin, and skips no place on the loop but the dock or the train, when the
+  runner takes it. Every part picked for it is still in its bin or was taken out at its station.
 - In a tick, a card gets at most one bin, and only if it was waiting at the supermarket and isn't
-  retiring. The tugger, the runner, the line, orders and mishaps fill none.
+  retiring. The tugger, the line and mishaps fill none.
+- The only order that fills a bin is her sending the runner. That fills at most one, for a card that's
+  really waiting at the supermarket and isn't retiring.
 - Only the line takes parts out, and in each beat it takes just what its bikes call for.
 
 **Every issued card is in exactly one place.** A card has one `place`, and lost and retired are
@@ -119,7 +122,7 @@ order is only tested.
 - The console always has the true place of each card that isn't lost. So a lost card that isn't
   marked is suspected once it has been gone for over 22 minutes, if not sooner.
 - Dropping a card makes no scan, and leaves the log, the score, each part's need, the advice, its
-  wording and the forecast as they were.
+  wording, the forecast and what the runner's buttons offer as they were.
 - What a tick adds to the ledger and the log follows from its scans, the line and the tugger, and
   from any advice that it followed first. This leaves out a tick with a planned hold-up or sweep.
 - Only overdue cards are advised for replacing or writing off, and those orders do nothing if their
@@ -130,22 +133,29 @@ stop short of the log's words and what an order writes there. Those are tested, 
 of the log, and by playing the same shift with and without a drop and comparing all that the console
 says.
 
-**The runner never has more than one bin. It came from the dock with its card, and reaches its own
-station as full as it left.** It's proved that:
+**The runner never has more than one bin. It came from the dock or the shelves with its card, and
+reaches its own station as full as it left.** It's proved that:
 
-- At most one card is with him. It came from the dock on a full bin, stays for exactly 4 minutes, and
-  leaves him only for its rack, with all its parts. He moves no other card.
-- He goes just when the shift isn't over, a run is left, 8 minutes have passed since he last set off
-  and the part has a bin on the dock. That uses a run, and takes the part's bin that has been there
-  longest. Otherwise the order changes nothing.
+- At most one card is with him. It came from the dock or the supermarket, is on a full bin, stays for
+  exactly 4 minutes, and leaves him only for its rack, with all its parts. He moves no other card.
+- He's free just when the shift isn't over, a run is left and 8 minutes have passed since he last set
+  off. Then he takes the part's bin that has been on the dock longest.
+- He never picks from the shelves while a bin of that part is on the dock. With none there, he picks
+  one just when he's free and the part has a card to fill, both by the scans and really. It's for the
+  real card that has waited longest, and a tie goes to the lower number.
+- Either way that uses a run. Otherwise the order changes nothing.
 - His card is never dropped or suspected, and no trip that has his scan is among those that a tile's
   round trip and a part's need go by.
 
+The compiler checks that only a tile's button has him pick from the shelves, so no advice or rival
+does. It's only tested that the picker loses no turn, and that the button names the card that he
+takes from the supermarket, unless that one is lost.
+
 **The console advises a run only if it can be sent now, and the forecast has less stopped time with
-it.** It's proved that an advised run can be sent, takes the card that's named, and leaves the
-forecast with fewer stopped seconds, by just as many as the advice counted. That a run is advised
-when it should be, and that it's the best one, is only tested, against really sending him for each
-part in turn. So are the reason under a button that's off, and the line's using his bin at once.
+it.** It's proved that an advised run can be sent from the dock, takes the card that's named, and
+leaves the forecast with fewer stopped seconds, by just as many as the advice counted. That a run is
+advised when it should be, and that it's the best one, is only tested, against really sending him for
+each part in turn. So are the reason under a button that's off, and the line's using his bin at once.
 
 **Nothing overflows or runs out of cards.** It's proved that the bins aboard fit on the carts, that
 the train never passes the station of one, and that each part starts with one to ten cards, never
