@@ -81,16 +81,22 @@ which shifts are under way.
 
 ## The rules that it keeps
 
+Here an *order* is something that you or the console do to a shift, and a *mishap* is a dropped card,
+a blocked aisle or a sweep for lost cards. A *tick* is the clock's ten-second step. A card is *marked*,
+or *retiring*, from when you retire it, replace it or write it off.
+
 **No bin is filled without a card.** A bin's parts are a field of its card, so there's no other
 kind of bin. It's proved that:
 
-- A card holds at most one bin, and skips no place on the loop but the dock or the train, when the
-  runner takes it. Every part picked for it is still in its bin or was taken out at its station.
+- A card holds at most one bin. Every part picked for it is still in that bin, or was taken out at
+  its station.
+- A move along the loop skips no place. There are two short cuts: the runner takes a card straight to
+  its rack, and a lost card that's found goes straight to the supermarket, or leaves if it's marked.
 - In a tick, a card gets at most one bin, and only if it was waiting at the supermarket and isn't
   retiring. The tugger, the line and mishaps fill none.
 - The only order that fills a bin is her sending the runner. That fills at most one, for a card that's
   really waiting at the supermarket and isn't retiring.
-- Only the line takes parts out, and in each beat it takes just what its bikes call for.
+- Only the line takes parts out, and it takes just what its bikes call for.
 
 **Every issued card is in exactly one place.** A card has one `place`, and lost and retired are
 places too. It's proved that:
@@ -100,13 +106,13 @@ places too. It's proved that:
 - Only an order issues a card or marks one for retirement. Adding issues one card of its part if
   there's room, and retiring marks one that's circulating, unless it's the last. Replacing or
   writing off marks just the card that's named, and replacing issues one of the same part.
-- The passing of time gives no order, unless **Follow the advice for me** is on. Then it issues
-  cards only for the parts that are advised, and no more in all than are advised, marks only
-  advised cards or parts, and sends the runner only if a run is advised.
+- The console never issues a card, marks one or sends the runner by itself, unless **Follow the
+  advice for me** is on. Then it touches only the cards and parts that are advised, issues no more
+  cards in all than are advised, and sends the runner only if a run is advised.
 
 The compiler checks that, once a shift has begun, only a part's tile, the advice's buttons and the
-shift's own tick can issue or mark a card, or send the runner. That each button gives the right
-order is only tested.
+shift's own tick can issue or mark a card, or send the runner. It's only tested that each button
+gives the right order, and that the console hitches a cart only when it should.
 
 **A retired card leaves only after its bin is emptied.** It's proved that:
 
@@ -123,49 +129,60 @@ order is only tested.
   marked is suspected once it has been gone for over 22 minutes, if not sooner.
 - Dropping a card makes no scan, and leaves the log, the score, each part's need, the advice, its
   wording, the forecast and what the runner's buttons offer as they were.
-- What a tick adds to the ledger and the log follows from its scans, the line and the tugger, and
-  from any advice that it followed first. This leaves out a tick with a planned hold-up or sweep.
+- As time passes, the console's record of the cards and its log go only by the scans, the line, the
+  tugger and its own orders. This leaves out a tick in which the shift's own script blocks the aisle
+  or sweeps.
 - Only overdue cards are advised for replacing or writing off, and those orders do nothing if their
   card isn't overdue.
 
-The compiler checks that no view but the picture of the floor can get at the real cards. The proofs
-stop short of the log's words and what an order writes there. Those are tested, against a plain model
-of the log, and by playing the same shift with and without a drop and comparing all that the console
-says.
+The compiler checks that no part of the page but the picture of the floor can look at the real cards.
+You can still learn of a loss sooner than the console does, by sending the runner for a card that was
+dropped at the supermarket: he takes another, or doesn't go. The log's words, and what an order writes
+there, are only tested.
 
 **The runner never has more than one bin. It came from the dock or the shelves with its card, and
 reaches its own station as full as it left.** It's proved that:
 
 - At most one card is with him. It came from the dock or the supermarket, is on a full bin, stays for
   exactly 4 minutes, and leaves him only for its rack, with all its parts. He moves no other card.
-- He's free just when the shift isn't over, a run is left and 8 minutes have passed since he last set
-  off. Then he takes the part's bin that has been on the dock longest.
+- He can go only if the shift isn't over, a run is left and 8 minutes have passed since he last set
+  off. If you send him then, he takes the part's bin that has been on the dock longest.
 - He never picks from the shelves while a bin of that part is on the dock. With none there, he picks
-  one just when he's free and the part has a card to fill, both by the scans and really. It's for the
-  real card that has waited longest, and a tie goes to the lower number.
+  one if the button offers it and one of the part's unmarked cards is really at the supermarket. He
+  serves the one that has waited longest, and a tie goes to the lower number.
 - Either way that uses a run. Otherwise the order changes nothing.
-- His card is never dropped or suspected, and no trip that has his scan is among those that a tile's
-  round trip and a part's need go by.
+- His card is never dropped or suspected.
 
 The compiler checks that only a tile's button has him pick from the shelves, so no advice or rival
-does. It's only tested that the picker loses no turn, and that the button names the card that he
-takes from the supermarket, unless that one is lost.
+does. It's only tested that the picker loses no turn, that his trips are left out of a tile's round
+trip and a part's need, and that the button names the card that he takes from the supermarket, unless
+that one is lost.
 
 **The console advises a run only if it can be sent now, and the forecast has less stopped time with
 it.** It's proved that an advised run can be sent from the dock, takes the card that's named, and
-leaves the forecast with fewer stopped seconds, by just as many as the advice counted. That a run is
-advised when it should be, and that it's the best one, is only tested, against really sending him for
-each part in turn. So are the reason under a button that's off, and the line's using his bin at once.
+leaves the forecast with fewer stopped seconds, by just as many as the advice counted. The score may
+gain less than that, or nothing, since the forecast has the limits given above. It's only tested that
+a run is advised when it should be, and that it's the best one. So are the reason under a button
+that's off, and the line's using his bin at once.
 
-**Nothing overflows or runs out of cards.** It's proved that the bins aboard fit on the carts, that
-the train never passes the station of one, and that each part starts with one to ten cards, never
-has more bins than its rack's ten, and never has all of its cards marked for retirement.
+**The train and the racks never overflow, and a part's last card can't be retired.** It's proved
+that:
 
-It's proved too that the formula for a part's cards gives the fewest whose bins cover a given rate
-of use for a given trip, besides the open bin, and that advice to add or retire never overshoots a
-given need. The console has nothing to advise only if no card is suspected and each part has just
-the cards that it's reckoned to need. Finding that rate and trip, and passing the right counts to
-the advice, is only tested.
+- The bins aboard fit on the carts, and the train never carries a bin past its station.
+- Each part starts with one to ten cards, and never has more bins than its rack's ten.
+- Each part always has a card that isn't marked. That card can still be lost, so a part can be left
+  with none circulating until one is added, replaced or found.
+
+**A part needs the fewest cards that cover its use during a round trip, and one for the open bin.**
+It's proved that:
+
+- The formula gives that number, for any rate of use and any trip.
+- Advice to add or retire cards never overshoots the need that it's given.
+- The console has nothing to advise only if no card is suspected, and each part has just the cards
+  that it's reckoned to need. The line may stop even so.
+
+Finding the rate and the trip, and passing the right counts to the advice, is only tested. The sum
+that a tile prints isn't proved either, and can come to one card more than its need (see REVIEWS.md).
 
 These are also only tested:
 
