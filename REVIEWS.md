@@ -54,3 +54,60 @@ README.md names each of these gaps, so they aren't counted as bugs.
 Also noticed: a card that she only retired is listed as "Written off" while a blocked aisle makes it
 late. In The electric rush, retire a Wheels card, then twice block the aisle and skip 20 minutes, and
 see W1.
+
+## 2027-01-09, a second look at the same code
+
+One more bug was found. The one above is still open.
+
+### What was tried
+
+- **Surprise me**, for 60 seeds, each left alone and with the advice followed. Advice to retire or
+  write off a card was set against the forecast that comes of taking it, there and in the fixed shifts.
+- The proved rules on the built page, in Chromium: 15 surprise shifts of random orders, trouble and
+  changes of plan. After each of 1,470 steps, the picture, census, table, tiles and advice agreed. Each
+  card was in one place, no retired card came back, and no rack or train overflowed. Another 94 steps
+  went unchecked, since past 80 cards the table draws only the rows in view.
+- Pressing a tile's button twice, by mouse and by touch, at widths from 390 to 1280 pixels.
+- A whole shift in real time on Fast, which took its 60 seconds; slow presses while the clock runs; the
+  keys with Ctrl or Alt, in the plan and after the report; sorting the table, and scrolling it through
+  90 cards; and a part that's short with no room on its rack.
+
+### Bug: on a tablet or phone, a second press on a tile can hand the shift to the console
+
+- **Input.** In a window of 1024 by 768, choose Just in case, and scroll until the Wheels tile's **−**
+  is in the middle of the screen. Press it twice, a second apart, without moving the pointer. Then
+  press **Start**.
+- **Right answer.** Two Wheels cards are retired, which leaves 7, and nothing else changes. That's what
+  happens in a window that's 1260 pixels wide or more. The buttons change one card at a time, so
+  pressing one again is the ordinary way to use them.
+- **What it did.** The first press retires W6, and the tiles jump down by 64 pixels. The second lands
+  on **Follow the advice for me**, and turns it on. Wheels still has 8. As the clock starts, the console
+  retires 19 more cards, from all five parts, and a mark can't be undone.
+
+The same happened at 1259 pixels, and by touch at 1180 by 820 and 390 by 844. The tiles jump after
+**+** too, and by up to 139 pixels in The electric rush. They also move by themselves while the clock
+runs and the console is in view: 11 times by 09:00 in that shift, left alone, and by 373 pixels in all.
+
+### For the owner to decide
+
+These could be meant, so they aren't counted as bugs.
+
+1. **Cards "to spare" can be ones that the console's own forecast needs.** In Just in case, skip to
+   12:20, block the aisle and skip to 12:40. It says "Every station is supplied for 90 min" and
+   "Motors: 2 cards to spare". Press that **Retire 2**, and it says at once "Motors will starve at
+   13:05". The shift ends with 10 minutes stopped instead of none, to save 0.2 of a bin. With the advice
+   followed, such advice added 4 to 9 minutes to the forecast in 4 of the 60 surprise shifts. README.md
+   says that the advice can be beaten, but gives only the room on the train as the reason.
+2. **A drop that seems to do nothing happens later, even after a sweep.** In The electric rush at 07:40,
+   reveal the lost cards and sweep. Drop a Motors card, and none is lost. Sweep again, and M6 is lost by
+   08:00 all the same. Left alone, the shift ends with 239 minutes stopped instead of 158. Presses add
+   up, too: three drops of a Crates card at 06:20 show nothing, and have taken both of its cards by
+   07:40. Neither the page nor README.md says that a drop waits for a card with no bin.
+3. **"Nothing to advise" can stand under a warning for an hour,** as README.md allows. Follow the advice
+   in The fleet order. At 09:00, 09:20 and 09:40 it says "Crates will starve at 10:17", with 9 minutes lost,
+   and at 10:00 it still warns and advises nothing. The line doesn't stop in the end, but she isn't told
+   that she can safely wait.
+
+Also noticed: the report's tip can miss the reason for its verdict. Just in case, left alone, never
+stops and loses on stock alone. The tip is "A new card takes up to half an hour to bring its first bin,
+so act as soon as you're warned".
