@@ -17,6 +17,17 @@ test "each tile shows its cards, its need and the sum behind that" {
   expect tab.count(css(".part-panniers .pips .overdue")) == 1
 }
 
+test "after a slow trip, a tile's need is what its sum comes to" {
+  tab = open_tab("/")
+  tab.type("Shift", "The fleet order")
+  tab.click("Remove a cart")
+  for _ in 0..5 { tab.click("Skip 20 min") }
+  expect tab.texts(css(".part-batteries .sum")) == ["78/h × 54 min ÷ 10 a bin + 1"]
+  expect tab.texts(css(".part-batteries .count b")) == ["5", "9"]
+  expect tab.attribute(css(".part-batteries .sum"), "data-tip")?.contains("8 bins of 10") == true
+  expect tab.texts(css(".advice .part-batteries button")) == ["Add 4"]
+}
+
 test "a new card appears at the supermarket, until the rack would be full" {
   tab = open_tab("/")
   for _ in 0..4 { tab.click("Add a Panniers card") }
