@@ -1,5 +1,5 @@
 // How many cards a part needs, and how many carts the train does.
-import ./clock { hour, minute }
+import ./clock { hour, minute, whole_minutes }
 import ./ledger { Ledger }
 import ./plan { Mix, Plan }
 import ./product { BinSize, Part }
@@ -51,6 +51,10 @@ fn coming_mixes(plan: Plan, now: Int) -> List<Mix> {
 }
 
 pub fn need_for(part: Part, ledger: Ledger, plan: Plan, now: Int) -> Need {
+  // It's what she gets by working out the tile's sum, from the numbers that are printed there.
+  claim result.cards
+    == (result.hourly_use * whole_minutes(result.planned_trip)).ceil_div(60 * part.bin_size) + 1
+
   busiest = coming_mixes(plan, now).max_by(mix => mix.hourly_use(part)) else panic("no mix")
   hourly_use = busiest.hourly_use(part)
   trips = ledger.recent_trips(part, trips_considered)

@@ -28,6 +28,24 @@ test "after a slow trip, a tile's need is what its sum comes to" {
   expect tab.texts(css(".advice .part-batteries button")) == ["Add 4"]
 }
 
+fn work_out(sum: Str) -> Int {
+  numbers = sum.replace("/h", "").words().list().filter_map(word => word.to_int())
+  [hourly, minutes, bin_size, open] = numbers else panic("not a tile's sum")
+  (hourly * minutes).ceil_div(60 * bin_size) + open
+}
+
+test "all through a shift with a short train, each tile's sum comes to the need beside it" {
+  set_time_limit(120s)
+  tab = open_tab("/")
+  tab.type("Shift", each("The electric rush", "The fleet order"))
+  tab.click("Remove a cart")
+  for _ in 0..23 {
+    tab.click("Skip 20 min")
+    expect tab.texts(css(".tile .count span:last-child"))
+      == tab.texts(css(".tile .sum")).map(sum => "needs {work_out(sum)}")
+  }
+}
+
 test "a new card appears at the supermarket, until the rack would be full" {
   tab = open_tab("/")
   for _ in 0..4 { tab.click("Add a Panniers card") }
