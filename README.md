@@ -177,12 +177,14 @@ that:
 It's proved that:
 
 - The formula gives that number, for any rate of use and any trip.
+- A part's need is what the formula gives for its rate and its trip as the tile shows it, in whole
+  minutes.
 - Advice to add or retire cards never overshoots the need that it's given.
 - The console has nothing to advise only if no card is suspected, and each part has just the cards
   that it's reckoned to need. The line may stop even so.
 
-Finding the rate and the trip, and passing the right counts to the advice, is only tested. The sum
-that a tile prints isn't proved either, and can come to one card more than its need (see REVIEWS.md).
+Finding the rate and the trip, printing them on the tile, and passing the right counts to the advice
+are only tested.
 
 These are also only tested:
 
@@ -215,9 +217,9 @@ place that allows it, and that indexes and sums are in range.
   until it's empty, so a part can be short with no room for another card.
 - The forecast reads the plan, the line, the tugger, the runner and the parts at each station,
   besides scans.
-- The console plans for the slowest of a part's last four ordinary trips, kept between 40 and 60
-  minutes. Its advice is good but can be beaten, since it ignores the room that new bins take on
-  the train.
+- The console plans for the slowest of a part's last four ordinary trips, rounded up to whole minutes
+  and kept between 40 and 60. Its advice is good but can be beaten, since it ignores the room that
+  new bins take on the train.
 
 ## The code
 

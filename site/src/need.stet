@@ -59,7 +59,9 @@ pub fn need_for(part: Part, ledger: Ledger, plan: Plan, now: Int) -> Need {
   hourly_use = busiest.hourly_use(part)
   trips = ledger.recent_trips(part, trips_considered)
   slowest = trips.map(trip => trip.seconds()).max() else timetabled_trip
-  planned_trip = slowest.clamp(timetabled_trip, longest_planned_trip)
+
+  // It plans for the trip as it's shown, so that she can check the sum.
+  planned_trip = whole_minutes(slowest.clamp(timetabled_trip, longest_planned_trip)) * minute
   cards = cards_needed(hourly_use, planned_trip, part.bin_size)
   Need { busiest, hourly_use, trips, planned_trip, cards }
 }

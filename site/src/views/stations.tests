@@ -25,7 +25,7 @@ test "after a slow trip, a tile's need is what its sum comes to" {
   expect tab.texts(css(".part-batteries .sum")) == ["78/h × 54 min ÷ 10 a bin + 1"]
   expect tab.texts(css(".part-batteries .count b")) == ["5", "9"]
   expect tab.attribute(css(".part-batteries .sum"), "data-tip")?.contains("8 bins of 10") == true
-  expect tab.texts(css(".advice .part-batteries button")) == ["Add 4"]
+  expect tab.texts(css(".advice .part-batteries button")) == ["Send B10", "Add 4"]
 }
 
 fn work_out(sum: Str) -> Int {
