@@ -1,6 +1,6 @@
 import ./advice { rack_room }
-import ./clock { at, tick }
-import ./helpers { Minutes, Move, play, run_until }
+import ./clock { at, tick, whole_minutes }
+import ./helpers { Minutes, Move, play, run_until, rush_at }
 import ./plan { Plan }
 import ./scenario { Scenario }
 import ./wording { notices }
@@ -112,6 +112,34 @@ test "a card that's to be dropped while none is loose goes as soon as one is, an
   shift.suffer(:sweep)
   shift.step()
   expect shift.floor.deck.queue(:lost).is_empty()
+}
+
+fn Shift.lost(self, part: Part) -> List<Text> {
+  @floor.deck.queue_of(part, :lost).map(id => @ledger.entries[id].name())
+}
+
+test "three drops that find no card to lose take only the next one" {
+  var shift = rush_at(at(6, 20))
+  for _ in 0..3 { shift.suffer(:drop_card(:crates)) }
+  while shift.lost(:crates).is_empty() { shift.step() }
+  expect shift.lost(:crates) == ["C18"] and shift.now() / minute == at(6, 34) / minute
+  run_until(edit shift, at(7, 40))
+  expect shift.lost(:crates) == ["C18"]
+}
+
+test "two drops that each find a card lose both at once" {
+  var shift = rush_at(at(6, 11))
+  for _ in 0..2 { shift.suffer(:drop_card(:wheels)) }
+  expect shift.lost(:wheels) == ["W1", "W2"]
+}
+
+test "a sweep calls off a drop that's waiting" {
+  var shift = rush_at(at(7, 40))
+  for mishap in [Mishap.sweep, :drop_card(:motors), :sweep] { shift.suffer(mishap) }
+  run_until(edit shift, at(8, 0))
+  expect shift.floor.deck.queue(:lost).is_empty()
+  run_until(edit shift, shift_end)
+  expect whole_minutes(shift.tally.stopped_seconds()) == 158
 }
 
 test "a blocked aisle raises false alarms, which the next scans clear" {
