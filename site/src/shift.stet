@@ -47,6 +47,8 @@ pub type Shift {
   claim is_in_step(@ledger, @floor.deck)
   claim @floor.tugger.has_sound_load(@floor.deck)
   claim @floor.runner.has_sound_load(@floor.deck, @floor.now)
+  // At most one drop waits for each part.
+  claim every part: Part { @slipping.count_of(part) <= 1 }
   claim every method { keeps_cards(@floor.deck, old @floor.deck) }
   // Bins are filled and emptied only as time passes, or filled by her own order to the runner.
   claim every method except [step, send_runner] { same_parts(@floor.deck, old @floor.deck) }
@@ -196,6 +198,9 @@ pub fn Shift.step(edit self) {
   // No card is dropped or found but by a mishap that was due.
   claim if (old self).has_no_mishap_at(@now()) { same_losses(@floor.deck, old @floor.deck) }
 
+  // After a sweep, no card is lost until another drop is made.
+  claim if (old self).is_swept() and (old self).has_no_drop_at(@now()) { @is_swept() }
+
   // The console learns from the tick's scans, the line and the tugger, and not from a card that's
   // dropped during it or was dropped before.
   claim if not (old self).is_over() and (old self).only_drops_at(@now()) {
@@ -216,6 +221,15 @@ spec fn Shift.advises_run(self) -> Bool { @advice().any(it => it is :send_runner
 
 spec fn Shift.has_no_mishap_at(self, time: Int) -> Bool {
   @slipping.is_empty() and every event in @events { event.time != time }
+}
+
+spec fn Shift.has_no_drop_at(self, time: Int) -> Bool {
+  every event in @events { event.time != time or event.mishap is not :drop_card(_) }
+}
+
+// Whether no card is lost, and no drop is waiting for one.
+spec fn Shift.is_swept(self) -> Bool {
+  @slipping.is_empty() and every card in @floor.deck.cards { card.place != :lost }
 }
 
 // Whether all that's to go wrong at this time is that cards are dropped.
@@ -269,6 +283,7 @@ fn Shift.play_mishaps(edit self) {
   claim same_cards(@floor.deck, old @floor.deck)
   claim @floor.now == old @floor.now
   claim if (old self).has_no_mishap_at(@floor.now) { @floor.deck == old @floor.deck }
+  claim if (old self).is_swept() and (old self).has_no_drop_at(@floor.now) { @is_swept() }
   claim if (old self).only_drops_at(@floor.now) {
     @ledger == old @ledger and @journal == old @journal
   }
@@ -281,6 +296,12 @@ fn Shift.play_mishaps(edit self) {
 
 pub fn Shift.suffer(edit self, mishap: Mishap) {
   claim if mishap is :drop_card(_) { @looks_like(old self) }
+  claim match mishap {
+    :drop_card(part) => @slipping.has(part)
+      or any card in old @floor.deck.cards { card.part == part and card.place.is_loose() }
+    :hold_tugger(_) => @is_swept() == (old self).is_swept()
+    :sweep => @is_swept()
+  }
 
   now = @now()
   match mishap {

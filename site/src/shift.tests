@@ -142,6 +142,15 @@ test "a sweep calls off a drop that's waiting" {
   expect whole_minutes(shift.tally.stopped_seconds()) == 158
 }
 
+test "a shift's own drops wait one at a time, and its own sweep calls them off" {
+  drops = List.filled(3, Event { time: at(6, 20), mishap: :drop_card(:crates) })
+  sweep = Event { time: at(6, 30), mishap: :sweep }
+  (events, lost) = each((copy drops, 1), (drops + [sweep], 0))
+  var shift = Shift(Setup { ..Scenario.rush.setup(0), events })
+  run_until(edit shift, at(7, 40))
+  expect shift.lost(:crates).size == lost
+}
+
 test "a blocked aisle raises false alarms, which the next scans clear" {
   var shift = calm()
   shift.suffer(:hold_tugger(25))
