@@ -52,6 +52,14 @@ Choose one of five shifts and press **Start**. Eight hours take four minutes at 
 that's under way. It's proved that no control skips that question, and only tested that it can tell
 which shifts are under way.
 
+## Making trouble
+
+- Only a card with no bin can be dropped. A drop that finds none of its part's cards without a bin
+  waits, unseen, and takes the next one. At most one drop waits for each part, so pressing again adds
+  nothing.
+- A sweep finds every lost card, and calls off every drop that's waiting.
+- The same goes for a shift's own mishaps, and for each rival, by where its own cards are.
+
 ## The runner
 
 - A tile's button sends him with that part's bin that has been on the dock longest, even if its card
@@ -140,6 +148,14 @@ You can still learn of a loss sooner than the console does, by sending the runne
 dropped at the supermarket: he takes another, or doesn't go. The log's words, and what an order writes
 there, are only tested.
 
+**After a sweep, no card is lost until another drop is made.** It's proved that:
+
+- A sweep leaves no card lost and no drop waiting. It stays so through any order, blocked aisle or
+  tick, until she or the shift's own script makes a drop.
+- A drop that finds no card without a bin waits, and at most one waits for each part.
+
+It's only tested that a waiting drop takes the next card, and no more.
+
 **The runner never has more than one bin. It came from the dock or the shelves with its card, and
 reaches its own station as full as it left.** It's proved that:
 
@@ -207,9 +223,9 @@ place that allows it, and that indexes and sums are in range.
 - A round trip runs from a bin being emptied to its card being back on the rack.
 - Stock on the floor is the bins that hold parts, at the stations, on the dock, on the train and
   with the runner.
-- Only a card with no bin can be dropped, so only such a card can be overdue. A blocked aisle makes
-  cards overdue that aren't lost. The console says that one may only be late until the tugger has
-  driven for 22 minutes since its scan.
+- Only a card with no bin can be overdue, since no other can be dropped. A blocked aisle makes cards
+  overdue that aren't lost. The console says that one may only be late until the tugger has driven
+  for 22 minutes since its scan.
 - The supermarket fills a bin every 20 seconds. Taking out a retired card costs it no time.
 - A new card is good for one bin. Replacing a card retires the old one, in case it turns up.
 - A rack has room for ten bins. No run starts with more cards of a part than that, so a rival with

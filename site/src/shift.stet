@@ -38,7 +38,7 @@ pub type Shift {
   // Whether the console's advice is followed as soon as it's given.
   pub readonly is_automatic: Bool = false,
   events: List<Event>,
-  // A part is listed here until one of its cards is loose, and so can be dropped.
+  // A part is listed here until one of its cards is loose, and so can be dropped, or until a sweep.
   slipping: List<Part> = [],
   hold_ups: HoldUps = HoldUps(),
 }
@@ -283,13 +283,20 @@ fn Shift.play_mishaps(edit self) {
   claim same_cards(@floor.deck, old @floor.deck)
   claim @floor.now == old @floor.now
   claim if (old self).has_no_mishap_at(@floor.now) { @floor.deck == old @floor.deck }
-  claim if (old self).is_swept() and (old self).has_no_drop_at(@floor.now) { @is_swept() }
+  spec stays_swept = (old self).is_swept() and (old self).has_no_drop_at(old @floor.now)
+  claim if stays_swept { @is_swept() }
   claim if (old self).only_drops_at(@floor.now) {
     @ledger == old @ledger and @journal == old @journal
   }
 
   now = @now()
-  for event in @events.filter(event => event.time == now) { @suffer(event.mishap) }
+  for event in @events.filter(event => event.time == now) {
+    invariant if stays_swept { @is_swept() }
+    invariant if (old self).has_no_mishap_at(now) { identical(self, old self) }
+
+    @suffer(event.mishap)
+  }
+
   if @hold_ups.is_over(now) { @floor.tugger.release() }
   for part in replace(edit @slipping, []) { @suffer(:drop_card(part)) }
 }
@@ -305,13 +312,17 @@ pub fn Shift.suffer(edit self, mishap: Mishap) {
 
   now = @now()
   match mishap {
-    :drop_card(part) => if not @floor.deck.lose(part, now) { @slipping.push(part) }
+    :drop_card(part) => {
+      is_lost = @floor.deck.lose(part, now)
+      if not is_lost and not @slipping.has(part) { @slipping.push(part) }
+    }
     :hold_tugger(minutes) => {
       @floor.tugger.hold()
       @journal.see_hold_up(now)
       @hold_ups.add(now, minutes * minute)
     }
     :sweep => {
+      @slipping.clear()
       @floor.deck.sweep(now)
       hear(@floor.deck.take_scans(), edit @ledger, edit @journal)
     }

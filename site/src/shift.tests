@@ -103,7 +103,6 @@ test "a card that's to be dropped while none is loose goes as soon as one is, an
   var shift = Shift(Setup { plan: Plan.steady(:balanced), spare_cards: -9 })
   while shift.floor.deck.cards[0].place != :rack { shift.step() }
   shift.suffer(:drop_card(:wheels))
-  shift.suffer(:sweep)
   while shift.floor.deck.cards[0].place == :rack { shift.step() }
   expect shift.floor.deck.queue(:lost) == [0]
   expect shift.ledger.entries[0].last.place == :post and shift.suspects().is_empty()
