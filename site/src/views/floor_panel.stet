@@ -46,10 +46,16 @@ view TroubleMenu() {
   <menus.Menu class="small" disabled={session.shift.is_over()}>
     view label() { <Icon name={icons.zap}/>"Make trouble" }
     for part in Part.all {
-      <menus.MenuItem on.click={session.cause(:drop_card(part))}>
+      <menus.MenuItem aria-describedby="drop-note" on.click={session.cause(:drop_card(part))}>
         "Drop a {part.label} card"
       </menus.MenuItem>
     }
+
+    // These words never change, or they would give away where the cards really are.
+    <p id="drop-note" class="drop-note" role="none">
+      "Only a card with no bin can be dropped, so a drop may wait for the next one. At most one "
+      "waits for each part, and a sweep calls them all off."
+    </p>
     <hr/>
     <menus.MenuItem on.click={session.cause(:hold_tugger(hold_minutes))}>
       "Block the aisle for {hold_minutes} min"

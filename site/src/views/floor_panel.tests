@@ -1,4 +1,4 @@
-import test_tabs { BrowserTab, css, open_tab, wait }
+import test_tabs { BrowserTab, css, open_tab, role, wait }
 import ../clock { at }
 import ../helpers { run_until }
 import ../scan { card_name }
@@ -57,6 +57,20 @@ test "a dropped card vanishes, and the console learns of it only when its scan i
   tab.click("Make trouble")
   tab.click("Sweep up the lost cards")
   expect not tab.is_visible("1 missing") and tab.count(css(".advice .missing")) == 0
+}
+
+test "the menu says that a drop may wait, in the same words whether or not one does" {
+  tab = open_tab("/")
+  tab.click("Make trouble")
+  words = tab.texts(role(:menu))
+  expect tab.has_text(role(:menu), "a drop may wait")
+
+  // C19 is in the post, so the first drop loses it, and the second waits.
+  for _ in 0..2 {
+    tab.click("Drop a Crates card")
+    tab.click("Make trouble")
+    expect tab.texts(role(:menu)) == words
+  }
 }
 
 test "a blocked aisle makes cards overdue that aren't lost, and the console says why" {
