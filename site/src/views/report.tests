@@ -17,6 +17,8 @@ test "the clock stops at two, and a shift left alone is reported as doing nothin
   wait(4s)
   expect tab.texts(css("time")) == ["14:00"]
   expect tab.texts(css(".report h2")) == ["The console would have done better"]
+  tip = tab.texts(css(".report hgroup p"))[0]
+  expect tip.contains("stock") and tip.contains("spare cards") and not tip.contains("warn")
   figures = tab.texts(css(".results b"))
   expect figures[..2] == ["0", "33.5"]
     and figures[4..] == figures[..2]
