@@ -55,6 +55,28 @@ test "a result is judged on both counts" {
   expect verdicts == ["better better safer", "better level worse", "leaner worse worse"]
 }
 
+// These are few, so that ties come up often.
+type Score = Int where 0 <= it <= 3
+
+fn scored(stops: Score, stock: Score) -> Outcome {
+  Outcome { stopped_minutes: stops, average_bins: 15.0 + F64(stock) / 10.0 }
+}
+
+test "a tip is about warnings only if she stopped for longer, and about spares if only stock lost" (
+  your_stops: Score,
+  your_stock: Score,
+  its_stops: Score,
+  its_stock: Score,
+) {
+  verdict = judge(scored(your_stops, your_stock), scored(its_stops, its_stock))
+  lost_on_stops = your_stops > its_stops and your_stock >= its_stock
+  lost_on_stock_alone = your_stops == its_stops and your_stock > its_stock
+  expect verdict.detail.contains("warned") == lost_on_stops
+  expect verdict.detail.contains("spare cards") == lost_on_stock_alone
+  expect (verdict.title == "The console would have done better")
+    == (lost_on_stops or lost_on_stock_alone)
+}
+
 test "a rival gets no more cards than its racks have room for" {
   rivals = Rivals(Setup { plan: Plan.steady(:fleet) })
   batteries = rivals.hands_off.map(rival => {
