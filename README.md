@@ -47,6 +47,7 @@ Choose one of five shifts and press **Start**. Eight hours take four minutes at 
 - **The plan** along the top sets each hour's mix of bikes, which you can change.
 - **The charts** set your stopped minutes against your stock. Seven other runs of the same shift go
   on beside yours, and meet the same trouble. The report at 14:00 says whether you beat the console.
+  If you lost on stock alone, its tip says so, and points to retiring spare cards.
 
 **How it works** explains the loop and lists the keys. The page asks before it abandons a shift
 that's under way. It's proved that no control skips that question, and only tested that it can tell

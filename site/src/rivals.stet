@@ -19,6 +19,7 @@ pub table Verdict | title: Str                           | detail: Str {
   level           | "Level with the console"             | "Its advice isn't perfect. Try adding cards a few at a time, so that they don't fill the train."
   safer           | "Steadier, but heavier"              | "You stopped less than the console would have, and paid for that in stock."
   leaner          | "Leaner, but it cost you"            | "You held less stock than the console would have, and paid for that in stops."
+  heavier         | "The console would have done better" | "You stopped for no longer than the console, and lost on stock alone. Retire spare cards when it advises that."
   worse           | "The console would have done better" | "A new card takes up to half an hour to bring its first bin, so act as soon as you're warned."
 }
 
@@ -31,6 +32,7 @@ pub fn judge(yours: Outcome, console: Outcome) -> Verdict {
   stock = as_shown(yours.average_bins) - as_shown(console.average_bins)
   if stops == 0 and stock == 0.0 { return :level }
   if stops <= 0 and stock <= 0.0 { return :better }
+  if stops == 0 { return :heavier }
   if stops < 0 { :safer } else if stock < 0.0 { :leaner } else { :worse }
 }
 

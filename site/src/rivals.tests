@@ -52,7 +52,7 @@ test "a result is judged on both counts" {
       .join(" ")
   })
 
-  expect verdicts == ["better better safer", "better level worse", "leaner worse worse"]
+  expect verdicts == ["better better safer", "better level heavier", "leaner worse worse"]
 }
 
 // These are few, so that ties come up often.
