@@ -11,16 +11,6 @@ been tried only in Chromium.
     stet prove --thorough               # proves the claims
     stet test --thorough --scripts      # needs Node 22.15 or later, and Chromium
 
-## Questions for the owner
-
-- **Should the runner pick from the shelves when no card is waiting?** He doesn't, since no bin is
-  filled without a card. So an empty dock still stops him unless one of the part's cards is at the
-  supermarket. Left alone, The electric rush has one there for only 7 of the 129 stopped minutes in
-  which the dock has no bin. She can add a card and send him at once, if the rack has room.
-- **Should his button give away a card that was dropped at the supermarket?** It doesn't, since the
-  console learns of a loss only from an overdue scan. Until then the button still offers that card.
-  He takes the part's next one instead, and if there's none the press does nothing.
-
 ## Limits
 
 - Nothing is saved, so a reload or a closed tab loses the shift without a warning.
@@ -33,6 +23,11 @@ been tried only in Chromium.
   while it's just waiting for the tugger.
 - The "+4" rival has only three extra cards for batteries when a surprise opens on the Fleet mix,
   since the rack holds ten.
+- The runner doesn't pick without a waiting card, since no bin is filled without one. So an empty dock
+  stops him unless one of the part's cards is at the supermarket. She can add a card and send him at
+  once, if the rack has room.
+- His button goes by the scans, so it still offers a card that was dropped at the supermarket, until
+  that's overdue. He takes the part's next one instead, and if there's none the press does nothing.
 
 ## Using it
 
