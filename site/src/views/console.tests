@@ -48,6 +48,46 @@ test "spare cards can be retired together" {
   expect tab.count(css(".token.retiring")) == 4
 }
 
+// Just in case, twenty minutes after the aisle was blocked.
+fn open_after_blocking(rounds_before: Int) -> BrowserTab {
+  tab = open_tab("/")
+  tab.type("Shift", "Just in case")
+  skip_rounds(tab, rounds_before)
+  tab.click("Make trouble")
+  tab.click("Block the aisle for 15 min")
+  skip_rounds(tab, 1)
+  tab
+}
+
+test "spare cards that the forecast needs are kept, and the console says how many and why" {
+  set_time_limit(120s)
+  tab = open_after_blocking(19)
+  expect tab.texts(css("time")) == ["12:40"]
+  expect tab.texts(css(".part-motors .count b")) == ["8", "6"]
+  expect tab.count(css(".advice .part-motors button")) == 0
+  expect tab.texts(css(".advice .part-motors strong")) == ["Motors: keeping 2 cards"]
+  expect tab.has_text(css(".advice .part-motors"), "would add stopped time to the forecast")
+  for (part, count) in [("wheels", 4), ("batteries", 2), ("panniers", 6), ("crates", 5)] {
+    expect tab.texts(css(".advice .part-{part} button")) == ["Retire {count}"]
+  }
+
+  // The tile's button is still her own call.
+  tab.click("Retire a Motors card")
+  expect tab.texts(css(".part-motors .count b")) == ["7", "6"]
+}
+
+test "if only some spare cards can go, the button retires just those" {
+  set_time_limit(120s)
+  tab = open_after_blocking(20)
+  expect tab.texts(css("time")) == ["13:00"]
+  expect tab.texts(css(".advice .part-motors button")) == ["Retire 1"]
+  expect tab.has_text(css(".advice .part-motors"), "Keeping 1 more")
+  tab.click(css(".advice .part-motors button"))
+  expect tab.texts(css(".headline")) == ["Every station is supplied for 90 min"]
+  expect tab.texts(css(".advice .part-motors strong")) == ["Motors: keeping 1 card"]
+  expect tab.count(css(".advice .part-motors button")) == 0
+}
+
 test "a cart joins the train on its next round" {
   tab = open_tab("/")
   expect tab.texts(css(".train strong")) == ["Train: 4 of 8 bins aboard"]
