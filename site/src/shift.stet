@@ -542,3 +542,20 @@ fn Shift.after_sending(self, part: Part) -> Shift? {
   shift.send_from_dock(part)
   shift
 }
+
+// Retiring the cards that the advice names never adds stopped time to the forecast.
+pub proof fn advised_retiring_is_safe(shift: Shift, part: Part, count: Int, retired: Shift) {
+  require shift.advice().has(:retire(part, count))
+  require shift.after_retiring(part, count) is some(it) and identical(it, retired)
+
+  claim if retired.forecast() returns after and shift.forecast() returns before {
+    after.stopped_seconds <= before.stopped_seconds
+  }
+}
+
+// Like `after_sending`, this is only for the proof above.
+fn Shift.after_retiring(self, part: Part, count: Int) -> Shift? {
+  var shift = copy self
+  shift.follow(:retire(part, count))
+  shift
+}
