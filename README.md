@@ -48,6 +48,17 @@ Choose one of five shifts and press **Start**. Eight hours take four minutes at 
 that's under way. It's proved that no control skips that question, and only tested that it can tell
 which shifts are under way.
 
+## Spare cards
+
+- Of a part's cards beyond its need, the console advises retiring the largest number that adds no
+  stopped seconds to its forecast. Each part is judged by itself, on the floor as it stands, so taking
+  one piece of advice can change the next.
+- Where it holds cards back, it says how many and why. There's no button if none can go.
+- **Follow the advice for me** and the console's rival work that number out again at each order, after
+  the orders before it. So they may retire more or fewer than was shown as the minute began, even of a
+  part whose cards were all being kept.
+- A tile's − is her own call, and isn't checked against the forecast.
+
 ## Making trouble
 
 - Only a card with no bin can be dropped. A drop that finds none of its part's cards without a bin
@@ -111,8 +122,8 @@ places too. It's proved that:
   there's room, and retiring marks one that's circulating, unless it's the last. Replacing or
   writing off marks just the card that's named, and replacing issues one of the same part.
 - The console never issues a card, marks one or sends the runner by itself, unless **Follow the
-  advice for me** is on. Then it touches only the cards and parts that are advised, issues no more
-  cards in all than are advised, and sends the runner only if a run is advised.
+  advice for me** is on. Then it touches only the cards and parts that its advice names, issues no
+  more cards in all than are advised, and sends the runner only if a run is advised.
 
 The compiler checks that, once a shift has begun, only a part's tile, the advice's buttons and the
 shift's own tick can issue or mark a card, or send the runner. It's only tested that each button
@@ -177,6 +188,17 @@ gain less than that, or nothing, since the forecast has the limits given above. 
 a run is advised when it should be, and that it's the best one. So are the reason under a button
 that's off, and the line's using his bin at once.
 
+**Retiring the cards that a piece of advice names never adds stopped time to the forecast.** It's
+proved that:
+
+- Following advice to retire spare cards leaves the forecast with no more stopped seconds. So does
+  each such order that the console works out for her, on whatever floor its earlier orders have left.
+- Of the spare cards that it's given to weigh, no larger number would do.
+
+It's only tested that it weighs all of a part's spare cards, that it works each order out afresh, and
+that giving up an overdue card leaves the forecast as it was. The line can still stop for want of a
+retired card, after the forecast's 90 minutes or if more goes wrong.
+
 **The train and the racks never overflow, and a part's last card can't be retired.** It's proved
 that:
 
@@ -240,7 +262,7 @@ All of it is in site/src. Only session.stet, app.stet and views/ have vars or vi
 | | |
 |-|-|
 | The floor | `card`, `deck`, `line`, `tugger`, `runner`, `floor`, with `product`, `plan` and `clock` |
-| The console | `scan`, `trip`, `ledger`, `need`, `advice`, `forecast`, `dispatch`, `rescue`, `wording`, `journal` |
+| The console | `scan`, `trip`, `ledger`, `need`, `advice`, `forecast`, `dispatch`, `rescue`, `spares`, `wording`, `journal` |
 | A shift | `scenario`, `shift`, `hold_ups`, `tally`, `rivals` |
 | Only for claims | `changes`, which names the ways in which a deck may change |
 | The page | `session`, `app`, `views/` |

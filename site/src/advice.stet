@@ -18,9 +18,11 @@ pub type Advice =
   | add(part: Part, count: Int)
   // The part is short, but its rack is taken up by retiring cards' bins.
   | wait_for_room(part: Part)
+  // The part has more cards than it needs. The count is 0 if they're all being held back.
   | retire(part: Part, count: Int)
 
-// The advice about cards and carts, with the most urgent first.
+// The advice about cards and carts, with the most urgent first. This counts every card beyond a
+// need as one to retire, and `Shift.advice` then holds back those that the forecast relies on.
 pub fn advise(ledger: Ledger, plan: Plan, tugger: Tugger, now: Int) -> List<Advice> {
   // A card is treated as lost only if its scan is overdue.
   claim every advice in result {

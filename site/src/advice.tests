@@ -76,7 +76,7 @@ test "the card to retire is a loose one, or else on the open bin, and never the 
   expect card_to_retire(:crates, ledger, now) is none
 }
 
-test "following the advice leaves each part with what it needs, if its rack has room" (
+test "following the advice leaves each part with what it needs, but for room and kept cards" (
   scenario: Scenario,
   moves: List<Move>,
 ) {
@@ -85,10 +85,17 @@ test "following the advice leaves each part with what it needs, if its rack has 
 
   // Replacing several cards at once can leave some to spare, which the next advice retires.
   for _ in 0..2 { play(edit shift, :follow_advice) }
+
+  // Retiring one part's cards can free some that were kept for another.
+  while shift.advice().first_where(it => it is :retire(_, count) and count > 0) is some(advice) {
+    shift.follow(advice)
+  }
+
   expect shift.ledger.suspects(shift.now()).is_empty()
   for part in Part.all {
     held = shift.true_floor().deck.cards.count(card => card.part == part and not card.is_retiring)
     needed = shift.need_for(part).cards
-    expect held == needed or (held < needed and room_for(part, shift.ledger) == 0)
+    expect held >= needed or room_for(part, shift.ledger) == 0
+    expect (held > needed) == shift.advice().has(:retire(part, 0))
   }
 }

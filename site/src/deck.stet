@@ -58,17 +58,29 @@ pub fn Deck.queue(self, place: Place) -> List<CardId> {
   claim every id, card in @cards { result.has(id) == (card.place == place) }
   claim result.all_distinct(id => id)
 
+  @queue_where(card => card.place == place)
+}
+
+// This sorts only the part's own cards, since a forecast asks for them at each part that's used.
+pub fn Deck.queue_of(self, part: Part, place: Place) -> List<CardId> {
+  claim every id in result { id < @cards.size and @cards[id].place == place }
+  claim every id, card in @cards {
+    result.has(id) == (card.place == place and card.part == part)
+  }
+
+  claim result.all_distinct(id => id)
+
+  @queue_where(card => card.place == place and card.part == part)
+}
+
+fn Deck.queue_where(self, is_in: fn(Card) -> Bool) -> List<CardId> {
   var ids = List<CardId>()
   for id, card in @cards {
-    if card.place == place { ids.push(id) }
+    if is_in(card) { ids.push(id) }
   }
 
   ids.sort_by(id => @cards[id].since)
   ids
-}
-
-pub fn Deck.queue_of(self, part: Part, place: Place) -> List<CardId> {
-  @queue(place).filter(id => @cards[id].part == part)
 }
 
 // The part's card that has waited longest for a bin. A tie goes to the lower number.

@@ -22,6 +22,7 @@ import ./rescue { advise_run }
 import ./runner { Run, Runner }
 import ./scan { CardId, Scan, latest_scan }
 import ./scenario { Event, Mishap, Setup }
+import ./spares { after_retiring, after_retiring_one, most_to_retire }
 import ./tally { Tally }
 import ./trip { is_overdue }
 import ./tugger { Carts, Tugger }
@@ -171,12 +172,18 @@ pub fn Shift.dispatch_for(self, part: Part) -> Dispatch {
 
 // A run comes first, if one is advised.
 pub fn Shift.advice(self) -> List<Advice> {
-  var advice = @card_advice()
+  var advice = @card_advice().map(it => @weigh(it))
   if advise_run(@ledger, readings_from(@floor)) is some(run) { advice.insert(0, run) }
   advice
 }
 
 fn Shift.card_advice(self) -> List<Advice> { advise(@ledger, @floor.plan, @floor.tugger, @now()) }
+
+// Holds back the spare cards that the forecast can't do without.
+fn Shift.weigh(self, advice: Advice) -> Advice {
+  :retire(part, spare) = advice else return advice
+  :retire(part, most_to_retire(part, spare, @ledger, readings_from(@floor)))
+}
 
 pub fn Shift.forecast(self) -> Forecast { predict(@ledger, readings_from(@floor)) }
 
@@ -366,6 +373,8 @@ pub fn Shift.retire_card(edit self, part: Part) {
     none => identical(self, old self)
   }
 
+  claim identical(@ledger, after_retiring_one(old @ledger, part, @now()))
+
   if card_to_retire(part, @ledger, @now()) is some(card) { @retire(card) }
 }
 
@@ -457,6 +466,12 @@ pub fn Shift.follow(edit self, advice: Advice) {
     same_places(@floor.deck, old @floor.deck) and @floor.runner == old @floor.runner
   }
 
+  // Retiring cards changes just what the console supposed when it tried that in its forecast.
+  claim if advice is :retire(part, count) {
+    identical(@ledger, after_retiring(old @ledger, part, count, @now()))
+      and identical(readings_from(@floor), readings_from(old @floor))
+  }
+
   match advice {
     :send_runner(part, _, _) => @send_from_dock(part)
     :replace(card) => @replace_card(card)
@@ -464,7 +479,14 @@ pub fn Shift.follow(edit self, advice: Advice) {
     :hitch_cart => if Carts.of(@floor.tugger.carts + 1) is some(carts) { @set_carts(carts) }
     :add(part, count) => for _ in 0..count { @add_card(part) }
     :wait_for_room(_) => {}
-    :retire(part, count) => for _ in 0..count { @retire_card(part) }
+    :retire(part, count) => for done in 0..count {
+      invariant identical(@ledger, after_retiring(old @ledger, part, done, @now()))
+      invariant every it: Part {
+        @floor.deck.units_at_station(it) == (old @floor.deck).units_at_station(it)
+      }
+
+      @retire_card(part)
+    }
   }
 }
 
@@ -476,8 +498,18 @@ fn Shift.follow_all(edit self) {
   for done, advice in all {
     invariant is_advised(@floor.deck, old @floor.deck, all[..done])
 
-    // Replacing one of a part's missing cards may be enough, and then the rest aren't replaced.
-    if advice is :send_runner(_, _, _) or @card_advice().has(advice) { @follow(advice) }
+    if @afresh(advice) is some(order) { @follow(order) }
+  }
+}
+
+// What's left of some advice after the orders before it. Replacing one of a part's missing cards
+// may be enough, and any order can change how many spare cards the forecast can do without.
+fn Shift.afresh(self, advice: Advice) -> Advice? {
+  match advice {
+    :send_runner(_, _, _) => advice
+    :retire(part, _) =>
+      @weigh(try @card_advice().first_where(it => it is :retire(spare, _) and spare == part))
+    else => if @card_advice().has(advice) { advice } else { none }
   }
 }
 
@@ -543,10 +575,18 @@ fn Shift.after_sending(self, part: Part) -> Shift? {
   shift
 }
 
-// Retiring the cards that the advice names never adds stopped time to the forecast.
-pub proof fn advised_retiring_is_safe(shift: Shift, part: Part, count: Int, retired: Shift) {
+// Retiring the cards that the advice names never adds stopped time to the forecast. Nor does an
+// order that the console gives for her, on the floor that its earlier orders have left.
+pub proof fn advised_retiring_is_safe(
+  shift: Shift,
+  part: Part,
+  count: Int,
+  earlier: Advice,
+  retired: Shift,
+) {
   require shift.advice().has(:retire(part, count))
-  require shift.after_retiring(part, count) is some(it) and identical(it, retired)
+    or shift.afresh(earlier) == some(:retire(part, count))
+  require shift.after_following(:retire(part, count)) is some(it) and identical(it, retired)
 
   claim if retired.forecast() returns after and shift.forecast() returns before {
     after.stopped_seconds <= before.stopped_seconds
@@ -554,8 +594,8 @@ pub proof fn advised_retiring_is_safe(shift: Shift, part: Part, count: Int, reti
 }
 
 // Like `after_sending`, this is only for the proof above.
-fn Shift.after_retiring(self, part: Part, count: Int) -> Shift? {
+fn Shift.after_following(self, advice: Advice) -> Shift? {
   var shift = copy self
-  shift.follow(:retire(part, count))
+  shift.follow(advice)
   shift
 }

@@ -44,14 +44,7 @@ fn notice(advice: Advice, shift: Shift) -> Notice {
     }
     :add(part, count) => about_shortage(advice, part, count, shift)
     :wait_for_room(part) => about_shortage(advice, part, 0, shift)
-    :retire(part, count) => Notice {
-      id: part.name,
-      advice,
-      part,
-      title: "{part.label}: {count.with_noun("card", "cards")} to spare",
-      reason: why_resize(part, shift),
-      button: "Retire {count}",
-    }
+    :retire(part, count) => about_surplus(advice, part, count, shift)
   }
 }
 
@@ -71,6 +64,33 @@ fn about_shortage(advice: Advice, part: Part, to_add: Int, shift: Shift) -> Noti
     title: "{part.label}: {short.with_noun("card", "cards")} short",
     reason,
     button: if to_add > 0 { "Add {to_add}" } else { none },
+  }
+}
+
+fn about_surplus(advice: Advice, part: Part, to_retire: Int, shift: Shift) -> Notice {
+  spare = shift.ledger.circulating(part, shift.now()).size - shift.need_for(part).cards
+  kept = spare - to_retire
+  harm = "retiring {if kept == 1 { "it" } else { "them" }} would add stopped time to the forecast."
+  if to_retire == 0 {
+    return Notice {
+      id: part.name,
+      advice,
+      part,
+      title: "{part.label}: keeping {kept.with_noun("card", "cards")}",
+      reason: "It has {kept} beyond its need, but {harm}",
+      button: none,
+    }
+  }
+
+  var reason = why_resize(part, shift)
+  if kept > 0 { reason.add(" Keeping {kept} more, since {harm}") }
+  Notice {
+    id: part.name,
+    advice,
+    part,
+    title: "{part.label}: {to_retire.with_noun("card", "cards")} to spare",
+    reason,
+    button: "Retire {to_retire}",
   }
 }
 

@@ -31,6 +31,10 @@ pub view Help<T: Copy + Equal + Owned>(commands: [shortcuts.Command<T>], on.clos
       "goes wrong. It takes every overdue card to be lost, and a blocked aisle to clear at once. The "
       "whole line stops when any station starves."
     </p>
+    <p>
+      "Before it advises retiring spare cards, the console tries that in its forecast, and keeps back "
+      "any whose going would add stopped time. A tile's − is your own call."
+    </p>
     <h3>"The runner"</h3>
     <p>
       "A tile's button sends him with that part's bin that has been on the dock longest. It's on the "
