@@ -39,6 +39,8 @@ Choose one of five shifts and press **Start**. Eight hours take four minutes at 
   trip and its expected stock. The buttons add a card, retire one or send the runner.
 - **The console** says which station will starve and when, and advises you to add, retire, replace
   or write off cards, to hitch a cart or to send the runner. It can follow its own advice.
+  Its height doesn't change with what it says, and advice that doesn't fit scrolls. So at any width from
+  390 pixels, the tiles' buttons, the cart buttons and its switch stay put.
 - **The plan** along the top sets each hour's mix of bikes, which you can change.
 - **The charts** set your stopped minutes against your stock. Seven other runs of the same shift go
   on beside yours, and meet the same trouble. The report at 14:00 says whether you beat the console.
@@ -228,6 +230,7 @@ These are also only tested:
 - A suspect that isn't really lost is always said to be perhaps only late.
 - Following its own advice, the console issues no card beyond a part's need.
 - The tugger collects and delivers at all. Its claims say only what it never does.
+- The buttons stay put, and the report's tip fits the count that you lost on.
 - Each rival has the shift that you'd have had with its cards.
 - The timetable, the round trips, the rest of the advice, the score, and all that the page shows,
   including that the picture draws each card once.

@@ -29,10 +29,20 @@ html, body { background: #0c0f13 }
 
 .desk { display: grid; grid-template-columns: minmax(0, 1fr); gap: 8px 12px }
 
-/* The console stands beside the floor and the tiles, and takes its height from them. */
+/* Otherwise the browser scrolls the page to follow a card or a line of advice as that moves. */
+.desk { overflow-anchor: none }
+
+/* The console's height never depends on what it says, so that the buttons below stay put. */
+.desk > aside { height: 41rem; contain: size }
+
+@media (min-width: 801px) {
+  .desk > aside { height: 34rem }
+}
+
+/* Here it stands beside the floor and the tiles, and takes its height from them. */
 @media (min-width: 1260px) {
   .desk { grid-template-columns: minmax(0, 1fr) clamp(310px, 24vw, 360px) }
-  .desk > aside { grid-area: 1 / 2 / span 2; contain: size }
+  .desk > aside { grid-area: 1 / 2 / span 2; height: auto }
 }
 
 .charts { display: grid; grid-template-columns: repeat(auto-fit, minmax(min(100%, 420px), 1fr)); gap: 12px }

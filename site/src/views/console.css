@@ -11,12 +11,16 @@ small { display: block; color: var(--muted-foreground); font-size: 0.86rem; line
 .headline.stopped { background: #421b1e; color: #ff9c9c }
 .standstill { margin-top: -5px; padding: 0 10px; color: var(--muted-foreground); font-size: 0.86rem; line-height: 1.3 }
 
-.advice { flex: 1 1 auto; min-height: 0; overflow-y: auto; outline: none }
+.advice { flex: 1 1 auto; min-height: 0; overflow-y: auto }
 ul { display: grid; gap: 6px; padding: 0; list-style: none }
 .advice li { display: flex; align-items: center; justify-content: space-between; gap: 10px; margin: 0; padding: 7px 8px 7px 10px; border-inline-start: 3px solid var(--part, var(--safety)); border-radius: 6px; background: #1d242d }
 li button { flex: none }
 .missing strong { color: var(--bad) }
 .calm { padding: 24px 16px; text-align: center }
+
+/* A touch screen shows no scroll bar, so this says when there's advice below. */
+.advice::after { content: "More below" / ""; position: sticky; bottom: 0; display: block; width: fit-content; margin: -1lh auto 0; padding: 0 10px; border-radius: 6px 6px 0 0; background: var(--steel); font-size: 11px; opacity: 0; pointer-events: none; animation: until-the-end linear; animation-timeline: scroll() }
+@keyframes until-the-end { from, 95% { opacity: 1 } }
 
 .briefing { display: grid; align-content: start; gap: 8px; padding: 4px 2px 14px }
 .briefing h2 { margin: 0; font-size: 1.3rem }
@@ -28,6 +32,11 @@ li button { flex: none }
 .tone-good { color: var(--good) }
 .tone-bad { color: var(--bad) }
 
-footer { display: grid; gap: 10px; padding-top: 10px; border-top: 1px solid #252c35 }
+footer { display: grid; gap: 10px; padding-top: 10px; border-top: 1px solid #252c35; white-space: nowrap }
 .train { display: flex; align-items: center; gap: 4px }
-.train div { flex: 1 }
+.train div { flex: 1; min-width: 0 }
+
+/* Across a tablet the footer fits on one row, which leaves more room for the advice. */
+@media (min-width: 801px) and (max-width: 1259px) {
+  footer { grid-template-columns: minmax(0, 1fr) 19rem auto; align-items: center; column-gap: 32px }
+}

@@ -89,7 +89,7 @@ view Standstill(proviso: Str = "") {
 view AdviceList() {
   live advice = notices(session.shift)
 
-  <div class="advice" tabindex="-1">
+  <div class="advice" tabindex="0">
     if session.shift.now() == shift_start { <Briefing/> }
     <ul aria-label="Advice">
       for notice in @advice { <AdviceRow notice={notice}/> }

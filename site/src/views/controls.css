@@ -4,7 +4,7 @@ h1 :global(svg) { color: var(--safety); width: 26px; height: 26px }
 .row { --gap: 8px }
 select { width: auto }
 .transport { margin-inline-start: auto }
-.primary { min-width: 6.5rem }
+.primary { min-width: 7.5em }
 time { margin-inline-end: 6px; font-size: 1.7rem; font-weight: 700; font-variant-numeric: tabular-nums; line-height: 1 }
 
 /* The clock and its buttons stay in reach while she reads the charts. */

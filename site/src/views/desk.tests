@@ -48,7 +48,7 @@ test "a second press in the same spot retires a second card, and doesn't turn th
 }
 
 test "no button moves as The electric rush runs, with the console and the first tile in view" {
-  set_time_limit(120s)
+  set_time_limit(240s)
   (width, height) = each((1024, 768), (390, 844))
   tab = open_at(width, height)
   tab.set_frame_rate(4)
@@ -64,7 +64,7 @@ test "no button moves as The electric rush runs, with the console and the first 
 
 // These include each side of the widths at which the layout changes, and the narrowest tiles.
 const widths = [
-  390, 430, 480, 558, 640, 700, 701, 736, 820, 914, 1024, 1100, 1259, 1260, 1366, 1600,
+  390, 430, 480, 558, 640, 700, 701, 736, 800, 801, 914, 1024, 1100, 1259, 1260, 1366, 1600,
 ]
 
 // Where the buttons are on the page at each width, however far it's scrolled.
@@ -82,8 +82,8 @@ fn make_trouble(tab: BrowserTab, trouble: Str) {
 }
 
 test "at any width, no button moves through a shift that fills the console, census and tiles" {
-  set_time_limit(240s)
-  tab = open_at(1024, 800)
+  set_time_limit(480s)
+  tab = open_at(1024, 800, is_touch: each(false, true))
   tab.type("Shift", "The fleet order")
   before = layouts(tab)
   for _ in 0..2 { tab.click("Remove a cart") }
@@ -124,7 +124,24 @@ test "no button moves in the window, whichever part of the floor or the console 
   }
 }
 
+test "no button moves after a press in the console, even one that takes its own advice away" {
+  set_time_limit(120s)
+  (width, height) = each((1024, 768), (390, 844))
+  tab = open_at(width, height)
+  tab.type("Shift", "Just in case")
+  tab.click("Skip 20 min")
+  advice = css(".advice li:nth-child(2) button")
+  scroll_to(tab, advice, 20.0)
+  before = buttons(tab)
+  for control in [advice, "Remove a cart", "Add a cart", "Follow the advice for me"] {
+    tab.click(control)
+    wait(1s)
+    expect buttons(tab) == before
+  }
+}
+
 test "however much advice there is, each piece can be brought wholly into view" {
+  set_time_limit(120s)
   (width, height) = each((1024, 768), (390, 844))
   tab = open_at(width, height)
   tab.type("Shift", "Just in case")

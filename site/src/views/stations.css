@@ -5,6 +5,10 @@ h2 { margin: 0; color: var(--part); font-size: 1.05rem }
 p { margin: 0 }
 .stepper { display: flex; gap: 4px }
 
+/* No line wraps, so that a longer number can't move a button. A touch screen's text wouldn't fit. */
+p, dl, small { white-space: nowrap }
+.count, dl { font-size: 14px }
+
 .count { display: flex; justify-content: space-between; color: var(--muted-foreground) }
 .count b { color: var(--foreground); font-size: 1.45rem; line-height: 1 }
 .short, .short b { color: var(--safety) }
@@ -25,7 +29,7 @@ path { vector-effect: non-scaling-stroke }
 .starving { stroke: var(--bad); stroke-width: 2 }
 .verdict { font-size: 0.9rem; font-weight: 600 }
 
-dl { display: flex; justify-content: space-between; gap: 4px; margin: 0; padding-top: 5px; border-top: 1px solid #252c35; white-space: nowrap }
+dl { display: flex; justify-content: space-between; gap: 4px; margin: 0; padding-top: 5px; border-top: 1px solid #252c35 }
 dd { margin: 0; font-variant-numeric: tabular-nums }
 
 .runner { display: grid; gap: 2px; text-align: center }
