@@ -24,8 +24,7 @@ pub fn Floor.new(now: Int, plan: Plan, cards: [Part], carts: Carts) -> Floor {
   claim result.runner.has_sound_load(result.deck, now) and result.runner == Runner()
 
   var deck = Deck()
-  for done, part in cards {
-    invariant deck.cards.map(card => card.part) == cards[..done]
+  for part in cards {
     invariant deck.is_as_of(now) and every card in deck.cards { card.place != :train }
 
     id = deck.issue(part, now)

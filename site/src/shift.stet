@@ -486,6 +486,9 @@ pub fn Shift.follow(edit self, advice: Advice) {
       }
 
       @retire_card(part)
+
+      // Without this step, the first invariant needs a long search.
+      prove identical(@ledger, after_retiring(old @ledger, part, done + 1, old @floor.now))
     }
   }
 }
