@@ -1,4 +1,5 @@
 import test_tabs { BrowserTab, css, open_tab, role, wait }
+import ./views/helpers { skip_rounds }
 
 with test_tabs
 
@@ -55,7 +56,7 @@ test "the keys do what the help says, and opening it pauses the shift" {
 test "the page fits a phone" {
   tab = open_tab("/")
   tab.resize(390, 800)
-  for _ in 0..3 { tab.click("Skip 20 min") }
+  skip_rounds(tab, 3)
   expect not tab.overflows_horizontally(css("html"))
 }
 
@@ -113,7 +114,7 @@ test "the keys work whichever kind of control has the focus" {
 
 test "a shift that she has begun isn't thrown away unless she agrees" {
   tab = open_tab("/")
-  for _ in 0..3 { tab.click("Skip 20 min") }
+  skip_rounds(tab, 3)
   tab.press_in("Shift", "down")
   expect tab.texts(css("time")) == ["07:00"]
   tab.click("Keep it")
@@ -160,7 +161,7 @@ test "the figures and reasons that are in tooltips can be read without a mouse" 
 
 test "everything that has a tooltip can take the focus" {
   tab = open_tab("/")
-  for _ in 0..4 { tab.click("Skip 20 min") }
+  skip_rounds(tab, 4)
   tab.click("Retire a Crates card")
   for _ in 0..7 { tab.click("Add a Motors card") }
 

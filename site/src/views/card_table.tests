@@ -1,5 +1,5 @@
 import test_tabs { BrowserTab, css, open_tab }
-import ./helpers { open_crowded_dock }
+import ./helpers { open_crowded_dock, skip_rounds }
 
 with test_tabs
 
@@ -33,7 +33,7 @@ test "a trip that the runner finished has his leg" {
 
 test "a lost card is overdue, and is written off once it has been replaced" {
   tab = open_tab("/")
-  for _ in 0..2 { tab.click("Skip 20 min") }
+  skip_rounds(tab, 2)
   expect cells(tab, "P14")[2..5] == ["Overdue", "With the driver", "06:04"]
   tab.click("Replace P14")
   expect cells(tab, "P14")[2] == "Written off"
@@ -50,7 +50,7 @@ test "a retired card is listed as retiring until it leaves" {
 
 test "no cell is cut short" {
   tab = open_tab("/")
-  for _ in 0..2 { tab.click("Skip 20 min") }
+  skip_rounds(tab, 2)
   tab.click("Replace P14")
   for card in ["W1", "M6", "B9", "P14", "C19", "P20"] {
     for column in 1..=6 {

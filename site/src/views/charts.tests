@@ -3,6 +3,7 @@ import ../clock { at }
 import ../helpers { run_until }
 import ../scenario { Scenario }
 import ../shift { Shift }
+import ./helpers as page_helpers { make_trouble, skip_rounds }
 
 with test_tabs
 
@@ -26,7 +27,7 @@ test "a marker stands where its figures say, against the axes' own labels" {
 
 test "the score and both charts show the shift that was played" {
   tab = open_tab("/")
-  for _ in 0..9 { tab.click("Skip 20 min") }
+  skip_rounds(tab, 9)
   var shift = Shift(Scenario.rush.setup(0))
   run_until(edit shift, at(9, 0))
   (minutes, bins) =
@@ -54,7 +55,7 @@ test "the score and both charts show the shift that was played" {
 
 test "a stop is drawn at its time, as wide as it was long" {
   tab = open_tab("/")
-  for _ in 0..4 { tab.click("Skip 20 min") }
+  skip_rounds(tab, 4)
   expect tab.attribute(css(".history .stop"), "data-tip") == "07:01: 3 min for panniers"
 
   // The axis starts at 40, and has 496 units for 480 minutes.
@@ -66,15 +67,14 @@ test "the rivals meet the same trouble, so following the console matches its mar
   tab = open_tab("/")
   tab.click("Follow the advice for me")
   tab.type("Mix at 07:00", "Fleet")
-  tab.click("Make trouble")
-  tab.click("Block the aisle for 15 min")
-  for _ in 0..6 { tab.click("Skip 20 min") }
+  make_trouble(tab, "Block the aisle for 15 min")
+  skip_rounds(tab, 6)
   expect tip(tab, "yours").replace("You", "Console") == tip(tab, "advised")
 }
 
 test "a stop has the same time on the chart as in the log" {
   tab = open_tab("/")
-  for _ in 0..7 { tab.click("Skip 20 min") }
+  skip_rounds(tab, 7)
   expect tab.texts(css(".logbook .tone-bad span"))[0] == "08:14"
   expect tab.attribute(css(".history .stop:last-of-type"), "data-tip") == "08:14: 6 min for motors"
 }

@@ -1,11 +1,7 @@
 import test_tabs { BrowserTab, css, open_tab }
-import ./helpers { open_crowded_dock }
+import ./helpers { make_trouble, open_crowded_dock, skip_rounds }
 
 with test_tabs
-
-fn skip_rounds(tab: BrowserTab, count: Int) {
-  for _ in 0..count { tab.click("Skip 20 min") }
-}
 
 fn advice(tab: BrowserTab) -> List<Text> { tab.texts(css(".advice li strong")) }
 
@@ -53,8 +49,7 @@ fn open_after_blocking(rounds_before: Int) -> BrowserTab {
   tab = open_tab("/")
   tab.type("Shift", "Just in case")
   skip_rounds(tab, rounds_before)
-  tab.click("Make trouble")
-  tab.click("Block the aisle for 15 min")
+  make_trouble(tab, "Block the aisle for 15 min")
   skip_rounds(tab, 1)
   tab
 }
@@ -148,14 +143,12 @@ test "the countdown to a stop agrees with the clock" {
 
 test "while the aisle is blocked, the forecast says that it counts on its clearing" {
   tab = open_tab("/")
-  tab.click("Make trouble")
-  tab.click("Block the aisle for 15 min")
+  make_trouble(tab, "Block the aisle for 15 min")
   expect tab.texts(css(".headline"))
     == ["Every station is supplied for 90 min, if the aisle clears now"]
   skip_rounds(tab, 2)
   expect not tab.has_text(css(".headline"), "aisle")
-  tab.click("Make trouble")
-  tab.click("Block the aisle for 15 min")
+  make_trouble(tab, "Block the aisle for 15 min")
   expect tab.has_text(css(".headline.warned"), " min, if the aisle clears now")
 }
 
@@ -168,8 +161,7 @@ test "beside a warning or a stop, the console says how long the line will stand 
 
   // By 07:40, two of those seven minutes have gone.
   skip_rounds(tab, 1)
-  tab.click("Make trouble")
-  tab.click("Block the aisle for 15 min")
+  make_trouble(tab, "Block the aisle for 15 min")
   expect tab.texts(css(".headline, .standstill")) == [
     "The line is stopped for panniers",
     "The line is expected to stand still for 5 of the next 90 minutes, if the aisle clears now.",

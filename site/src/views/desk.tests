@@ -1,6 +1,7 @@
 // The buttons that she presses again and again have to stay where they are.
 import test_tabs { BoundingBox, BrowserTab, css, open_blank_tab, wait }
 import ../product { Part }
+import ./helpers { make_trouble }
 
 with test_tabs
 
@@ -74,11 +75,6 @@ fn layouts(tab: BrowserTab) -> List<List<Text>> {
     top = tab.bounding_box(css("main")).y
     buttons(tab).map(box => "{width}: {box.x.to_fixed(1)}, {(box.y - top).to_fixed(1)}")
   })
-}
-
-fn make_trouble(tab: BrowserTab, trouble: Str) {
-  tab.click("Make trouble")
-  tab.click(trouble)
 }
 
 test "at any width, no button moves through a shift that fills the console, census and tiles" {

@@ -4,7 +4,7 @@ import ../helpers { run_until }
 import ../scan { card_name }
 import ../scenario { Scenario }
 import ../shift { Shift }
-import ./helpers as page_helpers { open_crowded_dock, play_until }
+import ./helpers as page_helpers { make_trouble, open_crowded_dock, play_until, skip_rounds }
 
 with test_tabs
 
@@ -45,17 +45,15 @@ test "a dropped card vanishes, and the console learns of it only when its scan i
   tab = open_tab("/")
   tab.type("Shift", "The fleet order")
   (census, cards) = (tab.texts(css(".census > *")), tab.count(css(".token")))
-  tab.click("Make trouble")
-  tab.click("Drop a Wheels card")
+  make_trouble(tab, "Drop a Wheels card")
   expect tab.count(css(".token")) == cards - 1
   tab.click("Reveal lost cards")
   expect tab.count(css(".token.part-wheels[data-place=lost]")) == 1
   expect tab.texts(css(".census > *")) == census and tab.count(css(".advice .missing")) == 0
 
-  for _ in 0..2 { tab.click("Skip 20 min") }
+  skip_rounds(tab, 2)
   expect tab.is_visible("1 missing") and tab.count(css(".advice .missing")) == 1
-  tab.click("Make trouble")
-  tab.click("Sweep up the lost cards")
+  make_trouble(tab, "Sweep up the lost cards")
   expect not tab.is_visible("1 missing") and tab.count(css(".advice .missing")) == 0
 }
 
@@ -77,8 +75,7 @@ test "a blocked aisle makes cards overdue that aren't lost, and the console says
   tab = open_tab("/")
   tab.type("Shift", "Just in case")
   tab.click("Reveal lost cards")
-  tab.click("Make trouble")
-  tab.click("Block the aisle for 15 min")
+  make_trouble(tab, "Block the aisle for 15 min")
   expect tab.is_visible("Held up in the aisle") and tab.count(css(".barrier")) == 1
   tab.click("Skip 20 min")
   expect tab.count(css(".barrier")) == 0
@@ -94,8 +91,7 @@ fn beside_the_picture(tab: BrowserTab) -> List<Text> {
 // Plays ten minutes with the aisle blocked, so that no loose card is due to be scanned.
 fn screens_after_dropping(tab: BrowserTab, parts: [Part]) -> List<List<Text>> {
   for trouble in ["Block the aisle for 15 min"] + parts.map(part => "Drop a {part.label} card") {
-    tab.click("Make trouble")
-    tab.click(trouble)
+    make_trouble(tab, trouble)
   }
 
   at_once = beside_the_picture(tab)
@@ -127,9 +123,8 @@ test "the picture draws each card once and in its place, with a bin just if it h
   tab.type("Shift", "The fleet order")
   tab.click("Reveal lost cards")
   tab.click("Remove a cart")
-  tab.click("Make trouble")
-  tab.click("Drop a Wheels card")
-  for _ in 0..3 { tab.click("Skip 20 min") }
+  make_trouble(tab, "Drop a Wheels card")
+  skip_rounds(tab, 3)
   tab.click("Add a Crates card")
   tab.click("Send the runner for Crates")
 

@@ -1,9 +1,18 @@
 import test_tabs { BrowserTab, css, open_tab, wait }
 
+pub fn skip_rounds(tab: BrowserTab, count: Int) {
+  for _ in 0..count { tab.click("Skip 20 min") }
+}
+
+pub fn make_trouble(tab: BrowserTab, trouble: Str) {
+  tab.click("Make trouble")
+  tab.click(trouble)
+}
+
 // The electric rush at 07:20, when the train has left P12 and P16 on the dock.
 pub fn open_crowded_dock() -> BrowserTab {
   tab = open_tab("/")
-  for _ in 0..2 { tab.click("Skip 20 min") }
+  skip_rounds(tab, 2)
   for button in ["Replace P14", "Skip 20 min", "Add 3", "Add 2", "Skip 20 min"] {
     tab.click(button)
 

@@ -1,10 +1,7 @@
-import test_tabs { BrowserTab, css, open_tab, wait }
+import test_tabs { css, open_tab, wait }
+import ./helpers { skip_rounds }
 
 with test_tabs
-
-fn skip_rounds(tab: BrowserTab, count: Int) {
-  for _ in 0..count { tab.click("Skip 20 min") }
-}
 
 test "the clock stops at two, and a shift left alone is reported as doing nothing" {
   set_time_limit(120s)

@@ -1,4 +1,5 @@
 import test_tabs { css, open_tab }
+import ./helpers { skip_rounds }
 
 with test_tabs
 
@@ -16,14 +17,14 @@ test "changing a coming hour's mix changes what the parts need" {
 
 test "an hour that has passed can't be changed" {
   tab = open_tab("/")
-  for _ in 0..3 { tab.click("Skip 20 min") }
+  skip_rounds(tab, 3)
   expect tab.is_disabled("Mix at 06:00") and not tab.is_disabled("Mix at 07:00")
   expect tab.texts(css(".hour.current span")) == ["07:00"]
 }
 
 test "the time gone and each stop are marked along the plan" {
   tab = open_tab("/")
-  for _ in 0..6 { tab.click("Skip 20 min") }
+  skip_rounds(tab, 6)
   bar = tab.bounding_box(css(".progress"))
   (elapsed, stop) = (tab.bounding_box(css(".elapsed")), tab.bounding_box(css(".progress .stop")))
 

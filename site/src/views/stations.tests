@@ -1,5 +1,5 @@
 import test_tabs { css, open_tab, wait }
-import ./helpers { open_crowded_dock, play_until }
+import ./helpers { open_crowded_dock, play_until, skip_rounds }
 
 with test_tabs
 
@@ -9,7 +9,7 @@ test "each tile shows its cards, its need and the sum behind that" {
   expect tab.texts(css(".part-wheels .sum")) == ["126/h × 40 min ÷ 24 a bin + 1"]
 
   // At seven, the electric rush is an hour away, and a card for panniers has gone missing.
-  for _ in 0..3 { tab.click("Skip 20 min") }
+  skip_rounds(tab, 3)
   expect tab.texts(css(".part-motors .count b")) == ["3", "6"]
   expect tab.texts(css(".part-motors .sum")) == ["54/h × 40 min ÷ 8 a bin + 1"]
   expect tab.count(css(".part-motors .pips .wanted")) == 3
@@ -21,7 +21,7 @@ test "after a slow trip, a tile's need is what its sum comes to" {
   tab = open_tab("/")
   tab.type("Shift", "The fleet order")
   tab.click("Remove a cart")
-  for _ in 0..5 { tab.click("Skip 20 min") }
+  skip_rounds(tab, 5)
   expect tab.texts(css(".part-batteries .sum")) == ["78/h × 54 min ÷ 10 a bin + 1"]
   expect tab.texts(css(".part-batteries .count b")) == ["5", "9"]
   expect tab.attribute(css(".part-batteries .sum"), "data-tip")?.contains("8 bins of 10") == true
@@ -89,14 +89,14 @@ test "a tile's stock and round trip agree with the racks and the table of cards"
 
 test "the station that's predicted to starve does so, at the time given" {
   tab = open_tab("/")
-  for _ in 0..4 { tab.click("Skip 20 min") }
+  skip_rounds(tab, 4)
   expect tab.texts(css(".headline")) == ["Motors will starve at 08:14, in 54 min"]
   expect tab.texts(css(".verdict.danger")) == ["Will starve at 08:14"]
 
   // The graph has two units to a minute, and the stop comes 54 minutes from now.
   expect tab.attribute(css(".part-motors .starving"), "d") == "M108.0 0V37"
 
-  for _ in 0..2 { tab.click("Skip 20 min") }
+  skip_rounds(tab, 2)
   tab.set_frame_rate(10)
   tab.click("Fast")
   tab.click("Resume")
