@@ -1,5 +1,5 @@
 import test_tabs { BrowserTab, css, open_tab }
-import ./helpers { open_crowded_dock, skip_rounds }
+import ./helpers { make_trouble, open_crowded_dock, skip_rounds }
 
 with test_tabs
 
@@ -59,4 +59,24 @@ test "no cell is cut short" {
       )
     }
   }
+}
+
+test "the trip on which a card was lost is in the table, but its tile leaves it out" {
+  tab = open_tab("/")
+  skip_rounds(tab, 2)
+  make_trouble(tab, "Sweep up the lost cards")
+  expect tab.texts(css(".logbook li"))[0] == "06:40 P14 turns up."
+  skip_rounds(tab, 2)
+  expect cells(tab, "P14")[5] == "73 min"
+  expect tab.texts(css(".tile.part-panniers dd"))[1] == "32 min"
+  expect tab.texts(css(".part-panniers .sum")) == ["42/h × 40 min ÷ 6 a bin + 1"]
+}
+
+test "the Status filter counts each status, and leaves only the rows of the one that's chosen" {
+  tab = open_tab("/")
+  skip_rounds(tab, 2)
+  tab.click("Filter by Status")
+  expect tab.texts(css(".ledger [popover]")) == ["Circulating 18 Overdue 1"]
+  tab.click("Overdue")
+  expect tab.texts(css(".ledger [data-card]")) == ["P14"]
 }

@@ -1,9 +1,14 @@
-import test_tabs { BrowserTab, css, open_tab }
+import test_tabs { BrowserTab, css, open_tab, wait }
 import ./helpers { make_trouble, open_crowded_dock, skip_rounds }
 
 with test_tabs
 
 fn advice(tab: BrowserTab) -> List<Text> { tab.texts(css(".advice li strong")) }
+
+fn reason_for(tab: BrowserTab, title: Str) -> Text {
+  row = advice(tab).find(title) else panic("no such advice")
+  tab.texts(css(".advice li small"))[row]
+}
 
 test "the briefing gives way to a calm console" {
   tab = open_tab("/")
@@ -83,6 +88,39 @@ test "if only some spare cards can go, the button retires just those" {
   expect tab.count(css(".advice .part-motors button")) == 0
 }
 
+test "followed advice retires more cards than were shown, once it has hitched a cart" {
+  tab = open_tab("/")
+  tab.type("Shift", "Just in case")
+  for _ in 0..3 { tab.click("Remove a cart") }
+  skip_rounds(tab, 2)
+  for part in ["wheels", "batteries"] {
+    expect tab.texts(css(".advice .part-{part} button")) == ["Retire 1"]
+  }
+
+  expect advice(tab).has("Motors: keeping 4 cards")
+
+  // A second at the slow speed is 40 of the shift's.
+  tab.click("Follow the advice for me")
+  tab.set_frame_rate(4)
+  tab.click("Slow")
+  tab.click("Resume")
+  wait(1s)
+  tab.click("Pause")
+  expect tab.texts(css("time")) == ["06:40"] and tab.is_visible("3 carts from its next round")
+  expect tab.texts(css(".tile .count span:first-child b")) == ["6", "5", "5", "4", "3"]
+}
+
+test "after a short train, the reasons name the bins that it left and the trip that was slow" {
+  tab = open_tab("/")
+  tab.type("Shift", "The fleet order")
+  tab.click("Remove a cart")
+  skip_rounds(tab, 5)
+  expect tab.texts(css(".train small")) == ["It set off full, and left 4 behind"]
+  expect reason_for(tab, "The train is too short") == "It left 4 bins on the dock."
+  expect reason_for(tab, "Batteries: 4 cards short")
+    == "Up to 78 an hour, in the Fleet mix. A recent trip was slow, so this allows 54 min."
+}
+
 test "a cart joins the train on its next round" {
   tab = open_tab("/")
   expect tab.texts(css(".train strong")) == ["Train: 4 of 8 bins aboard"]
@@ -104,6 +142,9 @@ test "the console can follow its own advice" {
 test "a missing card that isn't needed any more can be written off" {
   tab = open_tab("/")
   skip_rounds(tab, 7)
+  expect advice(tab)[0] == "Card P14 may be lost"
+  expect reason_for(tab, "Card P14 may be lost")
+    == "Last scanned with the driver at 06:04. There are enough without it."
   tab.click("Write off P14")
   expect not advice(tab).has("Card P14 may be lost")
   expect tab.texts(css(".census b")) == ["19 cards issued"]
@@ -126,6 +167,9 @@ test "a part that's short is said to be, and by how many, even if its rack has n
   expect tab.texts(css(".part-panniers .count b")) == ["1", "4"]
   expect tab.texts(css(".advice .part-panniers strong")) == ["Panniers: 3 cards short"]
   expect tab.count(css(".advice .part-panniers button")) == 0
+  expect reason_for(tab, "Panniers: 3 cards short")
+    == "Up to 24 an hour, in the Balanced mix. Retiring cards' bins are taking up room on the rack."
+  expect tab.attribute("Add a Panniers card", "data-tip") == "The rack has no room for more"
 
   // Some of the retiring cards' bins are emptied, but too few to make room for all that it needs.
   skip_rounds(tab, 1)

@@ -48,3 +48,22 @@ test "following the console all shift draws level with it, and trying again star
   expect tab.texts(css(".score b")) == ["0", "12.0"]
     and not tab.is_checked("Follow the advice for me")
 }
+
+test "The electric rush, left alone, is leaner than the console and stops for longer" {
+  set_time_limit(120s)
+  tab = open_tab("/")
+  skip_rounds(tab, 24)
+  expect tab.texts(css(".report h2")) == ["Leaner, but it cost you"]
+  expect tab.texts(css(".results b"))[..4] == ["158", "12.4", "0", "15.0"]
+}
+
+test "an early cart and the console's own advice beat the console" {
+  set_time_limit(120s)
+  tab = open_tab("/")
+  tab.click("Add a cart")
+  tab.click("Follow the advice for me")
+  skip_rounds(tab, 24)
+  expect tab.texts(css(".report h2")) == ["You beat the console"]
+  expect tab.texts(css(".results b"))[..2] == ["0", "14.6"]
+  expect tab.texts(css(".results .muted"))[0] == "1 of 6 runs used"
+}
