@@ -6,29 +6,28 @@ import ./changes {
   fills_for_cards, is_advised, keeps_cards, moves_only_to_runner, same_bins, same_cards,
   same_losses, same_parts, same_places,
 }
-import ./clock { minute, shift_end, shift_start, tick }
+import ./clock { minute, shift_end }
 import ./deck { Deck, with_mark }
 import ./dispatch { Dispatch, dispatch_for }
 import ./floor { Floor }
 import ./forecast { Forecast, Readings, predict, readings_from }
+import ./hearing { hear, is_in_step }
 import ./hold_ups { HoldUps }
 import ./journal { Journal }
 import ./ledger { Ledger }
 import ./line { Line }
 import ./need { Need, need_for }
+import ./night_shift { hand_over, work_night_shift }
 import ./plan { Mix, Plan, hour_index }
 import ./product { Part }
 import ./rescue { advise_run }
 import ./runner { Run, Runner }
-import ./scan { CardId, Scan, latest_scan }
+import ./scan { CardId, Scan }
 import ./scenario { Event, Mishap, Setup }
 import ./spares { after_retiring, after_retiring_one, most_to_retire }
 import ./tally { Tally }
 import ./trip { is_overdue }
 import ./tugger { Carts, Tugger }
-
-// The night shift runs for this long first, so that cards are spread round the loop at handover.
-const warm_up = 85 * minute
 
 pub type Shift {
   // This is private, since its deck shows which cards are lost.
@@ -97,13 +96,6 @@ pub type Shift {
     }
   }
 
-// Whether the ledger has each card, with its mark and a scan that fits it.
-spec fn is_in_step(ledger: Ledger, deck: Deck) -> Bool {
-  ledger.entries.size == deck.cards.size and every id, card in deck.cards {
-    card.fits(ledger.entries[id].last) and ledger.entries[id].is_retiring == card.is_retiring
-  }
-}
-
 // Whether the console has the same to go on in both. Only where their loose cards are may differ.
 pub spec fn Shift.looks_like(self, other: Shift) -> Bool {
   identical(self, Shift {
@@ -121,29 +113,6 @@ pub fn Shift.new(setup: Setup) -> Shift {
   var floor = work_night_shift(setup)
   ledger = hand_over(edit floor.deck)
   Shift { floor, ledger, tally: Tally(floor), events: setup.events }
-}
-
-fn work_night_shift(setup: Setup) -> Floor {
-  claim result.deck.is_as_of(result.now) and result.tugger.has_sound_load(result.deck)
-  claim result.deck.is_told_by_scans()
-  claim result.runner.has_sound_load(result.deck, result.now) and result.runner == Runner()
-  claim every part: Part {
-    result.deck.has_wanted_card(part) and result.deck.room_taken(part) <= rack_room
-  }
-
-  var floor = Floor(shift_start - warm_up, setup.plan, setup.cards(), setup.carts)
-  while floor.now < shift_start { floor.step() }
-  floor
-}
-
-// The night shift's scans are worth keeping, but its log isn't.
-fn hand_over(edit deck: Deck) -> Ledger {
-  proved require deck.is_told_by_scans()
-  claim is_in_step(result, deck) and deck.scans.is_empty() and deck.cards == old deck.cards
-
-  var ledger = Ledger(), night_log = Journal()
-  hear(deck.take_scans(), edit ledger, edit night_log)
-  ledger
 }
 
 pub fn Shift.now(self) -> Int { @floor.now }
@@ -257,33 +226,6 @@ spec fn watch(shift: Shift, later: Floor) -> (Ledger, Journal) {
   hear(floor.deck.scans, edit ledger, edit journal)
   journal.see_tick(later.now, ledger, later.line, later.tugger)
   (ledger, journal)
-}
-
-fn hear(scans: [Scan], edit ledger: Ledger, edit journal: Journal) {
-  claim has_heard(ledger, old ledger, scans)
-  claim if scans.size == 1 { identical(ledger, (old ledger).with_scan(scans[0])) }
-
-  for done, scan in scans {
-    invariant has_heard(ledger, old ledger, scans[..done])
-    invariant if done == 0 { identical(ledger, old ledger) }
-
-    journal.see_scan(scan, ledger.entries.get(scan.card))
-    ledger.record(scan)
-  }
-}
-
-// Whether the ledger has taken in each card's latest scan, and has no card or mark besides.
-spec fn has_heard(now: Ledger, was: Ledger, scans: [Scan]) -> Bool {
-  now.entries.size >= was.entries.size
-    and every scan in scans { scan.card < now.entries.size }
-    and every id, entry in now.entries {
-      is_known = id < was.entries.size
-      entry.is_retiring == (is_known and was.entries[id].is_retiring)
-        and match latest_scan(scans, id) {
-          some(scan) => entry.last == scan
-          none => is_known and entry.last == was.entries[id].last
-        }
-    }
 }
 
 fn Shift.play_mishaps(edit self) {
