@@ -1,0 +1,75 @@
+// Putting the console's advice together, and following it.
+part of shift
+
+// A run comes first, if one is advised.
+pub fn Shift.advice(self) -> List<Advice> {
+  var advice = @card_advice().map(it => @weigh(it))
+  if advise_run(@ledger, readings_from(@floor)) is some(run) { advice.insert(0, run) }
+  advice
+}
+
+fn Shift.card_advice(self) -> List<Advice> { advise(@ledger, @floor.plan, @floor.tugger, @now()) }
+
+// Holds back the spare cards that the forecast can't do without.
+fn Shift.weigh(self, advice: Advice) -> Advice {
+  :retire(part, spare) = advice else return advice
+  :retire(part, most_to_retire(part, spare, @ledger, readings_from(@floor)))
+}
+
+spec fn Shift.advises_run(self) -> Bool { @advice().any(it => it is :send_runner(_, _, _)) }
+
+pub fn Shift.follow(edit self, advice: Advice) {
+  claim is_advised(@floor.deck, old @floor.deck, [advice])
+  claim if advice is not :send_runner(_, _, _) {
+    same_places(@floor.deck, old @floor.deck) and @floor.runner == old @floor.runner
+  }
+
+  // Retiring cards changes just what the console supposed when it tried that in its forecast.
+  claim if advice is :retire(part, count) {
+    identical(@ledger, after_retiring(old @ledger, part, count, @now()))
+      and identical(readings_from(@floor), readings_from(old @floor))
+  }
+
+  match advice {
+    :send_runner(part, _, _) => @send_from_dock(part)
+    :replace(card) => @replace_card(card)
+    :write_off(card) => @write_off(card)
+    :hitch_cart => if Carts.of(@floor.tugger.carts + 1) is some(carts) { @set_carts(carts) }
+    :add(part, count) => for _ in 0..count { @add_card(part) }
+    :wait_for_room(_) => {}
+    :retire(part, count) => for done in 0..count {
+      invariant identical(@ledger, after_retiring(old @ledger, part, done, @now()))
+      invariant every it: Part {
+        @floor.deck.units_at_station(it) == (old @floor.deck).units_at_station(it)
+      }
+
+      @retire_card(part)
+
+      // Without this step, the first invariant needs a long search.
+      prove identical(@ledger, after_retiring(old @ledger, part, done + 1, old @floor.now))
+    }
+  }
+}
+
+fn Shift.follow_all(edit self) {
+  claim is_advised(@floor.deck, old @floor.deck, (old self).advice())
+  claim @floor.runner == old @floor.runner or (old self).advises_run()
+
+  all = @advice()
+  for done, advice in all {
+    invariant is_advised(@floor.deck, old @floor.deck, all[..done])
+
+    if @afresh(advice) is some(order) { @follow(order) }
+  }
+}
+
+// What's left of some advice after the orders before it. Replacing one of a part's missing cards
+// may be enough, and any order can change how many spare cards the forecast can do without.
+fn Shift.afresh(self, advice: Advice) -> Advice? {
+  match advice {
+    :send_runner(_, _, _) => advice
+    :retire(part, _) =>
+      @weigh(try @card_advice().first_where(it => it is :retire(spare, _) and spare == part))
+    else => if @card_advice().has(advice) { advice } else { none }
+  }
+}

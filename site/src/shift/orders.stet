@@ -1,0 +1,139 @@
+// The orders that she can give, about the plan, the carts, the cards and the runner.
+part of shift
+
+// Hours that have passed can't be planned again.
+pub fn Shift.replan(edit self, index: Int, mix: Mix) {
+  claim every i, was in old @floor.plan.hours {
+    @floor.plan.hours[i] == (if i == index and i >= hour_index(@now()) { mix } else { was })
+  }
+
+  if index >= hour_index(@now()) { @floor.plan.hours[index] = mix }
+}
+
+pub fn Shift.set_automatic(edit self, is_automatic: Bool) { @is_automatic = is_automatic }
+
+pub fn Shift.set_carts(edit self, carts: Carts) { @floor.tugger.carts = carts }
+
+pub fn Shift.add_card(edit self, part: Part) {
+  claim if room_for(part, old @ledger) > 0 {
+    @floor.deck.cards == old @floor.deck.cards + [Card(part, @floor.now)]
+  } else {
+    identical(self, old self)
+  }
+
+  proof room_is_known(@ledger, @floor.deck, part)
+  if room_for(part, @ledger) > 0 { @issue(part) }
+}
+
+// The room that the console works out from its scans is the room that there really is.
+proof fn room_is_known(ledger: Ledger, deck: Deck, part: Part) {
+  require is_in_step(ledger, deck)
+
+  claim room_for(part, ledger) == rack_room - deck.room_taken(part)
+}
+
+pub fn Shift.retire_card(edit self, part: Part) {
+  claim match card_to_retire(part, old @ledger, old @floor.now) {
+    some(card) => @floor.deck.cards == with_mark(old @floor.deck.cards, card)
+    none => identical(self, old self)
+  }
+
+  claim identical(@ledger, after_retiring_one(old @ledger, part, @now()))
+
+  if card_to_retire(part, @ledger, @now()) is some(card) { @retire(card) }
+}
+
+// The old card is retired, so that it can't call for a second refill if it turns up.
+pub fn Shift.replace_card(edit self, card: CardId) {
+  claim if not is_overdue((old @ledger).entries[card].last, old @floor.now) {
+    identical(self, old self)
+  }
+
+  spec was = old @floor.deck.cards
+  claim if (old @ledger).entries[card].is_suspect(old @floor.now) {
+    @floor.deck.cards == with_mark(was, card) + [Card(was[card].part, @floor.now)]
+  } else {
+    identical(self, old self)
+  }
+
+  if not @ledger.entries[card].is_suspect(@now()) { return }
+  @retire(card)
+  @issue(@ledger.entries[card].last.part)
+}
+
+// Gives up on an overdue card without replacing it, as long as its part has another.
+pub fn Shift.write_off(edit self, card: CardId) {
+  spec known = (old @ledger).entries[card]
+  spec others = (old @ledger).circulating(known.last.part, old @floor.now)
+  claim if known.is_suspect(old @floor.now) and not others.is_empty() {
+    @floor.deck.cards == with_mark(old @floor.deck.cards, card)
+  } else {
+    identical(self, old self)
+  }
+
+  claim if not is_overdue((old @ledger).entries[card].last, old @floor.now) {
+    identical(self, old self)
+  }
+
+  entry = @ledger.entries[card]
+  has_others = not @ledger.circulating(entry.last.part, @now()).is_empty()
+  if entry.is_suspect(@now()) and has_others { @retire(card) }
+}
+
+fn Shift.issue(edit self, part: Part) {
+  _ = @floor.deck.issue(part, @now())
+  hear(@floor.deck.take_scans(), edit @ledger, edit @journal)
+}
+
+fn Shift.retire(edit self, card: CardId) {
+  claim @floor.deck.cards == with_mark(old @floor.deck.cards, card)
+
+  @floor.deck.retire(card)
+  @ledger.note_retiring(card)
+  @journal.see_mark(@now(), @ledger.entries[card])
+}
+
+pub fn Shift.send_runner(edit self, part: Part) {
+  spec cards = old @floor.deck.cards
+  claim match ((old self).dispatch_for(part), (old @floor.deck).next_to_fill(part)) {
+    (:from_dock(card), _) => @floor.deck.cards[card].is_carried(cards[card], :runner, @floor.now)
+      and runs_only_with(card, @floor, old @floor)
+    (:from_shelves(_), some(card)) => @floor.deck.cards[card].is_picked(cards[card], @floor.now)
+      and runs_only_with(card, @floor, old @floor)
+    else => identical(self, old self)
+  }
+
+  // He never picks from the shelves while a bin of that part is on the dock, or without a card.
+  claim every id, was in cards {
+    if @floor.deck.cards[id].bins_filled != was.bins_filled {
+      was.place == :store
+        and not was.is_retiring
+        and every other in cards { other.part != was.part or other.place != :dock }
+    }
+  }
+
+  if @dispatch_for(part) is not :from_shelves(_) { return @send_from_dock(part) }
+
+  // The card that the console names may have been dropped, so he goes by those that are there.
+  @floor.send_runner_from_shelves(part)
+  hear(@floor.deck.take_scans(), edit @ledger, edit @journal)
+}
+
+fn Shift.send_from_dock(edit self, part: Part) {
+  claim if (old self).dispatch_for(part) is :from_dock(card) {
+    @floor.deck.cards[card].is_carried((old @floor.deck.cards)[card], :runner, @floor.now)
+      and runs_only_with(card, @floor, old @floor)
+  } else {
+    identical(self, old self)
+  }
+
+  :from_dock(card) = @dispatch_for(part) else return
+  @floor.send_runner(card)
+  hear(@floor.deck.take_scans(), edit @ledger, edit @journal)
+}
+
+// Whether one run has been used, and no card but this one has changed.
+spec fn runs_only_with(card: CardId, now: Floor, was: Floor) -> Bool {
+  now.runner.runs_used == was.runner.runs_used + 1
+    and every id, other in was.deck.cards { id == card or now.deck.cards[id] == other }
+}

@@ -1,0 +1,76 @@
+// The rules that take more than one call to state. None of this runs.
+part of shift
+
+// A card that's still wanted can't stay lost for over 22 minutes without being suspected. And one
+// that's suspected either is lost, or really has waited that long with no bin.
+pub proof fn suspects_match_the_floor(shift: Shift, id: CardId) {
+  require id < shift.floor.deck.cards.size
+
+  spec card = shift.floor.deck.cards[id]
+  spec is_late = shift.floor.now - card.since > 22 * minute
+  spec is_suspected = shift.ledger.suspects(shift.floor.now).has(shift.ledger.entries[id])
+  claim if card.place == :lost and is_late and not card.is_retiring { is_suspected }
+  claim if is_suspected { card.units == 0 and (card.place == :lost or is_late) }
+}
+
+// A run is advised only if it can be sent now. Following that advice sends the card that it names,
+// and the forecast then has less stopped time, by as much as was promised.
+pub proof fn advised_runs_help(shift: Shift, part: Part, card: CardId, saved: Int, sent: Shift) {
+  require shift.advice().has(:send_runner(part, card, saved))
+  require shift.after_sending(part) is some(it) and identical(it, sent)
+
+  claim shift.dispatch_for(part) == :from_dock(card) and saved > 0
+  claim if sent.forecast() returns after and shift.forecast() returns before {
+    after.stopped_seconds + saved == before.stopped_seconds
+  }
+
+  // Sending him changes the ledger and the readings just as the console supposed when it tried it.
+  prove shift.dispatch_for(part) == :from_dock(card)
+  prove identical(sent.ledger, shift.ledger.with_scan(Scan {
+    card,
+    part,
+    place: :runner,
+    time: shift.now(),
+  }))
+
+  prove sent.floor.runner.last_run == some(Run { part, left_at: shift.now() })
+  prove every it: Part {
+    sent.floor.deck.units_at_station(it) == shift.floor.deck.units_at_station(it)
+  }
+
+  prove if readings_from(sent.floor) returns after and readings_from(shift.floor) returns before {
+    identical(after, Readings { ..before, runner: sent.floor.runner })
+  }
+}
+
+// Only the proof above calls this. To a proof, it's none if the order doesn't return.
+fn Shift.after_sending(self, part: Part) -> Shift? {
+  var shift = copy self
+  shift.send_from_dock(part)
+  shift
+}
+
+// Retiring the cards that the advice names never adds stopped time to the forecast. Nor does an
+// order that the console gives for her, on the floor that its earlier orders have left.
+pub proof fn advised_retiring_is_safe(
+  shift: Shift,
+  part: Part,
+  count: Int,
+  earlier: Advice,
+  retired: Shift,
+) {
+  require shift.advice().has(:retire(part, count))
+    or shift.afresh(earlier) == some(:retire(part, count))
+  require shift.after_following(:retire(part, count)) is some(it) and identical(it, retired)
+
+  claim if retired.forecast() returns after and shift.forecast() returns before {
+    after.stopped_seconds <= before.stopped_seconds
+  }
+}
+
+// Like `after_sending`, this is only for the proof above.
+fn Shift.after_following(self, advice: Advice) -> Shift? {
+  var shift = copy self
+  shift.follow(advice)
+  shift
+}
