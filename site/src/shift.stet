@@ -134,3 +134,10 @@ pub fn Shift.dispatch_for(self, part: Part) -> Dispatch {
 }
 
 pub fn Shift.forecast(self) -> Forecast { predict(@ledger, readings_from(@floor)) }
+
+// Does something that makes scans, and has the console hear them. This isn't a method, since what
+// every method must keep is a matter for its callers, which know what the change is.
+fn change_floor(edit shift: Shift, change: fn(edit Floor)) {
+  change(edit shift.floor)
+  hear(shift.floor.deck.take_scans(), edit shift.ledger, edit shift.journal)
+}

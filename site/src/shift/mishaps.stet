@@ -45,8 +45,7 @@ pub fn Shift.suffer(edit self, mishap: Mishap) {
     }
     :sweep => {
       @slipping.clear()
-      @floor.deck.sweep(now)
-      hear(@floor.deck.take_scans(), edit @ledger, edit @journal)
+      change_floor(edit self, (edit floor) => floor.deck.sweep(now))
     }
   }
 }

@@ -81,8 +81,7 @@ pub fn Shift.write_off(edit self, card: CardId) {
 }
 
 fn Shift.issue(edit self, part: Part) {
-  _ = @floor.deck.issue(part, @now())
-  hear(@floor.deck.take_scans(), edit @ledger, edit @journal)
+  change_floor(edit self, (edit floor) => { _ = floor.deck.issue(part, floor.now) })
 }
 
 fn Shift.retire(edit self, card: CardId) {
@@ -115,8 +114,7 @@ pub fn Shift.send_runner(edit self, part: Part) {
   if @dispatch_for(part) is not :from_shelves(_) { return @send_from_dock(part) }
 
   // The card that the console names may have been dropped, so he goes by those that are there.
-  @floor.send_runner_from_shelves(part)
-  hear(@floor.deck.take_scans(), edit @ledger, edit @journal)
+  change_floor(edit self, (edit floor) => floor.send_runner_from_shelves(part))
 }
 
 fn Shift.send_from_dock(edit self, part: Part) {
@@ -128,8 +126,7 @@ fn Shift.send_from_dock(edit self, part: Part) {
   }
 
   :from_dock(card) = @dispatch_for(part) else return
-  @floor.send_runner(card)
-  hear(@floor.deck.take_scans(), edit @ledger, edit @journal)
+  change_floor(edit self, (edit floor) => floor.send_runner(card))
 }
 
 // Whether one run has been used, and no card but this one has changed.

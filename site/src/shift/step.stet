@@ -31,8 +31,7 @@ pub fn Shift.step(edit self) {
   if @is_over() { return }
   if @is_automatic and @now() % minute == 0 { @follow_all() }
 
-  @floor.step()
-  hear(@floor.deck.take_scans(), edit @ledger, edit @journal)
+  change_floor(edit self, (edit floor) => floor.step())
   @play_mishaps()
   @tally.count(@floor)
   @journal.see_tick(@now(), @ledger, @floor.line, @floor.tugger)
