@@ -29,6 +29,7 @@ import ./spares { after_retiring, after_retiring_one, most_to_retire }
 import ./tally { Tally }
 import ./trip { is_overdue }
 import ./tugger { Carts, Tugger }
+import ./waiting_drops { WaitingDrops }
 
 part shift/step, shift/mishaps, shift/orders, shift/advising, shift/proofs
 
@@ -41,8 +42,7 @@ pub type Shift {
   // Whether the console's advice is followed as soon as it's given.
   pub readonly is_automatic: Bool = false,
   events: List<Event>,
-  // A part is listed here until one of its cards is loose, and so can be dropped, or until a sweep.
-  slipping: List<Part> = [],
+  waiting_drops: WaitingDrops = WaitingDrops(),
   hold_ups: HoldUps = HoldUps(),
 }
   // Every scan has reached the console, so it knows where each card is, unless that's been dropped.
@@ -50,8 +50,6 @@ pub type Shift {
   claim is_in_step(@ledger, @floor.deck)
   claim @floor.tugger.has_sound_load(@floor.deck)
   claim @floor.runner.has_sound_load(@floor.deck, @floor.now)
-  // At most one drop waits for each part.
-  claim every part: Part { @slipping.count_of(part) <= 1 }
   claim every method { keeps_cards(@floor.deck, old @floor.deck) }
   // Bins are filled and emptied only as time passes, or filled by her own order to the runner.
   claim every method except [step, send_runner] { same_parts(@floor.deck, old @floor.deck) }
@@ -79,7 +77,7 @@ pub type Shift {
   // No order causes a mishap, or puts one off.
   claim every method except [step, play_mishaps, suffer] {
     same_losses(@floor.deck, old @floor.deck)
-      and (@events, @slipping, @hold_ups) == (old @events, old @slipping, old @hold_ups)
+      and (@events, @waiting_drops, @hold_ups) == (old @events, old @waiting_drops, old @hold_ups)
   }
   // Only orders issue a card or mark one. A step may give some, and says which.
   claim every pub method except [add_card, retire_card, replace_card, write_off, follow, step] {

@@ -20,13 +20,13 @@ fn Shift.play_mishaps(edit self) {
   }
 
   if @hold_ups.is_over(now) { @floor.tugger.release() }
-  for part in replace(edit @slipping, []) { @suffer(:drop_card(part)) }
+  for part in @waiting_drops.take_all() { @suffer(:drop_card(part)) }
 }
 
 pub fn Shift.suffer(edit self, mishap: Mishap) {
   claim if mishap is :drop_card(_) { @looks_like(old self) }
   claim match mishap {
-    :drop_card(part) => @slipping.has(part)
+    :drop_card(part) => @waiting_drops.parts.has(part)
       or any card in old @floor.deck.cards { card.part == part and card.place.is_loose() }
     :hold_tugger(_) => @is_swept() == (old self).is_swept()
     :sweep => @is_swept()
@@ -36,7 +36,7 @@ pub fn Shift.suffer(edit self, mishap: Mishap) {
   match mishap {
     :drop_card(part) => {
       is_lost = @floor.deck.lose(part, now)
-      if not is_lost and not @slipping.has(part) { @slipping.push(part) }
+      if not is_lost { @waiting_drops.add(part) }
     }
     :hold_tugger(minutes) => {
       @floor.tugger.hold()
@@ -44,14 +44,14 @@ pub fn Shift.suffer(edit self, mishap: Mishap) {
       @hold_ups.add(now, minutes * minute)
     }
     :sweep => {
-      @slipping.clear()
+      @waiting_drops = WaitingDrops()
       change_floor(edit self, (edit floor) => floor.deck.sweep(now))
     }
   }
 }
 
 spec fn Shift.has_no_mishap_at(self, time: Int) -> Bool {
-  @slipping.is_empty() and every event in @events { event.time != time }
+  @waiting_drops.parts.is_empty() and every event in @events { event.time != time }
 }
 
 spec fn Shift.has_no_drop_at(self, time: Int) -> Bool {
@@ -60,7 +60,7 @@ spec fn Shift.has_no_drop_at(self, time: Int) -> Bool {
 
 // Whether no card is lost, and no drop is waiting for one.
 spec fn Shift.is_swept(self) -> Bool {
-  @slipping.is_empty() and every card in @floor.deck.cards { card.place != :lost }
+  @waiting_drops.parts.is_empty() and every card in @floor.deck.cards { card.place != :lost }
 }
 
 // Whether all that's to go wrong at this time is that cards are dropped.
@@ -73,6 +73,6 @@ pub spec fn Shift.looks_like(self, other: Shift) -> Bool {
   identical(self, Shift {
     ..other,
     floor: Floor { ..other.floor, deck: @floor.deck },
-    slipping: @slipping,
+    waiting_drops: @waiting_drops,
   }) and same_bins(@floor.deck, other.floor.deck)
 }
