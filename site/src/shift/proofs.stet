@@ -17,7 +17,7 @@ pub proof fn suspects_match_the_floor(shift: Shift, id: CardId) {
 // and the forecast then has less stopped time, by as much as was promised.
 pub proof fn advised_runs_help(shift: Shift, part: Part, card: CardId, saved: Int, sent: Shift) {
   require shift.advice().has(:send_runner(part, card, saved))
-  require shift.after_sending(part) is some(it) and identical(it, sent)
+  require shift.after_following(:send_runner(part, card, saved)) is some(it) and identical(it, sent)
 
   claim shift.dispatch_for(part) == :from_dock(card) and saved > 0
   claim if sent.forecast() returns after and shift.forecast() returns before {
@@ -43,13 +43,6 @@ pub proof fn advised_runs_help(shift: Shift, part: Part, card: CardId, saved: In
   }
 }
 
-// Only the proof above calls this. To a proof, it's none if the order doesn't return.
-fn Shift.after_sending(self, part: Part) -> Shift? {
-  var shift = copy self
-  shift.send_from_dock(part)
-  shift
-}
-
 // Retiring the cards that the advice names never adds stopped time to the forecast. Nor does an
 // order that the console gives for her, on the floor that its earlier orders have left.
 pub proof fn advised_retiring_is_safe(
@@ -68,7 +61,7 @@ pub proof fn advised_retiring_is_safe(
   }
 }
 
-// Like `after_sending`, this is only for the proof above.
+// Only the proofs above call this. To a proof, it's none if the order doesn't return.
 fn Shift.after_following(self, advice: Advice) -> Shift? {
   var shift = copy self
   shift.follow(advice)
