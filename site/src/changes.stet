@@ -1,5 +1,5 @@
 // The ways in which a deck may change, which only claims use. Each compares it now with how it was.
-import ./advice { Advice }
+import ./advice { Advice, rack_room }
 import ./deck { Deck }
 import ./product { Part }
 import ./scan { Scan, latest_scan }
@@ -15,6 +15,15 @@ pub spec fn same_cards(now: Deck, was: Deck) -> Bool {
   keeps_cards(now, was)
     and now.cards.size == was.cards.size
     and every id in 0..was.cards.size { now.cards[id].is_retiring == was.cards[id].is_retiring }
+}
+
+// Whether each card is still there, no part has got more cards or bins than its rack has room for,
+// and none has had its last card marked.
+pub spec fn keeps_each_part_sound(now: Deck, was: Deck) -> Bool {
+  keeps_cards(now, was) and every part: Part {
+    now.room_taken(part) <= max(rack_room, was.room_taken(part))
+      and (if was.has_wanted_card(part) { now.has_wanted_card(part) })
+  }
 }
 
 // Whether each card that has a bin is just as it was, and no other has got one.

@@ -4,7 +4,7 @@
 import ./advice { Advice, advise, card_to_retire, rack_room, room_for }
 import ./card { Card }
 import ./changes {
-  fills_for_cards, is_advised, keeps_cards, moves_only_to_runner, same_bins, same_cards,
+  fills_for_cards, is_advised, keeps_each_part_sound, moves_only_to_runner, same_bins, same_cards,
   same_losses, same_parts, same_places,
 }
 import ./clock { minute, shift_end }
@@ -45,57 +45,21 @@ pub type Shift {
   waiting_drops: WaitingDrops = WaitingDrops(),
   hold_ups: HoldUps = HoldUps(),
 }
-  // Every scan has reached the console, so it knows where each card is, unless that's been dropped.
-  claim @floor.deck.scans.is_empty() and @floor.deck.is_as_of(@floor.now)
-  claim is_in_step(@ledger, @floor.deck)
-  claim @floor.tugger.has_sound_load(@floor.deck)
-  claim @floor.runner.has_sound_load(@floor.deck, @floor.now)
-  claim every method { keeps_cards(@floor.deck, old @floor.deck) }
-  // Bins are filled and emptied only as time passes, or filled by her own order to the runner.
+  // These always hold. Their words are defined in shift/proofs.stet and changes.stet.
+  claim has_heard_all(@ledger, @floor) and has_sound_loads(@floor)
+  claim every method { keeps_each_part_sound(@floor.deck, old @floor.deck) }
+  // Any method but these, which pass time or make trouble, does no more than an order may.
+  claim every method except [step, play_mishaps, suffer] { @differs_only_by_orders(old self) }
+  // Only the methods that are listed can fill or empty a bin, use a run, issue or mark a card, or
+  // change whether the advice is followed for her.
   claim every method except [step, send_runner] { same_parts(@floor.deck, old @floor.deck) }
-  // An order doesn't move the line, the tugger or the clock, and can move a card only to the
-  // runner.
-  claim every method except [step, play_mishaps, suffer] {
-    (tugger, was) = (@floor.tugger, old @floor.tugger)
-    moves_only_to_runner(@floor.deck, old @floor.deck)
-      and (@floor.line, @floor.now, @tally) == (old @floor.line, old @floor.now, old @tally)
-      and (tugger.position, tugger.is_held) == (was.position, was.is_held)
-  }
-  // Only sending him does that, or uses a run. Following advice may, and says when.
-  claim every method except [
-    step,
-    play_mishaps,
-    suffer,
-    send_runner,
-    send_from_dock,
-    follow,
-    follow_all,
-  ] { same_places(@floor.deck, old @floor.deck) }
   claim every method except [step, send_runner, send_from_dock, follow, follow_all] {
     @floor.runner == old @floor.runner
   }
-  // No order causes a mishap, or puts one off.
-  claim every method except [step, play_mishaps, suffer] {
-    same_losses(@floor.deck, old @floor.deck)
-      and (@events, @waiting_drops, @hold_ups) == (old @events, old @waiting_drops, old @hold_ups)
-  }
-  // Only orders issue a card or mark one. A step may give some, and says which.
   claim every pub method except [add_card, retire_card, replace_card, write_off, follow, step] {
     same_cards(@floor.deck, old @floor.deck)
   }
   claim every method except [set_automatic] { @is_automatic == old @is_automatic }
-  // No part gets more cards, or bins, than its rack has room for.
-  claim every method except [issue] {
-    every part: Part {
-      @floor.deck.room_taken(part) <= max(rack_room, (old @floor.deck).room_taken(part))
-    }
-  }
-  // No order takes a part's last card.
-  claim every method except [retire] {
-    every part: Part {
-      if (old @floor.deck).has_wanted_card(part) { @floor.deck.has_wanted_card(part) }
-    }
-  }
 
 pub fn Shift.new(setup: Setup) -> Shift {
   claim every part: Part {

@@ -22,7 +22,7 @@ pub fn Shift.add_card(edit self, part: Part) {
   }
 
   proof room_is_known(@ledger, @floor.deck, part)
-  if room_for(part, @ledger) > 0 { @issue(part) }
+  if room_for(part, @ledger) > 0 { issue_card(edit self, part) }
 }
 
 // The room that the console works out from its scans is the room that there really is.
@@ -40,7 +40,7 @@ pub fn Shift.retire_card(edit self, part: Part) {
 
   claim identical(@ledger, after_retiring_one(old @ledger, part, @now()))
 
-  if card_to_retire(part, @ledger, @now()) is some(card) { @retire(card) }
+  if card_to_retire(part, @ledger, @now()) is some(card) { mark_card(edit self, card) }
 }
 
 // The old card is retired, so that it can't call for a second refill if it turns up.
@@ -57,8 +57,8 @@ pub fn Shift.replace_card(edit self, card: CardId) {
   }
 
   if not @ledger.entries[card].is_suspect(@now()) { return }
-  @retire(card)
-  @issue(@ledger.entries[card].last.part)
+  mark_card(edit self, card)
+  issue_card(edit self, @ledger.entries[card].last.part)
 }
 
 // Gives up on an overdue card without replacing it, as long as its part has another.
@@ -77,19 +77,21 @@ pub fn Shift.write_off(edit self, card: CardId) {
 
   entry = @ledger.entries[card]
   has_others = not @ledger.circulating(entry.last.part, @now()).is_empty()
-  if entry.is_suspect(@now()) and has_others { @retire(card) }
+  if entry.is_suspect(@now()) and has_others { mark_card(edit self, card) }
 }
 
-fn Shift.issue(edit self, part: Part) {
-  change_floor(edit self, (edit floor) => { _ = floor.deck.issue(part, floor.now) })
+// This and `mark_card` aren't methods, since by themselves they could overfill a rack or take a
+// part's last card. The orders above are proved not to.
+fn issue_card(edit shift: Shift, part: Part) {
+  change_floor(edit shift, (edit floor) => { _ = floor.deck.issue(part, floor.now) })
 }
 
-fn Shift.retire(edit self, card: CardId) {
-  claim @floor.deck.cards == with_mark(old @floor.deck.cards, card)
+fn mark_card(edit shift: Shift, card: CardId) {
+  claim shift.floor.deck.cards == with_mark(old shift.floor.deck.cards, card)
 
-  @floor.deck.retire(card)
-  @ledger.note_retiring(card)
-  @journal.see_mark(@now(), @ledger.entries[card])
+  shift.floor.deck.retire(card)
+  shift.ledger.note_retiring(card)
+  shift.journal.see_mark(shift.now(), shift.ledger.entries[card])
 }
 
 pub fn Shift.send_runner(edit self, part: Part) {

@@ -1,5 +1,29 @@
-// The rules that take more than one call to state. None of this runs.
+// The words that the claims on a Shift use, and the rules that take more than one call to state.
+// None of this runs.
 part of shift
+
+// Whether every scan has reached the console, so that it knows where each card is, unless that's
+// been dropped.
+spec fn has_heard_all(ledger: Ledger, floor: Floor) -> Bool {
+  floor.deck.scans.is_empty() and floor.deck.is_as_of(floor.now) and is_in_step(ledger, floor.deck)
+}
+
+spec fn has_sound_loads(floor: Floor) -> Bool {
+  floor.tugger.has_sound_load(floor.deck) and floor.runner.has_sound_load(floor.deck, floor.now)
+}
+
+// An order moves a card only to the runner, and only as he's sent. It doesn't move the line, the
+// tugger or the clock, and it neither causes a mishap nor puts one off.
+pub spec fn Shift.differs_only_by_orders(self, was: Shift) -> Bool {
+  (floor, before) = (@floor, was.floor)
+  moves_only_to_runner(floor.deck, before.deck)
+    and (if floor.runner == before.runner { same_places(floor.deck, before.deck) })
+    and (floor.line, floor.now, @tally) == (before.line, before.now, was.tally)
+    and floor.tugger.position == before.tugger.position
+    and floor.tugger.is_held == before.tugger.is_held
+    and same_losses(floor.deck, before.deck)
+    and (@events, @waiting_drops, @hold_ups) == (was.events, was.waiting_drops, was.hold_ups)
+}
 
 // A card that's still wanted can't stay lost for over 22 minutes without being suspected. And one
 // that's suspected either is lost, or really has waited that long with no bin.
