@@ -18,24 +18,28 @@ pub type Advice =
   | add(part: Part, count: Int)
   // The part is short, but its rack is taken up by retiring cards' bins.
   | wait_for_room(part: Part)
-  // The part has more cards than it needs. The count is 0 if they're all being held back.
-  | retire(part: Part, count: Int)
+  // Of the part's cards beyond its need, `count` can go without adding to the forecast's stops.
+  | retire(part: Part, count: Int, spare: Int)
 
-// The advice about cards and carts, with the most urgent first. This counts every card beyond a
-// need as one to retire, and `Shift.advice` then holds back those that the forecast relies on.
-pub fn advise(ledger: Ledger, plan: Plan, tugger: Tugger, now: Int) -> List<Advice> {
-  // A card is treated as lost only if its scan is overdue.
-  claim every advice in result {
+// A part's cards beyond its need. This isn't advice until spares.stet has weighed it.
+pub data Surplus { part: Part, spare: Int }
+
+// What can be said of the cards and carts without a forecast, with the most urgent first.
+pub data Draft { advice: List<Advice>, surpluses: List<Surplus> }
+
+pub fn draft_advice(ledger: Ledger, plan: Plan, tugger: Tugger, now: Int) -> Draft {
+  // A card is treated as lost only if its scan is overdue. Runs and retiring wait for the forecast.
+  claim every advice in result.advice {
     match advice {
       :replace(card) | :write_off(card) =>
         card < ledger.entries.size and is_overdue(ledger.entries[card].last, now)
-      :send_runner(_, _, _) => false
+      :send_runner(_, _, _) | :retire(_, _, _) => false
       else => true
     }
   }
 
   // There's nothing to say only if no card is suspected, and each part has just what it needs.
-  claim if result.is_empty() {
+  claim if result.advice.is_empty() and result.surpluses.is_empty() {
     ledger.suspects(now).is_empty() and every part: Part {
       ledger.circulating(part, now).size == need_for(part, ledger, plan, now).cards
     }
@@ -45,7 +49,7 @@ pub fn advise(ledger: Ledger, plan: Plan, tugger: Tugger, now: Int) -> List<Advi
   var advice =
     ledger.suspects(now).map(entry => settle(entry.last.card, counts[Int(entry.last.part)]))
   if needs_cart(tugger, plan, now) { advice.push(:hitch_cart) }
-  advice + counts.filter_map(shortage) + counts.filter_map(surplus)
+  Draft { advice: advice + counts.filter_map(shortage), surpluses: counts.filter_map(surplus) }
 }
 
 data Count { part: Part, circulating: Int, overdue: Int, needed: Int, room: Int }
@@ -84,13 +88,13 @@ fn shortage(count: Count) -> Advice? {
   if count.room > 0 { :add(count.part, min(short, count.room)) } else { :wait_for_room(count.part) }
 }
 
-fn surplus(count: Count) -> Advice? {
-  // Following it never leaves a part with fewer cards than it needs.
-  claim if result is some(:retire(_, spare)) { count.circulating - spare >= count.needed }
+fn surplus(count: Count) -> Surplus? {
+  // Retiring them all never leaves a part with fewer cards than it needs.
+  claim if result is some(found) { count.circulating - found.spare >= count.needed }
   claim (result is none) == (count.circulating <= count.needed)
 
   spare = count.circulating - count.needed
-  if spare > 0 { :retire(count.part, spare) } else { none }
+  if spare > 0 { Surplus { part: count.part, spare } } else { none }
 }
 
 fn needs_cart(tugger: Tugger, plan: Plan, now: Int) -> Bool {

@@ -1,5 +1,5 @@
 import ./clock { at, minute }
-import ./helpers { Move, play }
+import ./helpers { Move, play, rush_at }
 import ./scan { Scan }
 import ./scenario { Scenario }
 import ./shift { Shift }
@@ -24,28 +24,39 @@ fn stocked(counts: [Int]) -> Ledger {
   ledger
 }
 
+const nothing = Draft { advice: [], surpluses: [] }
+
 test "a loop that has what it needs gets no advice" {
-  expect advise(stocked(enough), Plan.steady(:commuter), Tugger(4), now).is_empty()
+  expect draft_advice(stocked(enough), Plan.steady(:commuter), Tugger(4), now) == nothing
 }
 
 test "missing cards come first, then shortages, then surpluses" {
   var ledger = stocked([7, 2, 3, 4, 2])
   late = ledger.issue(:motors, :post, minutes_ago: 23)
-  expect advise(ledger, Plan.steady(:commuter), Tugger(4), now)
-    == [:replace(late), :add(:panniers, 2), :retire(:wheels, 2)]
+  expect draft_advice(ledger, Plan.steady(:commuter), Tugger(4), now) == Draft {
+    advice: [:replace(late), :add(:panniers, 2)],
+    surpluses: [Surplus { part: :wheels, spare: 2 }],
+  }
+
+  // The surplus is weighed, and put after the rest.
+  var shift = rush_at(at(7, 0))
+  shift.add_card(:wheels)
+  expect shift.advice()
+    == [:replace(13), :add(:motors, 3), :add(:batteries, 2), :retire(:wheels, 1, 1)]
 }
 
 test "a missing card that its part can do without is written off, and isn't counted as spare" {
   var ledger = stocked([5, 4, 3, 6, 2])
   late = ledger.issue(:motors, :post, minutes_ago: 23)
-  expect advise(ledger, Plan.steady(:commuter), Tugger(4), now)
-    == [:write_off(late), :retire(:motors, 1)]
+  expect draft_advice(ledger, Plan.steady(:commuter), Tugger(4), now)
+    == Draft { advice: [:write_off(late)], surpluses: [Surplus { part: :motors, spare: 1 }] }
 }
 
 test "another cart is advised while the plan would overfill the train" {
   fleet = Plan.steady(:fleet)
-  expect advise(stocked([6, 5, 7, 3, 6]), fleet, Tugger(4), now) == [:hitch_cart]
-  expect advise(stocked([6, 5, 7, 3, 6]), fleet, Tugger(5), now).is_empty()
+  expect draft_advice(stocked([6, 5, 7, 3, 6]), fleet, Tugger(4), now)
+    == Draft { advice: [:hitch_cart], surpluses: [] }
+  expect draft_advice(stocked([6, 5, 7, 3, 6]), fleet, Tugger(5), now) == nothing
 }
 
 test "a retiring card takes up room on the rack only while it has a bin" {
@@ -87,7 +98,7 @@ test "following the advice leaves each part with what it needs, but for room and
   for _ in 0..2 { play(edit shift, :follow_advice) }
 
   // Retiring one part's cards can free some that were kept for another.
-  while shift.advice().first_where(it => it is :retire(_, count) and count > 0) is some(advice) {
+  while shift.advice().first_where(it => it is :retire(_, count, _) and count > 0) is some(advice) {
     shift.follow(advice)
   }
 
@@ -96,6 +107,7 @@ test "following the advice leaves each part with what it needs, but for room and
     held = shift.true_floor().deck.cards.count(card => card.part == part and not card.is_retiring)
     needed = shift.need_for(part).cards
     expect held >= needed or room_for(part, shift.ledger) == 0
-    expect (held > needed) == shift.advice().has(:retire(part, 0))
+    retiring = shift.advice().first_where(it => it is :retire(named, _, _) and named == part)
+    expect retiring == (if held > needed { Advice.retire(part, 0, held - needed) } else { none })
   }
 }

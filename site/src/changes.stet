@@ -136,7 +136,7 @@ spec fn issues(advice: Advice, part: Part, deck: Deck) -> Bool {
 
 spec fn marks(advice: Advice, id: Int, part: Part) -> Bool {
   match advice {
-    :retire(spare, _) => spare == part
+    :retire(spare, _, _) => spare == part
     :replace(card) | :write_off(card) => card == id
     else => false
   }

@@ -1,7 +1,7 @@
 // A shift in progress. This joins the floor to the console, which hears only the floor's scans,
 // and carries out the supervisor's orders. This file has what a shift holds and what can be read
 // from it. Each way of changing it is in one of the parts, which share these imports.
-import ./advice { Advice, advise, card_to_retire, rack_room, room_for }
+import ./advice { Advice, Draft, card_to_retire, draft_advice, rack_room, room_for }
 import ./card { Card }
 import ./changes {
   fills_for_cards, is_advised, keeps_each_part_sound, moves_only_to_runner, same_bins, same_cards,
@@ -25,7 +25,7 @@ import ./rescue { advise_run }
 import ./runner { Run, Runner }
 import ./scan { CardId, Scan }
 import ./scenario { Event, Mishap, Setup }
-import ./spares { after_retiring, after_retiring_one, most_to_retire }
+import ./spares { after_retiring, after_retiring_one, weigh }
 import ./tally { Tally }
 import ./trip { is_overdue }
 import ./tugger { Carts, Tugger }

@@ -227,7 +227,7 @@ test "nothing moves after the shift, and the past can't be replanned" {
 test "a shift that's left alone issues no card and retires none, however long it starves" {
   part = each(Part.wheels, :motors, :batteries, :panniers, :crates)
   var shift = calm()
-  shift.follow(:retire(part, rack_room))
+  shift.follow(:retire(part, rack_room, rack_room))
   marks = shift.floor.deck.cards.map(card => card.is_retiring)
   run_until(edit shift, shift_end)
   expect shift.tally.starved_seconds(part) > 60 * minute
@@ -249,7 +249,7 @@ test "advice to add or retire is followed in full, as far as the rack and the la
   var added = calm(), retired = Shift(Setup { plan: Plan.steady(:balanced), spare_cards: 9 })
   before = added.ledger.circulating(part, added.now()).size
   added.follow(:add(part, count))
-  retired.follow(:retire(part, count))
+  retired.follow(:retire(part, count, rack_room))
   expect added.ledger.circulating(part, added.now()).size == min(before + count, 10)
   expect retired.ledger.circulating(part, retired.now()).size == max(10 - count, 1)
 }

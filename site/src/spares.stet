@@ -1,12 +1,17 @@
 // How many of a part's spare cards can go. A need supposes that cards are spread evenly round the
 // loop, which they may not be, so the console tries retiring them in its forecast.
-import ./advice { card_to_retire }
+import ./advice { Advice, Surplus, card_to_retire }
 import ./forecast { Readings, predict }
 import ./ledger { Ledger }
 import ./product { Part }
 
+pub fn weigh(surplus: Surplus, ledger: Ledger, readings: Readings) -> Advice {
+  Surplus { part, spare } = surplus
+  :retire(part, most_to_retire(part, spare, ledger, readings), spare)
+}
+
 // Fewer cards can mean fewer stops, by making room on the train, so this starts from the most.
-pub fn most_to_retire(part: Part, spare: Int, ledger: Ledger, readings: Readings) -> Int {
+fn most_to_retire(part: Part, spare: Int, ledger: Ledger, readings: Readings) -> Int {
   claim 0 <= result <= max(spare, 0) and adds_no_stop(part, result, ledger, readings)
   claim every more in result + 1..=spare { not adds_no_stop(part, more, ledger, readings) }
 

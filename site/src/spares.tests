@@ -35,7 +35,7 @@ test "after a blocked aisle, the Motors cards that would add stopped time are he
   (time, costs, count) = each((at(12, 20), [50, 590], 0), (at(12, 40), [0, 170], 1))
   shift = after_blocking(time)
   expect costs_of_retiring(shift, :motors) == costs
-  expect shift.advice().has(:retire(:motors, count))
+  expect shift.advice().has(:retire(:motors, count, costs.size))
 }
 
 type FewMoves = List<Move> where it.size <= 4
@@ -53,10 +53,11 @@ test "whatever is done, it advises retiring the most spare cards that add no sto
   trouble: Trouble,
 ) {
   shift = trouble.shift()
-  expect shift.advice().filter(advice => advice is :retire(_, _)) == Part.all.filter_map(part => {
-    costs = costs_of_retiring(shift, part)
-    if costs.is_empty() { none } else { Advice.retire(part, most_that_can_go(costs)) }
-  })
+  expect shift.advice().filter(advice => advice is :retire(_, _, _))
+    == Part.all.filter_map(part => {
+      costs = costs_of_retiring(shift, part)
+      if costs.is_empty() { none } else { Advice.retire(part, most_that_can_go(costs), costs.size) }
+    })
 }
 
 test "following the advice for her, it weighs each part's spares after the orders before them" (
@@ -65,7 +66,7 @@ test "following the advice for her, it weighs each part's spares after the order
   var automatic = trouble.shift()
   var by_hand = copy automatic
   for advice in automatic.advice() {
-    if advice is :retire(part, _) {
+    if advice is :retire(part, _, _) {
       for _ in 0..most_that_can_go(costs_of_retiring(by_hand, part)) { by_hand.retire_card(part) }
     } else if by_hand.advice().has(advice) {
       by_hand.follow(advice)

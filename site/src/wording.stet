@@ -44,7 +44,7 @@ fn notice(advice: Advice, shift: Shift) -> Notice {
     }
     :add(part, count) => about_shortage(advice, part, count, shift)
     :wait_for_room(part) => about_shortage(advice, part, 0, shift)
-    :retire(part, count) => about_surplus(advice, part, count, shift)
+    :retire(part, count, spare) => about_surplus(advice, part, count, spare, shift)
   }
 }
 
@@ -67,8 +67,7 @@ fn about_shortage(advice: Advice, part: Part, to_add: Int, shift: Shift) -> Noti
   }
 }
 
-fn about_surplus(advice: Advice, part: Part, to_retire: Int, shift: Shift) -> Notice {
-  spare = shift.ledger.circulating(part, shift.now()).size - shift.need_for(part).cards
+fn about_surplus(advice: Advice, part: Part, to_retire: Int, spare: Int, shift: Shift) -> Notice {
   kept = spare - to_retire
   harm = "retiring {if kept == 1 { "it" } else { "them" }} would add stopped time to the forecast."
   if to_retire == 0 {

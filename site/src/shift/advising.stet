@@ -1,20 +1,15 @@
 // Putting the console's advice together, and following it.
 part of shift
 
-// A run comes first, if one is advised.
+// A run comes first, if one is advised, and spare cards come last.
 pub fn Shift.advice(self) -> List<Advice> {
-  var advice = @card_advice().map(it => @weigh(it))
-  if advise_run(@ledger, readings_from(@floor)) is some(run) { advice.insert(0, run) }
+  (draft, readings) = (@draft(), readings_from(@floor))
+  var advice = draft.advice + draft.surpluses.map(surplus => weigh(surplus, @ledger, readings))
+  if advise_run(@ledger, readings) is some(run) { advice.insert(0, run) }
   advice
 }
 
-fn Shift.card_advice(self) -> List<Advice> { advise(@ledger, @floor.plan, @floor.tugger, @now()) }
-
-// Holds back the spare cards that the forecast can't do without.
-fn Shift.weigh(self, advice: Advice) -> Advice {
-  :retire(part, spare) = advice else return advice
-  :retire(part, most_to_retire(part, spare, @ledger, readings_from(@floor)))
-}
+fn Shift.draft(self) -> Draft { draft_advice(@ledger, @floor.plan, @floor.tugger, @now()) }
 
 spec fn Shift.advises_run(self) -> Bool { @advice().any(it => it is :send_runner(_, _, _)) }
 
@@ -25,7 +20,7 @@ pub fn Shift.follow(edit self, advice: Advice) {
   }
 
   // Retiring cards changes just what the console supposed when it tried that in its forecast.
-  claim if advice is :retire(part, count) {
+  claim if advice is :retire(part, count, _) {
     identical(@ledger, after_retiring(old @ledger, part, count, @now()))
       and identical(readings_from(@floor), readings_from(old @floor))
   }
@@ -37,7 +32,7 @@ pub fn Shift.follow(edit self, advice: Advice) {
     :hitch_cart => if Carts.of(@floor.tugger.carts + 1) is some(carts) { @set_carts(carts) }
     :add(part, count) => for _ in 0..count { @add_card(part) }
     :wait_for_room(_) => {}
-    :retire(part, count) => for done in 0..count {
+    :retire(part, count, _) => for done in 0..count {
       invariant identical(@ledger, after_retiring(old @ledger, part, done, @now()))
       invariant every it: Part {
         @floor.deck.units_at_station(it) == (old @floor.deck).units_at_station(it)
@@ -68,8 +63,10 @@ fn Shift.follow_all(edit self) {
 fn Shift.afresh(self, advice: Advice) -> Advice? {
   match advice {
     :send_runner(_, _, _) => advice
-    :retire(part, _) =>
-      @weigh(try @card_advice().first_where(it => it is :retire(spare, _) and spare == part))
-    else => if @card_advice().has(advice) { advice } else { none }
+    :retire(part, _, _) => {
+      surplus = try @draft().surpluses.first_where(it => it.part == part)
+      weigh(surplus, @ledger, readings_from(@floor))
+    }
+    else => if @draft().advice.has(advice) { advice } else { none }
   }
 }

@@ -71,14 +71,13 @@ pub proof fn advised_runs_help(shift: Shift, part: Part, card: CardId, saved: In
 // order that the console gives for her, on the floor that its earlier orders have left.
 pub proof fn advised_retiring_is_safe(
   shift: Shift,
-  part: Part,
-  count: Int,
+  advice: Advice,
   earlier: Advice,
   retired: Shift,
 ) {
-  require shift.advice().has(:retire(part, count))
-    or shift.afresh(earlier) == some(:retire(part, count))
-  require shift.after_following(:retire(part, count)) is some(it) and identical(it, retired)
+  require advice is :retire(_, _, _)
+  require shift.advice().has(advice) or shift.afresh(earlier) == some(advice)
+  require shift.after_following(advice) is some(it) and identical(it, retired)
 
   claim if retired.forecast() returns after and shift.forecast() returns before {
     after.stopped_seconds <= before.stopped_seconds
