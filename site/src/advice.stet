@@ -15,10 +15,10 @@ pub type Advice =
   | replace(card: CardId)
   | write_off(card: CardId)
   | hitch_cart
-  | add(part: Part, count: Int)
-  // The part is short, but its rack is taken up by retiring cards' bins.
-  | wait_for_room(part: Part)
-  // Of the part's cards beyond its need, `count` can go without adding to the forecast's stops.
+  // Following either of these changes `count` cards, which may be none. Of those that the part is
+  // short, that's as many as its rack has room for. Of those that are spare, it's as many as can go
+  // without adding stopped time to the forecast.
+  | add(part: Part, count: Int, short: Int)
   | retire(part: Part, count: Int, spare: Int)
 
 // A part's cards beyond its need. This isn't advice until spares.stet has weighed it.
@@ -76,16 +76,16 @@ fn shortage(count: Count) -> Advice? {
   // Following it brings a part up to what it needs or fills its rack, and goes beyond neither.
   spec held = count.circulating + count.overdue
   claim (result is none) == (held >= count.needed)
-  claim (result is some(:wait_for_room(_))) == (held < count.needed and count.room <= 0)
-  claim if result is some(:add(_, more)) {
-    held + more <= count.needed
+  claim if result is some(advice) {
+    advice is :add(part, more, short)
+      and (part, short) == (count.part, count.needed - held)
+      and held + more <= count.needed
       and more <= count.room
       and (held + more == count.needed or more == count.room)
   }
 
   short = count.needed - count.circulating - count.overdue
-  if short <= 0 { return none }
-  if count.room > 0 { :add(count.part, min(short, count.room)) } else { :wait_for_room(count.part) }
+  if short > 0 { :add(count.part, min(short, count.room), short) } else { none }
 }
 
 fn surplus(count: Count) -> Surplus? {

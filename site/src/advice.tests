@@ -34,7 +34,7 @@ test "missing cards come first, then shortages, then surpluses" {
   var ledger = stocked([7, 2, 3, 4, 2])
   late = ledger.issue(:motors, :post, minutes_ago: 23)
   expect draft_advice(ledger, Plan.steady(:commuter), Tugger(4), now) == Draft {
-    advice: [:replace(late), :add(:panniers, 2)],
+    advice: [:replace(late), :add(:panniers, 2, 2)],
     surpluses: [Surplus { part: :wheels, spare: 2 }],
   }
 
@@ -42,7 +42,7 @@ test "missing cards come first, then shortages, then surpluses" {
   var shift = rush_at(at(7, 0))
   shift.add_card(:wheels)
   expect shift.advice()
-    == [:replace(13), :add(:motors, 3), :add(:batteries, 2), :retire(:wheels, 1, 1)]
+    == [:replace(13), :add(:motors, 3, 3), :add(:batteries, 2, 2), :retire(:wheels, 1, 1)]
 }
 
 test "a missing card that its part can do without is written off, and isn't counted as spare" {
@@ -50,6 +50,14 @@ test "a missing card that its part can do without is written off, and isn't coun
   late = ledger.issue(:motors, :post, minutes_ago: 23)
   expect draft_advice(ledger, Plan.steady(:commuter), Tugger(4), now)
     == Draft { advice: [:write_off(late)], surpluses: [Surplus { part: :motors, spare: 1 }] }
+}
+
+test "a shortage is made up as far as the rack has room, and says how large it is either way" {
+  (retiring, to_add) = each((4, 5), (7, 2), (9, 0))
+  var ledger = stocked([5, 3, 3, 1, 2])
+  for _ in 0..retiring { ledger.note_retiring(ledger.issue(:panniers, :rack)) }
+  expect draft_advice(ledger, Plan.steady(:commuter), Tugger(4), now).advice
+    == [:add(:panniers, to_add, 5)]
 }
 
 test "another cart is advised while the plan would overfill the train" {

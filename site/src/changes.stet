@@ -120,7 +120,7 @@ pub spec fn is_advised(now: Deck, was: Deck, advice: [Advice]) -> Bool {
 
 spec fn cards_to_issue(advice: Advice) -> Int {
   match advice {
-    :add(_, count) => max(count, 0)
+    :add(_, count, _) => max(count, 0)
     :replace(_) => 1
     else => 0
   }
@@ -128,7 +128,7 @@ spec fn cards_to_issue(advice: Advice) -> Int {
 
 spec fn issues(advice: Advice, part: Part, deck: Deck) -> Bool {
   match advice {
-    :add(short, _) => short == part
+    :add(short, _, _) => short == part
     :replace(card) => card < deck.cards.size and deck.cards[card].part == part
     else => false
   }

@@ -15,8 +15,8 @@ pub fn crowded_dock(time: Int) -> Shift {
   run_until(edit shift, at(6, 40))
   shift.follow(:replace(13))
   run_until(edit shift, at(7, 0))
-  shift.follow(:add(:motors, 3))
-  shift.follow(:add(:batteries, 2))
+  shift.follow(:add(:motors, 3, 3))
+  shift.follow(:add(:batteries, 2, 2))
   run_until(edit shift, time)
   shift
 }

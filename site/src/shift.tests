@@ -248,7 +248,7 @@ test "advice to add or retire is followed in full, as far as the rack and the la
   (part, count) = (each(Part.wheels, :crates), each(0..=rack_room))
   var added = calm(), retired = Shift(Setup { plan: Plan.steady(:balanced), spare_cards: 9 })
   before = added.ledger.circulating(part, added.now()).size
-  added.follow(:add(part, count))
+  added.follow(:add(part, count, count))
   retired.follow(:retire(part, count, rack_room))
   expect added.ledger.circulating(part, added.now()).size == min(before + count, 10)
   expect retired.ledger.circulating(part, retired.now()).size == max(10 - count, 1)

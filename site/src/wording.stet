@@ -42,16 +42,12 @@ fn notice(advice: Advice, shift: Shift) -> Notice {
       reason: why_hitch(shift),
       button: "Hitch a cart",
     }
-    :add(part, count) => about_shortage(advice, part, count, shift)
-    :wait_for_room(part) => about_shortage(advice, part, 0, shift)
+    :add(part, count, short) => about_shortage(advice, part, count, short, shift)
     :retire(part, count, spare) => about_surplus(advice, part, count, spare, shift)
   }
 }
 
-fn about_shortage(advice: Advice, part: Part, to_add: Int, shift: Shift) -> Notice {
-  (ledger, now) = (shift.ledger, shift.now())
-  held = ledger.circulating(part, now).size + ledger.overdue_count(part, now)
-  short = shift.need_for(part).cards - held
+fn about_shortage(advice: Advice, part: Part, to_add: Int, short: Int, shift: Shift) -> Notice {
   var reason = why_resize(part, shift)
   if to_add < short {
     reason.add(" Retiring cards' bins are taking up room on the rack.")

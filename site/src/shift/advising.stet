@@ -30,8 +30,7 @@ pub fn Shift.follow(edit self, advice: Advice) {
     :replace(card) => @replace_card(card)
     :write_off(card) => @write_off(card)
     :hitch_cart => if Carts.of(@floor.tugger.carts + 1) is some(carts) { @set_carts(carts) }
-    :add(part, count) => for _ in 0..count { @add_card(part) }
-    :wait_for_room(_) => {}
+    :add(part, count, _) => for _ in 0..count { @add_card(part) }
     :retire(part, count, _) => for done in 0..count {
       invariant identical(@ledger, after_retiring(old @ledger, part, done, @now()))
       invariant every it: Part {
