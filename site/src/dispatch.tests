@@ -1,7 +1,6 @@
 import ./clock { at, tick }
 import ./helpers { Move, crowded_dock, play, run_until, rush_at }
 import ./scan { Place, card_name }
-import ./scenario { Scenario }
 import ./shift { Shift }
 
 fn names_in(shift: Shift, part: Part, place: Place) -> List<Text> {
@@ -61,7 +60,7 @@ test "he takes a retiring card, which leaves as its last part is taken" {
 }
 
 test "he has six runs a shift" {
-  var shift = Shift(Scenario.rush.setup(0))
+  var shift = rush_at(at(6, 0))
   for run in 0..7 {
     run_until(edit shift, at(6, 8 * run))
     shift.add_card(:crates)
@@ -76,8 +75,7 @@ test "he has six runs a shift" {
 }
 
 test "he can be sent in the shift's last tick, and not after it" {
-  var shift = Shift(Scenario.rush.setup(0))
-  run_until(edit shift, at(13, 58))
+  var shift = rush_at(at(13, 58))
   shift.add_card(:crates)
   run_until(edit shift, shift_end - tick)
   expect shift.dispatch_for(:crates) is :from_dock(_)
@@ -107,7 +105,8 @@ test "whatever is done, he goes just when the rules allow, and each bin arrives 
   }
 }
 
-// The ticket's rule, going by the real cards.
+// The card that he should take, going by the real cards: the oldest on the dock, or else the oldest
+// at the supermarket that isn't retiring. A tie goes to the lower number.
 fn card_to_take(shift: Shift, part: Part) -> CardId? {
   cards = shift.true_floor().deck.cards
   for place in [Place.dock, :store] {

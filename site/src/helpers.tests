@@ -9,21 +9,20 @@ pub fn run_until(edit shift: Shift, time: Int) {
   while shift.now() < time and not shift.is_over() { shift.step() }
 }
 
-// The electric rush, with so many new bins that the train leaves P12 and P16 behind at 07:15.
-pub fn crowded_dock(time: Int) -> Shift {
+// The electric rush, left alone. At 06:11 the dock is empty, and the driver hands in six cards.
+pub fn rush_at(time: Int) -> Shift {
   var shift = Shift(Scenario.rush.setup(0))
-  run_until(edit shift, at(6, 40))
-  shift.follow(:replace(13))
-  run_until(edit shift, at(7, 0))
-  shift.follow(:add(:motors, 3, 3))
-  shift.follow(:add(:batteries, 2, 2))
   run_until(edit shift, time)
   shift
 }
 
-// The electric rush, left alone. At 06:11 the dock is empty, and the driver hands in six cards.
-pub fn rush_at(time: Int) -> Shift {
-  var shift = Shift(Scenario.rush.setup(0))
+// The electric rush, with so many new bins that the train leaves P12 and P16 behind at 07:15.
+pub fn crowded_dock(time: Int) -> Shift {
+  var shift = rush_at(at(6, 40))
+  shift.follow(:replace(13))
+  run_until(edit shift, at(7, 0))
+  shift.follow(:add(:motors, 3, 3))
+  shift.follow(:add(:batteries, 2, 2))
   run_until(edit shift, time)
   shift
 }
@@ -42,6 +41,10 @@ pub type Move =
   | sweep
 
 pub type Minutes = Int where 1 <= it <= 45
+
+// Tests that do a lot of work for each move draw only this many.
+pub type FewMoves = List<Move> where it.size <= 4
+pub type DozenMoves = List<Move> where it.size <= 12
 
 pub fn play(edit shift: Shift, move: Move) {
   match move {

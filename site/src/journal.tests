@@ -1,7 +1,6 @@
 import ./clock { at, minute, time_text }
 import ./helpers { Move, crowded_dock, play, run_until, rush_at }
 import ./product { Part }
-import ./scenario { Scenario }
 import ./shift { Shift }
 
 fn log(shift: Shift) -> List<Text> {
@@ -9,8 +8,7 @@ fn log(shift: Shift) -> List<Text> {
 }
 
 test "the log tells a lost card's story as the console saw it" {
-  var shift = Shift(Scenario.rush.setup(0))
-  run_until(edit shift, at(6, 30))
+  var shift = rush_at(at(6, 30))
   play(edit shift, :follow_advice)
   run_until(edit shift, at(6, 40))
   shift.suffer(:sweep)
@@ -23,15 +21,14 @@ test "the log tells a lost card's story as the console saw it" {
 }
 
 test "each stop is logged once, with as many minutes as the tally gives it" {
-  var shift = Shift(Scenario.rush.setup(0))
-  run_until(edit shift, at(7, 20))
+  shift = rush_at(at(7, 20))
   [stop] = shift.tally.stops else panic("expected one stop")
   expect log(shift)[1..].map(line => line[6..])
     == ["The line stops for panniers.", "The line runs again, after {minutes_text(stop.seconds)}."]
 }
 
 test "a full train and a card that leaves are logged" {
-  var shift = Shift(Scenario.rush.setup(0))
+  var shift = rush_at(at(6, 0))
   shift.set_carts(2)
   shift.retire_card(:wheels)
   run_until(edit shift, at(6, 20))
@@ -44,7 +41,7 @@ test "a full train and a card that leaves are logged" {
 }
 
 test "a full train is logged once, even if it's held up as it sets off" {
-  var shift = Shift(Scenario.rush.setup(0))
+  var shift = rush_at(at(6, 0))
   shift.set_carts(2)
   run_until(edit shift, at(6, 15))
   shift.suffer(:hold_tugger(5))
@@ -107,7 +104,7 @@ test "as time passes, the log says all that there is to say and nothing else" (
   lost: Part,
   moves: List<Move>,
 ) {
-  var shift = Shift(Scenario.rush.setup(0))
+  var shift = rush_at(at(6, 0))
   for move in [Move.drop(lost), :wait(30)] + moves {
     :wait(minutes) = move else {
       play(edit shift, move)

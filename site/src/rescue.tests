@@ -1,5 +1,5 @@
 import ./clock { at, tick, time_text, whole_minutes }
-import ./helpers { Move, crowded_dock, play, run_until, rush_at }
+import ./helpers { DozenMoves, Move, crowded_dock, play, run_until, rush_at }
 import ./plan { Plan }
 import ./scenario { Scenario, Setup }
 import ./shift { Shift }
@@ -85,11 +85,9 @@ fn expect_best_run(shift: Shift) {
   if best is some((advice, _)) { expect shift.advice()[0] == advice }
 }
 
-type FewMoves = List<Move> where it.size <= 12
-
 test "whatever is done, the run that's advised is the first of those that save the most" (
   scenario: Scenario,
-  moves: FewMoves,
+  moves: DozenMoves,
 ) {
   var shift = Shift(Setup { ..scenario.setup(moves.size), spare_cards: 0, carts: 2 })
   for move in [Move.wait(40)] + moves {

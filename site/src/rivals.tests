@@ -1,5 +1,5 @@
 import ./clock { minute, tick, time_text }
-import ./helpers { Move, play }
+import ./helpers { DozenMoves, play }
 import ./plan { Plan, hour_index }
 import ./scenario { Scenario }
 
@@ -86,11 +86,9 @@ test "a rival gets no more cards than its racks have room for" {
   expect batteries == [6, 7, 8, 9, 10, 10]
 }
 
-type FewMoves = List<Move> where it.size <= 12
-
 test "every rival has just the shift that she would have had, with its cards and her trouble" (
   scenario: Scenario,
-  moves: FewMoves,
+  moves: DozenMoves,
 ) {
   setup = scenario.setup(moves.size)
   var rivals = Rivals(setup)

@@ -195,7 +195,7 @@ test "a cart is advised once the train has left bins behind, and not again until
 }
 
 test "the tally agrees with counting the floor by hand" {
-  var shift = Shift(Scenario.rush.setup(0))
+  var shift = rush_at(at(6, 0))
   var stopped = 0, short_of_motors = 0, bins = 0, starved = List<(Int, List<Part>)>()
   while not shift.is_over() {
     worked = shift.floor.line.worked

@@ -1,6 +1,6 @@
 import ./advice { Advice }
 import ./clock { at, minute }
-import ./helpers { Minutes, Move, play, run_until }
+import ./helpers { FewMoves, Minutes, Move, play, run_until }
 import ./product { Part }
 import ./scenario { Scenario, Setup }
 import ./shift { Shift }
@@ -37,8 +37,6 @@ test "after a blocked aisle, the Motors cards that would add stopped time are he
   expect costs_of_retiring(shift, :motors) == costs
   expect shift.advice().has(:retire(:motors, count, costs.size))
 }
-
-type FewMoves = List<Move> where it.size <= 4
 
 // A shift with two spare cards of each part, which have been bunched up by a blocked aisle.
 data Trouble { scenario: Scenario, carts: Carts, hold: Minutes, moves: FewMoves }

@@ -1,5 +1,5 @@
 import ./clock { at, minute, shift_end, tick }
-import ./helpers { Minutes, Move, play, run_until }
+import ./helpers { Minutes, Move, play, run_until, rush_at }
 import ./scenario { Scenario }
 
 test "a hold-up is offered as the excuse for cards that it delayed, and not for old losses" {
@@ -34,8 +34,7 @@ test "a hold-up excuses the cards that it has delayed, however long it goes on" 
 }
 
 test "a hold-up doesn't excuse a card that was overdue before it began" {
-  var shift = Shift(Scenario.rush.setup(0))
-  run_until(edit shift, at(6, 30))
+  var shift = rush_at(at(6, 30))
   play(edit shift, :hold(15))
   expect notices(shift).map(notice => notice.reason) == ["Last scanned with the driver at 06:04."]
 }
@@ -45,7 +44,7 @@ test "a card may only be late just if it waits for a tugger that hasn't yet driv
   hold: Minutes,
   moves: List<Move>,
 ) {
-  var shift = Shift(Scenario.rush.setup(0))
+  var shift = rush_at(at(6, 0))
 
   // The end of each tick in which the tugger didn't move.
   var stood_at = List<Int>()

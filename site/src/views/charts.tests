@@ -1,8 +1,6 @@
 import test_tabs { BrowserTab, css, open_tab }
 import ../clock { at }
-import ../helpers { run_until }
-import ../scenario { Scenario }
-import ../shift { Shift }
+import ../helpers { run_until, rush_at }
 import ./helpers as page_helpers { make_trouble, skip_rounds }
 
 with test_tabs
@@ -28,8 +26,7 @@ test "a marker stands where its figures say, against the axes' own labels" {
 test "the score and both charts show the shift that was played" {
   tab = open_tab("/")
   skip_rounds(tab, 9)
-  var shift = Shift(Scenario.rush.setup(0))
-  run_until(edit shift, at(9, 0))
+  shift = rush_at(at(9, 0))
   (minutes, bins) =
     ((shift.tally.stopped_seconds() + 59) / 60, shift.tally.average_bins().to_fixed(1))
 
@@ -45,7 +42,7 @@ test "the score and both charts show the shift that was played" {
   expect path.ends_with("L226.0 {last_y.to_fixed(1)}")
   expect tab.has_text(css(".score"), "bins, {shift.true_floor().deck.bins_on_floor()} now")
 
-  var advised = Shift(Scenario.rush.setup(0))
+  var advised = rush_at(at(6, 0))
   advised.set_automatic(true)
   run_until(edit advised, at(9, 0))
   advised_y = 240.0 - 214.0 * F64(advised.true_floor().deck.bins_on_floor()) / 25.0

@@ -22,7 +22,7 @@ test "each card that hasn't left has one spot of its own, inside the picture" (m
 }
 
 test "the tugger never jumps, and is beside each station when it serves it" {
-  var shift = Shift(Scenario.rush.setup(0))
+  var shift = rush_at(at(6, 0))
   var last = vehicle_pose(shift.tugger(), 0, 0.0).at
   for _ in 0..25 * minute / tick {
     shift.step()
