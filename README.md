@@ -265,7 +265,7 @@ All of it is in site/src. Only session.stet, app.stet and views/ have vars or vi
 | | |
 |-|-|
 | The floor | `card`, `deck`, `line`, `tugger`, `runner`, `floor`, with `product`, `plan` and `clock` |
-| The console | `scan`, `trip`, `ledger`, `need`, `advice`, `forecast`, `dispatch`, `rescue`, `spares`, `wording`, `journal` |
+| The console | `scan`, `trip`, `ledger`, `need`, `advice`, `forecast`, `dispatch`, `runner_advice`, `spares`, `wording`, `journal` |
 | A shift | `scenario`, `shift`, `hold_ups`, `tally`, `rivals` |
 | Only for claims | `changes`, which names the ways in which a deck may change |
 | The page | `session`, `app`, `views/` |

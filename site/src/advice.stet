@@ -11,7 +11,7 @@ import ./tugger { Tugger, bins_per_cart, most_carts }
 pub const rack_room = 10
 
 pub type Advice =
-  | send_runner(part: Part, card: CardId, seconds_saved: Int)
+  | run_from_dock(part: Part, card: CardId, seconds_saved: Int)
   | replace(card: CardId)
   | write_off(card: CardId)
   | hitch_cart
@@ -33,7 +33,7 @@ pub fn draft_advice(ledger: Ledger, plan: Plan, tugger: Tugger, now: Int) -> Dra
     match advice {
       :replace(card) | :write_off(card) =>
         card < ledger.entries.size and is_overdue(ledger.entries[card].last, now)
-      :send_runner(_, _, _) | :retire(_, _, _) => false
+      :run_from_dock(_, _, _) | :retire(_, _, _) => false
       else => true
     }
   }

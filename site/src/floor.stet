@@ -39,7 +39,7 @@ pub fn Floor.new(now: Int, plan: Plan, cards: [Part], carts: Carts) -> Floor {
   Floor { now, plan, deck, line: Line(plan.mix_at(now)), tugger: Tugger(carts), runner: Runner() }
 }
 
-pub fn Floor.send_runner(edit self, card: CardId) {
+pub fn Floor.send_runner_from_dock(edit self, card: CardId) {
   @runner = @runner.sent(@deck.cards[card].part, @now)
   @deck.give_to_runner(card, @now)
 }

@@ -89,7 +89,7 @@ fn floor_with_urgent_bin() -> (Floor, CardId) {
 test "the runner's bin feeds the line after exactly four minutes, even if the aisle is blocked" {
   var (floor, crates) = floor_with_urgent_bin()
   if each(true, false) { floor.tugger.hold() }
-  floor.send_runner(crates)
+  floor.send_runner_from_dock(crates)
   floor.run_for(4 * minute - tick)
   expect floor.line.is_stopped() and floor.deck.cards[crates].units == 4
   floor.step()
@@ -105,7 +105,7 @@ test "the runner is back after exactly eight minutes, and has collected no card"
   crates = floor.deck.issue(:crates, floor.now)
   floor.run_for(17 * minute)
   waiting = floor.deck.queue_of(:crates, :post)
-  floor.send_runner(crates)
+  floor.send_runner_from_dock(crates)
   floor.run_for(8 * minute - tick)
   expect floor.runner.out_until(floor.now) == at(6, 25)
   floor.step()
@@ -116,7 +116,7 @@ test "the runner is back after exactly eight minutes, and has collected no card"
 test "the runner's bin is stock on the floor, and its card can't be dropped" {
   var (floor, crates) = floor_with_urgent_bin()
   stock = floor.deck.bins_on_floor()
-  floor.send_runner(crates)
+  floor.send_runner_from_dock(crates)
   expect floor.deck.bins_on_floor() == stock and not floor.deck.lose(:crates, floor.now)
 }
 

@@ -21,8 +21,8 @@ import ./need { Need, need_for }
 import ./night_shift { hand_over, work_night_shift }
 import ./plan { Mix, Plan, hour_index }
 import ./product { Part }
-import ./rescue { advise_run }
 import ./runner { Run, Runner }
+import ./runner_advice { advise_run }
 import ./scan { CardId, Scan }
 import ./scenario { Event, Mishap, Setup }
 import ./spares { after_retiring, after_retiring_one, weigh }
@@ -53,7 +53,7 @@ pub type Shift {
   // Only the methods that are listed can fill or empty a bin, use a run, issue or mark a card, or
   // change whether the advice is followed for her.
   claim every method except [step, send_runner] { same_parts(@floor.deck, old @floor.deck) }
-  claim every method except [step, send_runner, send_from_dock, follow, follow_all] {
+  claim every method except [step, send_runner, send_runner_from_dock, follow, follow_all] {
     @floor.runner == old @floor.runner
   }
   claim every pub method except [add_card, retire_card, replace_card, write_off, follow, step] {

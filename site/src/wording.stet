@@ -24,7 +24,7 @@ pub fn notices(shift: Shift) -> List<Notice> { shift.advice().map(advice => noti
 
 fn notice(advice: Advice, shift: Shift) -> Notice {
   match advice {
-    :send_runner(part, card, seconds_saved) => Notice {
+    :run_from_dock(part, card, seconds_saved) => Notice {
       id: "runner",
       advice,
       part,

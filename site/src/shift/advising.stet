@@ -11,11 +11,11 @@ pub fn Shift.advice(self) -> List<Advice> {
 
 fn Shift.draft(self) -> Draft { draft_advice(@ledger, @floor.plan, @floor.tugger, @now()) }
 
-spec fn Shift.advises_run(self) -> Bool { @advice().any(it => it is :send_runner(_, _, _)) }
+spec fn Shift.advises_run(self) -> Bool { @advice().any(it => it is :run_from_dock(_, _, _)) }
 
 pub fn Shift.follow(edit self, advice: Advice) {
   claim is_advised(@floor.deck, old @floor.deck, [advice])
-  claim if advice is not :send_runner(_, _, _) {
+  claim if advice is not :run_from_dock(_, _, _) {
     same_places(@floor.deck, old @floor.deck) and @floor.runner == old @floor.runner
   }
 
@@ -26,7 +26,7 @@ pub fn Shift.follow(edit self, advice: Advice) {
   }
 
   match advice {
-    :send_runner(part, _, _) => @send_from_dock(part)
+    :run_from_dock(part, _, _) => @send_runner_from_dock(part)
     :replace(card) => @replace_card(card)
     :write_off(card) => @write_off(card)
     :hitch_cart => if Carts.of(@floor.tugger.carts + 1) is some(carts) { @set_carts(carts) }
@@ -61,7 +61,7 @@ fn Shift.follow_all(edit self) {
 // may be enough, and any order can change how many spare cards the forecast can do without.
 fn Shift.afresh(self, advice: Advice) -> Advice? {
   match advice {
-    :send_runner(_, _, _) => advice
+    :run_from_dock(_, _, _) => advice
     :retire(part, _, _) => {
       surplus = try @draft().surpluses.first_where(it => it.part == part)
       weigh(surplus, @ledger, readings_from(@floor))

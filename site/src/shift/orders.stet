@@ -94,6 +94,7 @@ fn mark_card(edit shift: Shift, card: CardId) {
   shift.journal.see_mark(shift.now(), shift.ledger.entries[card])
 }
 
+// Her own order, which is the only one that can send him to the shelves.
 pub fn Shift.send_runner(edit self, part: Part) {
   spec cards = old @floor.deck.cards
   claim match ((old self).dispatch_for(part), (old @floor.deck).next_to_fill(part)) {
@@ -113,13 +114,17 @@ pub fn Shift.send_runner(edit self, part: Part) {
     }
   }
 
-  if @dispatch_for(part) is not :from_shelves(_) { return @send_from_dock(part) }
-
-  // The card that the console names may have been dropped, so he goes by those that are there.
-  change_floor(edit self, (edit floor) => floor.send_runner_from_shelves(part))
+  match @dispatch_for(part) {
+    :from_dock(_) => @send_runner_from_dock(part)
+    // The card that the console names may have been dropped, so he goes by those that are there.
+    :from_shelves(_) =>
+      change_floor(edit self, (edit floor) => floor.send_runner_from_shelves(part))
+    else => {}
+  }
 }
 
-fn Shift.send_from_dock(edit self, part: Part) {
+// Following advice comes straight here, so it does nothing if the bin has left the dock.
+fn Shift.send_runner_from_dock(edit self, part: Part) {
   claim if (old self).dispatch_for(part) is :from_dock(card) {
     @floor.deck.cards[card].is_carried((old @floor.deck.cards)[card], :runner, @floor.now)
       and runs_only_with(card, @floor, old @floor)
@@ -128,7 +133,7 @@ fn Shift.send_from_dock(edit self, part: Part) {
   }
 
   :from_dock(card) = @dispatch_for(part) else return
-  change_floor(edit self, (edit floor) => floor.send_runner(card))
+  change_floor(edit self, (edit floor) => floor.send_runner_from_dock(card))
 }
 
 // Whether one run has been used, and no card but this one has changed.

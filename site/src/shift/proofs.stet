@@ -40,8 +40,9 @@ pub proof fn suspects_match_the_floor(shift: Shift, id: CardId) {
 // A run is advised only if it can be sent now. Following that advice sends the card that it names,
 // and the forecast then has less stopped time, by as much as was promised.
 pub proof fn advised_runs_help(shift: Shift, part: Part, card: CardId, saved: Int, sent: Shift) {
-  require shift.advice().has(:send_runner(part, card, saved))
-  require shift.after_following(:send_runner(part, card, saved)) is some(it) and identical(it, sent)
+  require shift.advice().has(:run_from_dock(part, card, saved))
+  require shift.after_following(:run_from_dock(part, card, saved)) is some(it)
+    and identical(it, sent)
 
   claim shift.dispatch_for(part) == :from_dock(card) and saved > 0
   claim if sent.forecast() returns after and shift.forecast() returns before {

@@ -2,8 +2,8 @@ import widgets/dialog
 import widgets/shortcuts
 import ../clock { minutes_text }
 import ../need { longest_planned_trip, timetabled_trip }
-import ../rescue { urgent_within }
 import ../runner { runs_per_shift, walking_time }
+import ../runner_advice { urgent_within }
 import ../tugger { round }
 import ../trip { allowance }
 

@@ -1,4 +1,5 @@
-// Whether to advise sending the runner. The console finds out by trying a run in its forecast.
+// Whether to advise sending the runner, which is only ever with a bin from the dock. The console
+// finds out by trying a run in its forecast.
 import ./advice { Advice }
 import ./clock { minute }
 import ./dispatch { dispatch_for }
@@ -30,7 +31,7 @@ pub fn advise_run(ledger: Ledger, readings: Readings) -> Advice? {
     :from_dock(card) = dispatch_for(part, ledger, runner, now) else continue
     saved = forecast.stopped_seconds - predict_run(part, card, ledger, readings).stopped_seconds
     if saved > most_saved {
-      (best, most_saved) = (:send_runner(part, card, saved), saved)
+      (best, most_saved) = (:run_from_dock(part, card, saved), saved)
     }
   }
 
@@ -39,7 +40,7 @@ pub fn advise_run(ledger: Ledger, readings: Readings) -> Advice? {
 
 // Whether it's a run that can be sent now, and takes the time that it says off the forecast.
 spec fn is_helpful_run(advice: Advice, ledger: Ledger, readings: Readings) -> Bool {
-  :send_runner(part, card, saved) = advice else return false
+  :run_from_dock(part, card, saved) = advice else return false
   dispatch_for(part, ledger, readings.runner, readings.now) == :from_dock(card)
     and saved > 0
     and predict_run(part, card, ledger, readings) returns _

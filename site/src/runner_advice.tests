@@ -7,7 +7,7 @@ import ./tugger { Carts }
 import ./wording { notices }
 
 fn advised_runs(shift: Shift) -> List<Advice> {
-  shift.advice().filter(advice => advice is :send_runner(_, _, _))
+  shift.advice().filter(advice => advice is :run_from_dock(_, _, _))
 }
 
 test "a run is advised from exactly twenty minutes before the stop, ahead of the other advice" {
@@ -51,7 +51,7 @@ test "a run from the shelves is her call alone, though it would end a stop five 
   expect [shift, sent].map(it => restart_time(it)) == ["08:40", "08:35"]
 
   // Advice whose bin has left the dock doesn't turn into a run from the shelves.
-  followed.follow(:send_runner(:motors, 6, 300))
+  followed.follow(:run_from_dock(:motors, 6, 300))
   expect followed == shift
   automatic.set_automatic(true)
   automatic.step()
@@ -72,7 +72,7 @@ fn runs_to_weigh(shift: Shift) -> List<(Advice, Int)> {
     sent.send_runner(part)
     if sent == shift or shift.true_floor().deck.queue_of(part, :dock).is_empty() { continue }
     saved = before.stopped_seconds - sent.forecast().stopped_seconds
-    runs.push((:send_runner(part, sent.true_floor().deck.queue(:runner)[0], saved), saved))
+    runs.push((:run_from_dock(part, sent.true_floor().deck.queue(:runner)[0], saved), saved))
   }
 
   runs
@@ -113,7 +113,7 @@ test "of two runs, the one that saves more seconds is advised, and a tie goes to
 
 test "a run that saves ten seconds is advised, as saving a minute" {
   shift = overloaded(0, 3, at(7, 9))
-  expect shift.advice()[0] is :send_runner(_, _, 10)
+  expect shift.advice()[0] is :run_from_dock(_, _, 10)
   expect notices(shift)[0].reason.contains("would save 1 min")
 }
 
