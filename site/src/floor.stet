@@ -40,14 +40,14 @@ pub fn Floor.new(now: Int, plan: Plan, cards: [Part], carts: Carts) -> Floor {
 }
 
 pub fn Floor.send_runner_from_dock(edit self, card: CardId) {
-  @runner = @runner.sent(@deck.cards[card].part, @now)
+  @runner = @runner.sent(@deck.cards[card].part, :dock, @now)
   @deck.give_to_runner(card, @now)
 }
 
 // Sends him with a bin from the shelves, if one of the part's cards is there to be filled.
 pub fn Floor.send_runner_from_shelves(edit self, part: Part) {
   card = @deck.next_to_fill(part) else return
-  @runner = @runner.sent(part, @now, is_from_shelves: true)
+  @runner = @runner.sent(part, :shelves, @now)
   @deck.pick_for_runner(card, @now)
 }
 

@@ -8,7 +8,10 @@ import ./product { Part }
 pub const walking_time = 4 * minute
 pub const runs_per_shift = 6
 
-pub data Run { part: Part, left_at: Int, is_from_shelves: Bool = false }
+// Where he gets his bin.
+pub type Source = dock | shelves
+
+pub data Run { part: Part, source: Source, left_at: Int }
 
 pub fn Run.delivers_at(self) -> Int { @left_at + walking_time }
 
@@ -40,10 +43,10 @@ pub spec fn Runner.has_sound_load(self, deck: Deck, now: Int) -> Bool {
   }
 }
 
-pub fn Runner.sent(self, part: Part, now: Int, is_from_shelves: Bool = false) -> Runner {
+pub fn Runner.sent(self, part: Part, source: Source, now: Int) -> Runner {
   require @runs_left() > 0 and @out_until(now) is none
 
-  Runner { runs_used: @runs_used + 1, last_run: Run { part, left_at: now, is_from_shelves } }
+  Runner { runs_used: @runs_used + 1, last_run: Run { part, source, left_at: now } }
 }
 
 // Puts his bin on its rack, if this is when he gets there.

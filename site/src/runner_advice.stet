@@ -51,5 +51,5 @@ spec fn is_helpful_run(advice: Advice, ledger: Ledger, readings: Readings) -> Bo
 // The forecast that there would be if he set off now with this card's bin.
 fn predict_run(part: Part, card: CardId, ledger: Ledger, readings: Readings) -> Forecast {
   scanned = ledger.with_scan(Scan { card, part, place: :runner, time: readings.now })
-  predict(scanned, Readings { ..readings, runner: readings.runner.sent(part, readings.now) })
+  predict(scanned, Readings { ..readings, runner: readings.runner.sent(part, :dock, readings.now) })
 }

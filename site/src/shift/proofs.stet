@@ -58,7 +58,7 @@ pub proof fn advised_runs_help(shift: Shift, part: Part, card: CardId, saved: In
     time: shift.now(),
   }))
 
-  prove sent.floor.runner.last_run == some(Run { part, left_at: shift.now() })
+  prove sent.floor.runner.last_run == some(Run { part, source: :dock, left_at: shift.now() })
   prove every it: Part {
     sent.floor.deck.units_at_station(it) == shift.floor.deck.units_at_station(it)
   }

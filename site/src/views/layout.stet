@@ -5,7 +5,7 @@ import ../floor { Floor }
 import ../product { Part }
 import ../runner { walking_time }
 import ../scan { CardId, Place }
-import ../tugger { Tugger, arrival_at, arrival_home, bins_per_cart }
+import ../tugger { Tugger, arrival_at, arrival_home, bins_per_cart, fewest_carts }
 
 pub const width = 1000.0
 pub const height = 424.0
@@ -26,6 +26,11 @@ const cart_spacing = 64.0
 pub const runner_home = Point { x: 878.0, y: 334.0 }
 const footpath_y = 270.0
 const doorstep_y = 212.0
+
+// The floor doesn't remember where a bin stood before it moved. So every bin leaves the dock from
+// the middle of a usual queue, and leaves the train from the last cart that's always hitched.
+const usual_dock_rank = 4
+const usual_cart = fewest_carts
 
 // These are in the factory's seconds.
 const stop_time = 40.0
@@ -171,24 +176,38 @@ fn spread(rank: Int, count: Int, gap: F64, room: F64) -> F64 {
 fn mid_hop(floor: Floor, card: Card, to: Point, lag: F64) -> Point {
   progress = (F64(floor.now - card.since) - lag) / hop_time
   if lag == 0.0 or progress >= 1.0 { return to }
-  from = hop_start(floor, card, lag) else return to
+  from = runner_hop_start(floor, card, lag) else loop_hop_start(floor, card, lag) else return to
   Point { x: mix(from.x, to.x, progress), y: mix(from.y, to.y, progress) }
 }
 
-fn hop_start(floor: Floor, card: Card, lag: F64) -> Point? {
-  (tugger, run) = (floor.tugger, floor.runner.last_run)
-  shelf = Point { x: shelf_x(card.part), y: 330.0 }
+// A card that goes round the loop comes from the place before its own.
+fn loop_hop_start(floor: Floor, card: Card, lag: F64) -> Point? {
+  tugger = floor.tugger
   match card.place {
     :post => slot(floor, card.part, :rack, 0, 1, lag)
     :pouch => slot(floor, card.part, :post, 0, 1, lag)
     :store if tugger.position >= arrival_home => slot(floor, card.part, :pouch, 0, 1, lag)
-    :dock => shelf
-    :runner if run?.is_from_shelves == true => shelf
-    :train | :runner => slot(floor, card.part, :dock, 4, 1, lag)
-    :rack if run?.part == card.part and run?.delivers_at() == card.since => runner_hands(floor, lag)
-    :rack => vehicle_pose(tugger, 2, lag).at
+    :dock => on_shelf(card.part)
+    :train => slot(floor, card.part, :dock, usual_dock_rank, 1, lag)
+    :rack => vehicle_pose(tugger, usual_cart, lag).at
     else => none
   }
 }
+
+// This is none unless the runner has just taken the card, or has just delivered it.
+fn runner_hop_start(floor: Floor, card: Card, lag: F64) -> Point? {
+  run = try floor.runner.last_run
+  if card.place == :runner {
+    return match run.source {
+      :dock => slot(floor, card.part, :dock, usual_dock_rank, 1, lag)
+      :shelves => on_shelf(card.part)
+    }
+  }
+
+  is_delivered = card.place == :rack and card.part == run.part and card.since == run.delivers_at()
+  if is_delivered { runner_hands(floor, lag) } else { none }
+}
+
+fn on_shelf(part: Part) -> Point { Point { x: shelf_x(part), y: 330.0 } }
 
 pub fn shelf_x(part: Part) -> F64 { 362.0 + 35.0 * F64(Int(part)) }
