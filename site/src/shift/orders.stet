@@ -45,12 +45,9 @@ pub fn Shift.retire_card(edit self, part: Part) {
 
 // The old card is retired, so that it can't call for a second refill if it turns up.
 pub fn Shift.replace_card(edit self, card: CardId) {
-  claim if not is_overdue((old @ledger).entries[card].last, old @floor.now) {
-    identical(self, old self)
-  }
-
   spec was = old @floor.deck.cards
-  claim if (old @ledger).entries[card].is_suspect(old @floor.now) {
+  spec known = (old @ledger).entries[card]
+  claim if is_overdue(known.last, old @floor.now) and not known.is_retiring {
     @floor.deck.cards == with_mark(was, card) + [Card(was[card].part, @floor.now)]
   } else {
     identical(self, old self)
@@ -65,13 +62,9 @@ pub fn Shift.replace_card(edit self, card: CardId) {
 pub fn Shift.write_off(edit self, card: CardId) {
   spec known = (old @ledger).entries[card]
   spec others = (old @ledger).circulating(known.last.part, old @floor.now)
-  claim if known.is_suspect(old @floor.now) and not others.is_empty() {
+  claim if is_overdue(known.last, old @floor.now) and not known.is_retiring and not others.is_empty() {
     @floor.deck.cards == with_mark(old @floor.deck.cards, card)
   } else {
-    identical(self, old self)
-  }
-
-  claim if not is_overdue((old @ledger).entries[card].last, old @floor.now) {
     identical(self, old self)
   }
 
