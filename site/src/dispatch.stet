@@ -1,4 +1,7 @@
 // Whether the runner can be sent for a part, going by the scans, and which bin he'd take.
+//
+// The claims write out his 8 minutes, his 6 runs and a card's 22 minutes on purpose. They state
+// each rule a second time, so that a slip in a constant fails a proof.
 import ./clock { minute, shift_end }
 import ./ledger { Entry, Ledger }
 import ./product { Part }

@@ -62,6 +62,7 @@ pub fn Floor.step(edit self) {
   claim @runner == old @runner
 
   // He's given no bin as time passes, and keeps the one that he has for exactly four minutes.
+  // The 4 is written out on purpose, so that a slip in `runner.walking_time` fails the proof.
   claim if (old @runner).has_sound_load(old @deck, old @now) {
     every id, was in old @deck.cards {
       (@deck.cards[id].place == :runner)

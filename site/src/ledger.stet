@@ -69,6 +69,7 @@ pub fn Ledger.note_retiring(edit self, card: CardId) { @entries[card].is_retirin
 // The cards that may be lost.
 pub fn Ledger.suspects(self, now: Int) -> List<Entry> {
   // They're exactly those that were last seen loose, over 22 minutes ago, and are still wanted.
+  // The 22 is written out on purpose, so that a slip in `trip.allowance` fails the proof.
   claim result == @entries.filter(entry => {
     entry.last.place is :post | :pouch | :store
       and now - entry.last.time > 22 * minute

@@ -52,6 +52,7 @@ fn coming_mixes(plan: Plan, now: Int) -> List<Mix> {
 
 pub fn need_for(part: Part, ledger: Ledger, plan: Plan, now: Int) -> Need {
   // It's what she gets by working out the tile's sum, from the numbers that are printed there.
+  // So it has her 60 minutes to the hour on purpose, and not the clock's constants.
   claim result.cards
     == (result.hourly_use * whole_minutes(result.planned_trip)).ceil_div(60 * part.bin_size) + 1
 

@@ -1,4 +1,7 @@
 // The runner, who carries one urgent bin at a time from the dock or the shelves to its station.
+//
+// The claims write out his 4 minutes and his 6 runs on purpose. They state each rule a second time,
+// so that a slip in a constant fails a proof.
 import ./changes { carries_no_more, same_cards, same_losses, same_parts, scans_moves }
 import ./clock { minute, tick }
 import ./deck { Deck }

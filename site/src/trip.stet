@@ -10,6 +10,7 @@ pub const allowance = round + 2 * minute
 // A card on a bin has no deadline, since it waits for room on the train or for its parts to be
 // used.
 pub fn is_overdue(last: Scan, now: Int) -> Bool {
+  // The 22 is written out on purpose, so that a slip in `allowance` fails the proof.
   claim result == (last.place is :post | :pouch | :store and now - last.time > 22 * minute)
 
   last.place.is_loose() and now - last.time > allowance

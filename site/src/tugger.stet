@@ -33,6 +33,7 @@ pub fn Tugger.new(carts: Carts) -> Tugger { Tugger { carts, carts_hitched: carts
 pub fn Tugger.capacity(self) -> Int { @carts_hitched * bins_per_cart }
 
 // Whether the bins aboard fit on its carts, and it hasn't driven past the station of any of them.
+// The 2 is written out on purpose, so that a slip in `bins_per_cart` can't raise the limit too.
 pub spec fn Tugger.has_sound_load(self, deck: Deck) -> Bool {
   deck.bins_aboard() <= @carts_hitched * 2
     and every card in deck.cards { card.place != :train or arrival_at(card.part) > @position }

@@ -26,7 +26,8 @@ pub spec fn Shift.differs_only_by_orders(self, was: Shift) -> Bool {
 }
 
 // A card that's still wanted can't stay lost for over 22 minutes without being suspected. And one
-// that's suspected either is lost, or really has waited that long with no bin.
+// that's suspected either is lost, or really has waited that long with no bin. The 22 is written
+// out on purpose, so that a slip in `trip.allowance` fails the proof.
 pub proof fn suspects_match_the_floor(shift: Shift, id: CardId) {
   require id < shift.floor.deck.cards.size
 
