@@ -10,6 +10,7 @@
   --good: #4fd48a;
   --bad: #ff7070;
   --panel: #151a20;
+  --hairline: #252c35;
 }
 
 html, body { background: #0c0f13 }
@@ -25,25 +26,13 @@ html, body { background: #0c0f13 }
 .model-cargo { --model: #f5c132 }
 
 .app { display: grid; grid-template-columns: minmax(0, 1fr); gap: 12px; max-width: 1560px; margin: 0 auto; padding: 12px 16px 40px; background: none }
-.panel { border: 1px solid #252c35; border-radius: 10px; background: var(--panel) }
+.panel { border: 1px solid var(--hairline); border-radius: 10px; background: var(--panel) }
 
-.desk { display: grid; grid-template-columns: minmax(0, 1fr); gap: 8px 12px }
+/* It has a second column only where console.css puts the console in one. */
+.desk { display: grid; grid-template-columns: minmax(0, 1fr); grid-auto-columns: clamp(310px, 24vw, 360px); gap: 8px 12px }
 
 /* Otherwise the browser scrolls the page to follow a card or a line of advice as that moves. */
 .desk { overflow-anchor: none }
-
-/* The console's height never depends on what it says, so that the buttons below stay put. */
-.desk > aside { height: 41rem; contain: size }
-
-@media (min-width: 801px) {
-  .desk > aside { height: 34rem }
-}
-
-/* Here it stands beside the floor and the tiles, and takes its height from them. */
-@media (min-width: 1260px) {
-  .desk { grid-template-columns: minmax(0, 1fr) clamp(310px, 24vw, 360px) }
-  .desk > aside { grid-area: 1 / 2 / span 2; height: auto }
-}
 
 .charts { display: grid; grid-template-columns: repeat(auto-fit, minmax(min(100%, 420px), 1fr)); gap: 12px }
 .charts > section, .ledger { padding: 12px 16px }

@@ -2,7 +2,7 @@ svg { display: block; width: 100% }
 text { fill: var(--muted-foreground); font-size: 11px; text-anchor: middle }
 .mark { text-anchor: end }
 .axis { text-anchor: start }
-.rule { stroke: #252c35 }
+.rule { stroke: var(--hairline) }
 
 .yours { --series: var(--safety) }
 .advised { --series: #5ab8ff }

@@ -26,17 +26,26 @@ li button { flex: none }
 .briefing h2 { margin: 0; font-size: 1.3rem }
 
 /* The log gives up its room before the advice does. */
-.logbook { flex: 0 100 auto; min-height: 3.4rem; max-height: 12rem; margin: 0; padding: 8px 0 0; overflow-y: auto; border-top: 1px solid #252c35; font-size: 0.86rem; list-style: none }
+.logbook { flex: 0 100 auto; min-height: 3.4rem; max-height: 12rem; margin: 0; padding: 8px 0 0; overflow-y: auto; border-top: 1px solid var(--hairline); font-size: 0.86rem; list-style: none }
 .logbook li { display: flex; gap: 8px; margin: 0 0 2px }
 .logbook span { color: var(--muted-foreground); font-variant-numeric: tabular-nums }
 .tone-good { color: var(--good) }
 .tone-bad { color: var(--bad) }
 
-footer { display: grid; gap: 10px; padding-top: 10px; border-top: 1px solid #252c35; white-space: nowrap }
+footer { display: grid; gap: 10px; padding-top: 10px; border-top: 1px solid var(--hairline); white-space: nowrap }
 .train { display: flex; align-items: center; gap: 4px }
 .train div { flex: 1; min-width: 0 }
 
-/* Across a tablet the footer fits on one row, which leaves more room for the advice. */
-@media (min-width: 801px) and (max-width: 1259px) {
+/* The console's height never depends on what it says, so that the buttons below stay put. */
+.console { height: 41rem; contain: size }
+
+/* Across a tablet the footer fits on one row, so the console can be shorter. */
+@media (801px <= width < 1260px) {
+  .console { height: 34rem }
   footer { grid-template-columns: minmax(0, 1fr) 19rem auto; align-items: center; column-gap: 32px }
+}
+
+/* Here it stands beside the floor and the tiles, and takes its height from them. */
+@media (width >= 1260px) {
+  .console { grid-area: 1 / 2 / span 2; height: auto }
 }

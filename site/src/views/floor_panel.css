@@ -1,6 +1,6 @@
 .floor { overflow: hidden }
 .scroller { overflow-x: auto }
-footer { display: flex; flex-wrap: wrap; align-items: center; gap: 6px 14px; padding: 5px 8px 5px 12px; border-top: 1px solid #252c35; font-size: 0.86rem }
+footer { display: flex; flex-wrap: wrap; align-items: center; gap: 6px 14px; padding: 5px 8px 5px 12px; border-top: 1px solid var(--hairline); font-size: 0.86rem }
 label { font-size: inherit; white-space: nowrap }
 .drop-note { max-width: 16rem; margin: 0; padding: 4px 8px; color: var(--muted-foreground); font-size: 0.86rem; line-height: 1.3; white-space: normal }
 

@@ -29,7 +29,7 @@ path { vector-effect: non-scaling-stroke }
 .starving { stroke: var(--bad); stroke-width: 2 }
 .verdict { font-size: 0.9rem; font-weight: 600 }
 
-dl { display: flex; justify-content: space-between; gap: 4px; margin: 0; padding-top: 5px; border-top: 1px solid #252c35 }
+dl { display: flex; justify-content: space-between; gap: 4px; margin: 0; padding-top: 5px; border-top: 1px solid var(--hairline) }
 dd { margin: 0; font-variant-numeric: tabular-nums }
 
 .runner { display: grid; gap: 2px; text-align: center }
