@@ -55,6 +55,10 @@ pub fn draft_advice(ledger: Ledger, plan: Plan, tugger: Tugger, now: Int) -> Dra
 data Count { part: Part, circulating: Int, overdue: Int, needed: Int, room: Int }
 
 fn count_cards(part: Part, ledger: Ledger, plan: Plan, now: Int) -> Count {
+  claim result.circulating == ledger.circulating(part, now).size
+  claim result.needed == need_for(part, ledger, plan, now).cards
+  claim if ledger.suspects(now).is_empty() { result.overdue == 0 }
+
   Count {
     part,
     circulating: ledger.circulating(part, now).size,

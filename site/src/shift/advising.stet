@@ -3,6 +3,9 @@ part of shift
 
 // A run comes first, if one is advised, and spare cards come last.
 pub fn Shift.advice(self) -> List<Advice> {
+  // Nothing in the draft is left out.
+  claim result.size >= @draft().advice.size + @draft().surpluses.size
+
   (draft, readings) = (@draft(), readings_from(@floor))
   var advice = draft.advice + draft.surpluses.map(surplus => weigh(surplus, @ledger, readings))
   if advise_run(@ledger, readings) is some(run) { advice.insert(0, run) }
@@ -19,7 +22,13 @@ pub fn Shift.follow(edit self, advice: Advice) {
     same_places(@floor.deck, old @floor.deck) and @floor.runner == old @floor.runner
   }
 
-  // Retiring cards changes just what the console supposed when it tried that in its forecast.
+  // A run, or retiring cards, changes just what the console supposed when it tried its forecast.
+  claim if advice is :run_from_dock(part, _, _)
+      and (old self).dispatch_for(part) is :from_dock(card) {
+    scan = Scan { card, part, place: :runner, time: old @floor.now }
+    has_left_dock(card, @floor, old @floor) and identical(@ledger, (old @ledger).with_scan(scan))
+  }
+
   claim if advice is :retire(part, count, _) {
     identical(@ledger, after_retiring(old @ledger, part, count, @now()))
       and identical(readings_from(@floor), readings_from(old @floor))
@@ -40,7 +49,9 @@ pub fn Shift.follow(edit self, advice: Advice) {
       @retire_card(part)
 
       // Without this step, the first invariant needs a long search.
-      prove identical(@ledger, after_retiring(old @ledger, part, done + 1, old @floor.now))
+      prove identical(@ledger, after_retiring(old @ledger, part, done + 1, old @floor.now)) by {
+        unfold after_retiring(old @ledger, part, done + 1, old @floor.now)
+      }
     }
   }
 }

@@ -62,7 +62,9 @@ pub fn Shift.replace_card(edit self, card: CardId) {
 pub fn Shift.write_off(edit self, card: CardId) {
   spec known = (old @ledger).entries[card]
   spec others = (old @ledger).circulating(known.last.part, old @floor.now)
-  claim if is_overdue(known.last, old @floor.now) and not known.is_retiring and not others.is_empty() {
+  claim if is_overdue(known.last, old @floor.now)
+      and not known.is_retiring
+      and not others.is_empty() {
     @floor.deck.cards == with_mark(old @floor.deck.cards, card)
   } else {
     identical(self, old self)
@@ -119,8 +121,8 @@ pub fn Shift.send_runner(edit self, part: Part) {
 // Following advice comes straight here, so it does nothing if the bin has left the dock.
 fn Shift.send_runner_from_dock(edit self, part: Part) {
   claim if (old self).dispatch_for(part) is :from_dock(card) {
-    @floor.deck.cards[card].is_carried((old @floor.deck.cards)[card], :runner, @floor.now)
-      and runs_only_with(card, @floor, old @floor)
+    scan = Scan { card, part, place: :runner, time: old @floor.now }
+    has_left_dock(card, @floor, old @floor) and identical(@ledger, (old @ledger).with_scan(scan))
   } else {
     identical(self, old self)
   }
@@ -133,4 +135,16 @@ fn Shift.send_runner_from_dock(edit self, part: Part) {
 spec fn runs_only_with(card: CardId, now: Floor, was: Floor) -> Bool {
   now.runner.runs_used == was.runner.runs_used + 1
     and every id, other in was.deck.cards { id == card or now.deck.cards[id] == other }
+}
+
+// Whether he has just taken this card's bin from the dock, and nothing else has changed.
+spec fn has_left_dock(card: CardId, now: Floor, was: Floor) -> Bool {
+  card < was.deck.cards.size
+    and now.deck.cards.size == was.deck.cards.size
+    and was.deck.cards[card].place == :dock
+    and now.deck.cards[card].is_carried(was.deck.cards[card], :runner, was.now)
+    and runs_only_with(card, now, was)
+    and now.runner.last_run
+      == some(Run { part: was.deck.cards[card].part, source: :dock, left_at: was.now })
+    and identical(now, Floor { ..was, deck: now.deck, runner: now.runner })
 }
