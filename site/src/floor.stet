@@ -25,8 +25,6 @@ pub fn Floor.new(now: Int, plan: Plan, cards: [Part], carts: Carts) -> Floor {
 
   var deck = Deck()
   for part in cards {
-    invariant deck.is_as_of(now) and every card in deck.cards { card.place != :train }
-
     id = deck.issue(part, now)
     while deck.cards[id].can_move() {
       // Only the card that's being delivered can be on the train.

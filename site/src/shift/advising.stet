@@ -64,6 +64,10 @@ fn Shift.follow_all(edit self) {
   for done, advice in all {
     invariant is_advised(@floor.deck, old @floor.deck, all[..done])
 
+    // Once he has been sent, no later order puts that back.
+    invariant @floor.runner.runs_used > old @floor.runner.runs_used
+      or (@floor.runner == old @floor.runner and same_places(@floor.deck, old @floor.deck))
+
     if @afresh(advice) is some(order) { @follow(order) }
   }
 }
