@@ -1,5 +1,5 @@
 import test_tabs { BrowserTab, css, open_tab, role, wait }
-import ./views/helpers { skip_rounds }
+import ./views/helpers { press_slowly, skip_rounds }
 
 with test_tabs
 
@@ -169,4 +169,24 @@ test "everything that has a tooltip can take the focus" {
   reachable = "button:enabled, input, [tabindex='0'], label:has(input[data-tip]), .history .stop"
   expect tab.count(css("[data-tip]")) > 40
   expect tab.count(css("[data-tip]:not({reachable})")) == 0
+}
+
+test "the example in README.md runs as it's shown" {
+  set_time_limit(120s)
+  tab = open_tab("/")
+  skip_rounds(tab, 2)
+  expect tab.is_visible("Panniers will starve at 07:01, in 21 min")
+  expect tab.is_visible("Card P14 may be lost")
+  press_slowly(tab, ["Replace P14"])
+  expect tab.is_visible(css(".part-panniers .count span", text: "6 circulating"))
+  press_slowly(tab, ["Skip 20 min"])
+  expect tab.is_visible("Motors: 3 cards short") and tab.is_visible("Batteries: 2 cards short")
+  press_slowly(tab, ["Add 3", "Add 2", "Skip 20 min"])
+  expect tab.is_visible("Send the runner with P12")
+  press_slowly(tab, ["Send P12"])
+  expect tab.is_visible("Every station is supplied for 90 min")
+  tab.click("Follow the advice for me")
+  skip_rounds(tab, 20)
+  expect tab.texts(css(".report h2")) == ["Leaner, but it cost you"]
+  expect tab.texts(css(".results b"))[..4] == ["3", "14.9", "0", "15.0"]
 }

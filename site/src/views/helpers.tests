@@ -9,17 +9,19 @@ pub fn make_trouble(tab: BrowserTab, trouble: Str) {
   tab.click(trouble)
 }
 
+// Each piece of advice takes the last one's place, where a quick press would be ignored.
+pub fn press_slowly(tab: BrowserTab, buttons: [Str]) {
+  for button in buttons {
+    tab.click(button)
+    wait(1s)
+  }
+}
+
 // The electric rush at 07:20, when the train has left P12 and P16 on the dock.
 pub fn open_crowded_dock() -> BrowserTab {
   tab = open_tab("/")
   skip_rounds(tab, 2)
-  for button in ["Replace P14", "Skip 20 min", "Add 3", "Add 2", "Skip 20 min"] {
-    tab.click(button)
-
-    // Each piece of advice takes the last one's place, where a quick press would be ignored.
-    wait(1s)
-  }
-
+  press_slowly(tab, ["Replace P14", "Skip 20 min", "Add 3", "Add 2", "Skip 20 min"])
   tab
 }
 
