@@ -23,10 +23,13 @@ pub fn Shift.follow(edit self, advice: Advice) {
   }
 
   // A run, or retiring cards, changes just what the console supposed when it tried its forecast.
-  claim if advice is :run_from_dock(part, _, _)
-      and (old self).dispatch_for(part) is :from_dock(card) {
-    scan = Scan { card, part, place: :runner, time: old @floor.now }
-    has_left_dock(card, @floor, old @floor) and identical(@ledger, (old @ledger).with_scan(scan))
+  claim if advice is :run_from_dock(part, _, _) {
+    if (old self).dispatch_for(part) is :from_dock(card) {
+      scan = Scan { card, part, place: :runner, time: old @floor.now }
+      has_left_dock(card, @floor, old @floor) and identical(@ledger, (old @ledger).with_scan(scan))
+    } else {
+      identical(self, old self)
+    }
   }
 
   claim if advice is :retire(part, count, _) {
